@@ -1,0 +1,125 @@
+// Splits a typed formula into numbers, letters and symbols.
+import ./problem { Problem }
+
+// The letters are numbered a to z, then A to Z, and then pi. Pi isn't the root of any polynomial
+// with whole coefficients, so treating it as one more letter is exact.
+pub const letter_count = 53
+pub type Letter = Int where 0 <= it < letter_count
+pub const first_capital: Letter = 26
+pub const pi: Letter = 52
+
+pub type Bracket = round | square | curly
+
+pub type Kind =
+  | number  // Its digits, and any decimal point, are the token's text.
+  | letter(Letter)
+  | plus
+  | minus
+  | times
+  | divide
+  | caret
+  | superscript(Int)
+  | open(Bracket)
+  | close(Bracket)
+
+// A range of bytes in a formula's text.
+pub data Span { start: Size, end: Size }
+
+pub data Token { kind: Kind, span: Span }
+
+pub fn Span.of(self, text: Str) -> Str { text[@start..@end] }
+
+const digits = ascii_set("0123456789")
+
+// Read as products of letters, these would make `sqrt(x + y)` equal to `sqrt(x) + sqrt(y)`.
+const function_names = [
+  "abs", "cbrt", "ceil", "cos", "cot", "csc", "exp", "floor", "ln", "log", "mod", "root", "sec",
+  "sin", "sqrt", "tan",
+]
+
+pub fn split(text: Str) -> List<Token> {
+  var tokens = List<Token>(), start: Size = 0
+  while text.decode_char(start) is some((char, size)) {
+    if is_space(char) {
+      start += size
+      continue
+    }
+
+    (kind, length) = first_token(text[start..], char, size)
+    tokens.push(Token { kind, span: Span { start, end: start + length } })
+    start += length
+  }
+
+  tokens
+}
+
+// Text that's pasted from a document often has no-break or zero-width spaces.
+fn is_space(char: Char) -> Bool { char.is_space() or char is '\u{200b}' | '\u{feff}' }
+
+// Returns the kind and the length of the token that `rest` begins with, given its first character.
+fn first_token(rest: Str, char: Char, size: Size) -> (Kind, Size) {
+  match char {
+    '0'..='9' | '.' => (:number, number_length(rest))
+    'a'..='z' | 'A'..='Z' => first_letter(rest)
+    '*' if rest.starts_with("**") => (:caret, 2)
+    '=' => fail Problem.equation
+    '√' => fail Problem.function
+    else => if symbol(char) is some(kind) { (kind, size) } else { first_superscript(rest) }
+  }
+}
+
+pub table symbol(char: Char) -> Kind? {
+  '+'                      => :plus
+  '-' or '−' or '–'        => :minus
+  '*' or '×' or '·' or '⋅' => :times
+  '/' or '÷'               => :divide
+  '^'                      => :caret
+  'π'                      => :letter(pi)
+  '('                      => :open(:round)
+  ')'                      => :close(:round)
+  '['                      => :open(:square)
+  ']'                      => :close(:square)
+  '{'                      => :open(:curly)
+  '}'                      => :close(:curly)
+  else                     => none
+}
+
+fn number_length(rest: Str) -> Size {
+  whole_end = rest.skip(0, digits)
+  if rest.get(whole_end) != '.' { return whole_end }
+  end = rest.skip(whole_end + 1, digits)
+  if end == 1 { fail Problem.unknown_symbol }  // This is a period with no digit on either side.
+  end
+}
+
+fn first_letter(rest: Str) -> (Kind, Size) {
+  if rest.get(1) is some(second) and second.is_letter() {
+    if function_names.any(name => starts_with_word(rest, name)) { fail Problem.function }
+    if rest.starts_with("pi") or rest.starts_with("Pi") { return (:letter(pi), 2) }
+  }
+
+  byte = Int(rest[0])
+  (:letter(if byte >= 'a' { byte - 'a' } else { first_capital + byte - 'A' }), 1)
+}
+
+fn starts_with_word(rest: [u8], word: [u8]) -> Bool {
+  rest.first_items(word.size).equals_no_case_ascii(word)
+}
+
+fn first_superscript(rest: Str) -> (Kind, Size) {
+  unsigned = rest.trim_prefix("⁻")
+  var magnitude = 0, length: Size = 0
+  for char in unsigned.chars {
+    digit = superscript_digit(char) else break
+    magnitude = Int.of(i128(magnitude) * 10 + digit) else fail Problem.huge_exponent
+    length += char.utf8_size()
+  }
+
+  if length == 0 { fail Problem.unknown_symbol }
+  sign_length = rest.size - unsigned.size
+  (:superscript(if sign_length > 0 { -magnitude } else { magnitude }), sign_length + length)
+}
+
+const superscript_digits = ['⁰', '¹', '²', '³', '⁴', '⁵', '⁶', '⁷', '⁸', '⁹']
+
+fn superscript_digit(char: Char) -> Int? { superscript_digits.find(char) }
