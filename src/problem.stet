@@ -7,7 +7,7 @@ pub table Problem  | reason: Str {
   missing_operand  | "a number or a letter is missing"
   missing_operator | "an operator is missing before a number"
   unmatched        | "its brackets do not match"
-  bad_exponent     | "an exponent is not a whole number"
+  bad_exponent     | "an exponent is not a plain whole number"
   huge_exponent    | "an exponent is too large"
   divides_by_zero  | "it always divides by zero"
 }

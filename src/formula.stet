@@ -1,0 +1,29 @@
+// A formula as a flat list of steps for a stack machine, so that nothing recurses however deeply
+// the brackets nest. `2(x + 1)` is: 2, x, 1, add, multiply.
+import ./tokens { Letter, Span }
+
+// This is below every modulus, so it needs no reducing.
+pub type SmallNumber = Int where 0 <= it < 1_000_000_000_000_000_000
+pub type Digit = Int where 0 <= it <= 9
+pub type Exponent = Int where it > Int.min_value()
+
+pub type Step =
+  | number(SmallNumber)
+  | letter(Letter)
+  | append_digit(Digit)   // This continues a number that's too long for a SmallNumber.
+  | decimal_places(Size)  // This divides by a power of ten.
+  | negate
+  | power(Exponent)
+  | add
+  | subtract
+  | multiply
+  | divide
+
+// The piece of a formula that ends with some step. Its span includes any brackets around it.
+pub data Part { first_step: Size, span: Span }
+
+// parts[i] is the part that ends with steps[i].
+pub data Formula { steps: List<Step> = [], parts: List<Part> = [] }
+
+// An operator's right operand ends just before it, and its left operand ends at this step.
+pub fn Formula.left_operand(self, operator: Int) -> Int { @parts[operator - 1].first_step - 1 }
