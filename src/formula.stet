@@ -2,8 +2,10 @@
 // the brackets nest. `2(x + 1)` is: 2, x, 1, add, multiply.
 import ./tokens { Letter, Span }
 
-// This is below every modulus, so it needs no reducing.
-pub type SmallNumber = Int where 0 <= it < 1_000_000_000_000_000_000
+// This is below every modulus, so a small number needs no reducing.
+pub const small_number_limit = 1_000_000_000_000_000_000
+
+pub type SmallNumber = Int where 0 <= it < small_number_limit
 pub type Digit = Int where 0 <= it <= 9
 pub type Exponent = Int where it > Int.min_value()
 
