@@ -1,0 +1,40 @@
+// A flat hash table that numbers the different keys in the order that they're first filed.
+//
+// It uses linear probing, and never grows. Spare slots follow the last one that a key can hash to,
+// so a search never has to wrap around.
+import ./sampling { Key }
+
+const empty = -1
+
+// Each slot is empty, or has a position in `keys`.
+pub type KeyTable { home_count: Size, slots: List<Int>, pub readonly keys: List<Key> }
+
+// Makes a table with room for `capacity` different keys.
+pub fn KeyTable.new(capacity: Size) -> KeyTable {
+  home_count = 2 * capacity
+  KeyTable { home_count, slots: List.filled(home_count + capacity, empty), keys: [] }
+}
+
+// Returns the key's position in `keys`, after adding it if it's new.
+pub fn KeyTable.file(edit self, key: Key) -> Size {
+  var slot = home_slot(key, @home_count)
+  while @slots[slot] != empty {
+    if @keys[@slots[slot]] == key { return @slots[slot] }
+    slot += 1
+  }
+
+  @slots[slot] = @keys.size
+  @keys.push(key)
+  @keys.size - 1
+}
+
+// A key needs mixing, since an answer such as 7 has the same small value at every point. The factor
+// is 2^64 over the golden ratio.
+fn home_slot(key: Key, home_count: Size) -> Size {
+  var hash: u64 = 0
+  for value in key {
+    hash = (hash.rotate_left(32) ^ u64(value)) *% 0x9e37_79b9_7f4a_7c15
+  }
+
+  Int(hash.mul_high(u64(home_count)))
+}
