@@ -1,0 +1,74 @@
+import ./plain { Tree }
+import ./sheet
+
+// No tree that is small enough to be generated is zero here, unless it is zero everywhere.
+const far_x = 1_000_000_007
+const far_y = 999_999_999_989
+
+fn review_of(lines: [Text], seed: Int = 1) -> Review { review(sheet.read(lines.join("\n")), seed) }
+
+fn Review.members(self) -> List<List<Size>> { @groups.map(group => group.members) }
+
+test "each answer is in a group or is unreadable" {
+  found = review_of(["x - 1", "2(x + 1)", "x +", "2x + 2", "1/(x - x)"])
+  expect found.members() == [[1, 3], [0]]
+  expect found.unreadable == [
+    Unreadable { position: 2, problem: :missing_operand },
+    Unreadable { position: 4, problem: :divides_by_zero },
+  ]
+}
+
+// This equals 2a, but can't be worked out at the sample's last point.
+fn trap_for(sample: Sample) -> Text {
+  root = sample.points[3].letters[0]
+  "2a(a - {root})/(a - {root})"
+}
+
+test "each chance division by zero brings new points for everyone" (seed: u32) {
+  var rng = random.new(seed)
+  (first, second, third) = (Sample.draw(edit rng), Sample.draw(edit rng), Sample.draw(edit rng))
+  expect review_of(["2a", "1/0"], seed).sample == first
+
+  found = review_of(["2a", trap_for(second), trap_for(first), "a + a"], seed)
+  expect found.sample == third
+  expect found.members() == [[0, 1, 2, 3]]
+}
+
+test "a polynomial is grouped even if it divides by every prime in the sample" {
+  product = review_of([]).sample.points.map(point => "{point.prime.value()}").join("*")
+  expect review_of(["x", "{product}x/({product})", "0"]).members() == [[0, 1], [2]]
+}
+
+test "rewriting by the laws of algebra never changes the group" (a: Tree, b: Tree, seed: u32) {
+  (p, q) = ("({a.typed()})", "({b.typed()})")
+  found = review_of(
+    [
+      "({p} + {q})^2",
+      "{q}² + 2{p}{q} + {p}{p}",
+      "({p} - {q})**2 + {q}{p}/0.25",
+      "({p} + {q})^2 + 1",
+    ],
+    seed,
+  )
+
+  is_defined = a.value(far_x, far_y) is not none and b.value(far_x, far_y) is not none
+  if is_defined {
+    expect found.members() == [[0, 1, 2], [3]]
+  } else {
+    expect found.unreadable.size == 4
+  }
+}
+
+test "answers share a group just when their exact values agree" (trees: List<Tree>, seed: u32) {
+  values = trees.map(tree => tree.value(far_x, far_y))
+  found = review_of(trees.map(tree => tree.typed()), seed)
+  for i, value in values {
+    homes = found.groups.filter(group => group.members.has(i))
+    expect homes.size == Int(value is not none)
+    expect found.unreadable.count(entry => entry.position == i) == Int(value is none)
+    ratio = value else continue
+    for j, other in values {
+      expect homes[0].members.has(j) == (other is some(theirs) and theirs.equals(ratio))
+    }
+  }
+}

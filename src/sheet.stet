@@ -1,0 +1,36 @@
+// Reads the class's answers: one to a line, with an optional name before a colon or a tab.
+import unicode
+
+// The name is empty if the line has none.
+pub data Answer { line_number: Int, name: Str, text: Str }
+
+const separators = ascii_set(":\t")
+
+pub fn read(text: Str) -> List<Answer> {
+  var answers = List<Answer>()
+  for index, line in text.trim_prefix("\u{feff}").lines() {
+    if unicode.trim(line).is_empty() { continue }
+    (name, rest) = if line.find_in(separators) is some(at) {
+      (line[..at], line[at + 1..])
+    } else {
+      ("", line)
+    }
+
+    answers.push(Answer {
+      line_number: index + 1,
+      name: unicode.trim(name),
+      text: unicode.trim(rest),
+    })
+  }
+
+  answers
+}
+
+test "names are optional, and blank lines are skipped but counted" {
+  expect read("\u{feff}Ana: x + 1\r\n \n 2x \nBo Li\tx:2\nCy:") == [
+    Answer { line_number: 1, name: "Ana", text: "x + 1" },
+    Answer { line_number: 3, name: "", text: "2x" },
+    Answer { line_number: 4, name: "Bo Li", text: "x:2" },
+    Answer { line_number: 5, name: "Cy", text: "" },
+  ]
+}
