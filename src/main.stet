@@ -9,6 +9,7 @@ import ./sheet
 // Give one answer on each line, with an optional name and a colon before it.
 data Options {
   file: cli.FileOrDash?,  // the answers, or else standard input
+  as_typed: Bool,         // show formulas in symbols, and not in words
   seed: Int = 1,          // chooses the test points
 }
 
@@ -26,7 +27,8 @@ fn main() -> u8 {
   // A byte that isn't UTF-8 spoils only the answer or the name that it's in.
   text = input.utf8_lossy()
   answers = sheet.read(text)
-  output = report.write(answers, review.review(answers, options.seed))
+  style: report.Style = if options.as_typed { :as_typed } else { :spoken }
+  output = report.write(answers, review.review(answers, options.seed), style)
   io.with_stdout(add => add(output)) catch e {
     return io.report(lost_output_code, "grouper: the report is incomplete: {e}")
   }

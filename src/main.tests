@@ -23,19 +23,19 @@ test "reports the groups, largest first, and then the unreadable answers" with s
     9 answers: 3 groups, 2 unreadable.
 
     Group 1: 4 answers.
-    (x+1)^2
+    open bracket x plus 1 close bracket squared
     From Ben on line 2, Cy, lines 5, 8.
 
     Group 2: 2 answers.
-    1 + xx
+    1 plus x x
     From Ana, Ben on line 7.
 
     Group 3: 1 answer.
-    -2x
+    minus 2 x
     From line 10.
 
     Unreadable 1: its brackets do not match.
-    2(x+1
+    2 open bracket x plus 1
     From Di.
 
     Unreadable 2: it is blank.
@@ -46,6 +46,13 @@ test "reports the groups, largest first, and then the unreadable answers" with s
   with_tool(() => {
     expect run_command(each("class", "", "-", "class --seed 99"), input: class)
       == CommandResult { stdout: expected }
+  })
+}
+
+test "formulas can be shown as they were typed" with scenarios {
+  with_tool(() => {
+    report = run_command("class --as-typed").stdout
+    expect report.contains("\n(x+1)^2\nFrom Ben") and report.contains("\n2(x+1\nFrom Di")
   })
 }
 

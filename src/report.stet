@@ -4,13 +4,17 @@
 // they're easy to skip.
 import printf
 import ./grouping { Group }
-import ./review { Review }
+import ./review { Review, Unreadable }
 import ./sheet { Answer }
+import ./speech
 
-type Report { answers: [Answer], name_counts: Map<Str, Int>, text: Text = "" }
+// Words suit a screen reader, and the typed symbols take less room under a magnifier.
+pub type Style = spoken | as_typed
 
-pub fn write(answers: [Answer], review: Review) -> Text {
-  var report = Report { answers, name_counts: Map() }
+type Report { answers: [Answer], style: Style, name_counts: Map<Str, Int>, text: Text = "" }
+
+pub fn write(answers: [Answer], review: Review, style: Style) -> Text {
+  var report = Report { answers, style, name_counts: Map() }
   for answer in answers { report.name_counts.increment(answer.name) }
 
   groups = review.groups.size.with_noun("group", "groups")
@@ -23,13 +27,7 @@ pub fn write(answers: [Answer], review: Review) -> Text {
   report.add_line("{answer_count(answers.size)}: {groups}{unreadable}.")
 
   for index, group in review.groups { report.add_group(index + 1, group) }
-  for index, entry in review.unreadable {
-    report.add_line("")
-    report.add_line("Unreadable {index + 1}: {entry.problem.reason}.")
-    if entry.problem != :blank { report.add_line(answers[entry.position].text) }
-    report.add_authors([entry.position])
-  }
-
+  for index, entry in review.unreadable { report.add_unreadable(index + 1, entry) }
   report.text
 }
 
@@ -41,8 +39,23 @@ fn Report.add_group(edit self, number: Int, group: Group) {
 
   @add_line("")
   @add_line("Group {number}: {answer_count(group.members.size)}.")
-  @add_line(@answers[shortest].text)
+  @add_line(@formula(@answers[shortest].text))
   @add_authors(group.members)
+}
+
+fn Report.add_unreadable(edit self, number: Int, entry: Unreadable) {
+  text = @answers[entry.position].text
+  @add_line("")
+  @add_line("Unreadable {number}: {entry.problem.reason}.")
+  if entry.problem != :blank {
+    @add_line(if @style == :spoken { speech.unreadable(text) } else { text })
+  }
+
+  @add_authors([entry.position])
+}
+
+fn Report.formula(self, text: Str) -> Text {
+  if @style == :spoken { speech.formula(text) } else { text }
 }
 
 // Lists the names, and then the line numbers of the answers that have none.

@@ -1,0 +1,112 @@
+// Puts formulas into words. Screen readers skip most punctuation unless they're told not to, and
+// then `(x - 1)^2` is heard as "x 1 2".
+import ./tokens { Kind, Letter, Token }
+
+// Speaks a readable formula, or a part of one, in the order that it was typed. Every bracket is
+// spoken, so the words follow the same order of operations as the symbols.
+pub fn formula(text: Str) -> Text {
+  all = tokens.split(text) catch _ { panic("the formula has been read before") }
+  var words = List<Text>(), at = 0
+  while at < all.size {
+    if joining_word(all[..at], all[at].kind) is some(word) { words.push(word) }
+    if named_power(text, all[at..]) is some(name) {
+      words.push(name)
+      at += 2
+    } else {
+      words.push(token_words(all[at].kind, all[at].span.of(text)))
+      at += 1
+    }
+  }
+
+  words.join(" ")
+}
+
+// Returns the word to say between two tokens that were typed with no operator between them.
+fn joining_word(before: [Token], next: Kind) -> Str? {
+  previous = (try before.last()).kind
+  if previous is :superscript(_) and next is :caret | :superscript(_) { return "then" }
+  if not ends_operand(previous) or next is not :letter(_) | :open(_) { return none }
+
+  // "2 x" is clear enough, but "1 divided by 2 x" would sound as if x were in the divisor.
+  operator = before[..before.size - 1].last_where(token => token.kind is not :plus | :minus)
+  is_bound = operator is some(token) and token.kind is :divide | :caret
+  if next is :letter(_) and previous is :number | :letter(_) and not is_bound {
+    none
+  } else {
+    "times"
+  }
+}
+
+fn ends_operand(kind: Kind) -> Bool { kind is :number | :letter(_) | :superscript(_) | :close(_) }
+
+// Returns "squared" or "cubed" if the first two tokens are the whole of such a power.
+fn named_power(text: Str, rest: [Token]) -> Str? {
+  [caret, exponent, ..] = rest else return none
+  if caret.kind != :caret { return none }
+  if rest.get(2) is some(after) and after.kind is :caret | :superscript(_) { return none }
+  power_name(try exponent.span.of(text).parse_digits(10))
+}
+
+table power_name(exponent: Int) -> Str? {
+  2    => "squared"
+  3    => "cubed"
+  else => none
+}
+
+fn token_words(kind: Kind, typed: Str) -> Text {
+  match kind {
+    :number => number_words(typed)
+    :letter(letter) => letter_words(letter)
+    :superscript(exponent) if exponent < 0 => "to the power minus {-exponent}"
+    :superscript(exponent) => power_name(exponent) else "to the power {exponent}"
+    :plus => "plus"
+    :minus => "minus"
+    :times => "times"
+    :divide => "divided by"
+    :caret => "to the power"
+    :open(_) => "open bracket"
+    :close(_) => "close bracket"
+  }
+}
+
+// A point with no digit on one side would be taken for the end of a sentence.
+fn number_words(digits: Str) -> Text {
+  if digits.starts_with(".") { "0{digits}" } else { digits.trim_suffix(".") }
+}
+
+fn letter_words(letter: Letter) -> Text {
+  if letter == tokens.pi { return "pi" }
+  if letter < tokens.first_capital { return "{Char(u8('a' + letter))}" }
+  "capital {Char(u8('A' + letter - tokens.first_capital))}"
+}
+
+// Speaks an unreadable answer. It may be a sentence, so its words are left alone and only its
+// symbols are named.
+pub fn unreadable(text: Str) -> Text {
+  var spoken = ""
+  for char in text.replace("**", "^").chars {
+    if tokens.symbol(char) is some(kind) {
+      spoken.add(" {token_words(kind, "{char}")} ")
+    } else if other_symbol(char) is some(name) {
+      spoken.add(" {name} ")
+    } else {
+      spoken.push_char(char)
+    }
+  }
+
+  spoken.words().list().join(" ")
+}
+
+table other_symbol(char: Char) -> Str? {
+  '='  => "equals"
+  '<'  => "less than"
+  '>'  => "greater than"
+  '√'  => "root"
+  '|'  => "bar"
+  '_'  => "underscore"
+  ','  => "comma"
+  ':'  => "colon"
+  '!'  => "exclamation mark"
+  '?'  => "question mark"
+  else => none
+}
