@@ -1,3 +1,5 @@
+import ./plain
+
 fn postfix(text: Str) -> Text {
   words = parse(text).steps.map(step => match step {
     :number(number) => "{number}"
@@ -63,12 +65,5 @@ table Piece | text: Str {
 
 test "whatever is accepted leaves exactly one value on the stack" (pieces: List<Piece>) {
   parsed = parse(pieces.map(piece => piece.text).join("")) catch _ { return }
-  var depth = 0
-  for step in parsed.steps {
-    if step is :number(_) | :letter(_) { depth += 1 }
-    if step is :add | :subtract | :multiply | :divide { depth -= 1 }
-    expect depth >= 1
-  }
-
-  expect depth == 1
+  expect plain.is_well_formed(parsed.steps)
 }

@@ -1,6 +1,7 @@
 // A plain version of algebra for the tests: expression trees, and exact fractions of big integers.
-// It shares no code with the program.
+// It calls none of the program's code.
 import big { Integer }
+import ./formula { Step }
 
 pub type SmallPower = Int where -2 <= it <= 3
 
@@ -89,4 +90,16 @@ fn Tree.typed_at(self, needed: Int) -> Text {
   }
 
   if tightness < needed { "({@typed()})" } else { @typed() }
+}
+
+// Says whether every operator has its operands, and exactly one value is left at the end.
+pub fn is_well_formed(steps: [Step]) -> Bool {
+  var depth = 0
+  for step in steps {
+    if step is :number(_) | :letter(_) { depth += 1 }
+    if step is :add | :subtract | :multiply | :divide { depth -= 1 }
+    if depth < 1 { return false }
+  }
+
+  depth == 1
 }

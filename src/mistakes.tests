@@ -1,0 +1,43 @@
+import random
+import ./parser
+import ./plain { Tree }
+import ./sampling { Sample }
+
+// Expects that the mistakes of one kind lead to just these answers, in this order.
+fn expect_answers(text: Str, slip: Slip, answers: [Str]) {
+  var rng = random.new(1)
+  sample = Sample.draw(edit rng)
+  model = parser.parse(text)
+  found = likely(model).filter(mistake => mistake.slip == slip)
+  expect found.map(mistake => sample.key(mistake.steps(model)))
+    == answers.map(answer => sample.key(parser.parse(answer).steps))
+}
+
+test "a sign is flipped" {
+  expect_answers("x - 1", :whole_sign, ["1 - x"])
+  expect_answers("a - 2b + c", :term_sign, ["-a - 2b + c", "a + 2b + c", "a - 2b - c"])
+  expect_answers("a - (b + c)", :term_sign, ["a + b - c", "a - b + c", "-a - b - c", "a + b + c"])
+}
+
+test "a term is left out" {
+  expect_answers("x^2 + 2x + 1", :term_left_out, ["2x + 1", "x^2 + 1", "x^2 + 2x"])
+  expect_answers("3(x - 0.5)", :term_left_out, ["-1.5", "3x"])
+}
+
+test "a power is taken term by term" {
+  expect_answers("1 + (2a - b + c)^2 y", :term_by_term, ["1 + (4a^2 - b^2 + c^2)y"])
+  expect_answers("1 + (2a - b + c)^2 y", :signed_by_term, ["1 + (4a^2 + b^2 + c^2)y"])
+  expect_answers("(ab)^2", :term_by_term, [])
+}
+
+test "a factor reaches only the first term" {
+  expect_answers("y + 3(2x - 4 + z)", :first_term_only, ["y + 6x - 4 + z"])
+  expect_answers("-2(x + 3)", :first_term_only, ["-2x + 3"])
+}
+
+test "a fraction is inverted" { expect_answers("1 + 2x/3", :upside_down, ["1 + 3/(2x)"]) }
+
+test "every mistake leaves exactly one value on the stack" (tree: Tree) {
+  model = parser.parse(tree.typed())
+  for mistake in likely(model) { expect plain.is_well_formed(mistake.steps(model)) }
+}
