@@ -1,6 +1,8 @@
 // Reads the command line and the answers, and prints the report.
 import cli
 import io
+import system
+import ./model { Model }
 import ./report
 import ./review
 import ./sheet
@@ -9,17 +11,26 @@ import ./sheet
 // Give one answer on each line, with an optional name and a colon before it.
 data Options {
   file: cli.FileOrDash?,  // the answers, or else standard input
+  model: cli.AnyText?,    // the right answer, so that groups can be marked
   as_typed: Bool,         // show formulas in symbols, and not in words
   seed: Int = 1,          // chooses the test points
 }
 
-Options is cli.Cli { file as "FILE" }
+Options is cli.Cli { file as "FILE", model as "-m --model FORMULA" }
 
 const bad_input_code: u8 = 2
 const lost_output_code: u8 = 3
 
+fn read_model(text: Str?) -> Model? { model.read(try text) }
+
 fn main() -> u8 {
   options = cli.read<Options>("grouper") catch e { return cli.report(e) }
+  model_text = options.model?.text()
+  model_answer = read_model(model_text) catch problem {
+    reason = system.unquoted_line(problem.reason)
+    return io.report(bad_input_code, "grouper: the model answer is unreadable: {reason}")
+  }
+
   input = io.reader_or_stdin(options.file?.path()).read_all() catch e {
     return io.report(bad_input_code, "grouper: {e}")
   }
@@ -28,7 +39,8 @@ fn main() -> u8 {
   text = input.utf8_lossy()
   answers = sheet.read(text)
   style: report.Style = if options.as_typed { :as_typed } else { :spoken }
-  output = report.write(answers, review.review(answers, options.seed), style)
+  findings = review.review(answers, model_answer, options.seed)
+  output = report.write(answers, model_answer, findings, style)
   io.with_stdout(add => add(output)) catch e {
     return io.report(lost_output_code, "grouper: the report is incomplete: {e}")
   }

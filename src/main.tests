@@ -56,6 +56,61 @@ test "formulas can be shown as they were typed" with scenarios {
   })
 }
 
+test "a model marks each group" with scenarios {
+  input = "Ana: 2x - 6\nBen: 2x + 6\nCy: 6 - 2x\nDi: 2x - 3\nEve: x\nFay: 2(x + 3)"
+  with_tool(() => {
+    expect run_command("--model 2(x-3)", input: input).stdout == """
+      6 answers: 5 groups.
+      Model: 2 times open bracket x minus 3 close bracket
+      Matched by 1 answer.
+
+      Group 1: 2 answers.
+      Likely mistake: flipped the sign of 3.
+      2 x plus 6
+      From Ben, Fay.
+
+      Group 2: 1 answer.
+      Matches the model.
+      2 x minus 6
+      From Ana.
+
+      Group 3: 1 answer.
+      Likely mistake: flipped the sign of the whole answer.
+      6 minus 2 x
+      From Cy.
+
+      Group 4: 1 answer.
+      Likely mistake: multiplied only the first term in 2 times open bracket x minus 3 close bracket.
+      2 x minus 3
+      From Di.
+
+      Group 5: 1 answer.
+      Differs from the model.
+      x
+      From Eve.
+
+      """
+  })
+}
+
+test "a model may begin with a minus, and may match nobody" with scenarios {
+  with_tool(() => {
+    expect run_command("--model -x --as-typed", input: "").stdout
+      == "0 answers: 0 groups.\nModel: -x\nMatched by 0 answers.\n"
+  })
+}
+
+test "an unreadable model is refused" with scenarios {
+  (text, reason) =
+    each(("(x", "its brackets do not match"), ("1/(x-x)", "it always divides by zero"))
+  with_tool(() => {
+    expect run_command("class -m {text}") == CommandResult {
+      exit_code: 2,
+      stderr: "grouper: the model answer is unreadable: {reason}\n",
+    }
+  })
+}
+
 table Typed | text: Str {
   doubled   | "2x"
   added     | "x + x"

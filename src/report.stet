@@ -4,6 +4,7 @@
 // they're easy to skip.
 import printf
 import ./grouping { Group }
+import ./model { Model, Verdict }
 import ./review { Review, Unreadable }
 import ./sheet { Answer }
 import ./speech
@@ -13,32 +14,56 @@ pub type Style = spoken | as_typed
 
 type Report { answers: [Answer], style: Style, name_counts: Map<Str, Int>, text: Text = "" }
 
-pub fn write(answers: [Answer], review: Review, style: Style) -> Text {
+pub fn write(answers: [Answer], model: Model?, review: Review, style: Style) -> Text {
   var report = Report { answers, style, name_counts: Map() }
   for answer in answers { report.name_counts.increment(answer.name) }
 
-  groups = review.groups.size.with_noun("group", "groups")
-  unreadable = if review.unreadable.is_empty() {
-    ""
-  } else {
-    ", {review.unreadable.size.with_commas()} unreadable"
+  report.add_totals(review)
+  if model is some(given) { report.add_model(given, review) }
+  for index, group in review.groups {
+    report.add_line("")
+    report.add_line("Group {index + 1}: {answer_count(group.members.size)}.")
+    if model is some(given) { report.add_verdict(given, review.verdict(group)) }
+    report.add_members(group)
   }
 
-  report.add_line("{answer_count(answers.size)}: {groups}{unreadable}.")
-
-  for index, group in review.groups { report.add_group(index + 1, group) }
   for index, entry in review.unreadable { report.add_unreadable(index + 1, entry) }
   report.text
 }
 
 fn answer_count(count: Size) -> Text { count.with_noun("answer", "answers") }
 
-fn Report.add_group(edit self, number: Int, group: Group) {
+fn Report.add_totals(edit self, review: Review) {
+  var line = "{answer_count(@answers.size)}: {review.groups.size.with_noun("group", "groups")}"
+  if not review.unreadable.is_empty() {
+    line.add(", {review.unreadable.size.with_commas()} unreadable")
+  }
+
+  @add_line("{line}.")
+}
+
+fn Report.add_model(edit self, model: Model, review: Review) {
+  matching = review.groups.first_where(group => review.verdict(group) == :correct)
+  @add_line("Model: {@formula(model.text)}")
+  @add_line("Matched by {answer_count(matching?.members.size else 0)}.")
+}
+
+fn Report.add_verdict(edit self, model: Model, verdict: Verdict?) {
+  match verdict {
+    none => @add_line("Differs from the model.")
+    some(:correct) => @add_line("Matches the model.")
+    some(:mistake(mistake)) => {
+      part = if mistake.slip == :whole_sign { "" } else { " {@formula(model.text_of(mistake))}" }
+      @add_line("Likely mistake: {mistake.slip.description}{part}.")
+    }
+  }
+}
+
+// The shortest answer stands for the group, since it's the quickest to hear.
+fn Report.add_members(edit self, group: Group) {
   shortest = group.members.min_by(position => @answers[position].text.char_count())
     else panic("a group has a member")
 
-  @add_line("")
-  @add_line("Group {number}: {answer_count(group.members.size)}.")
   @add_line(@formula(@answers[shortest].text))
   @add_authors(group.members)
 }

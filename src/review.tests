@@ -1,3 +1,4 @@
+import ./model
 import ./plain { Tree }
 import ./sheet
 
@@ -5,7 +6,9 @@ import ./sheet
 const far_x = 1_000_000_007
 const far_y = 999_999_999_989
 
-fn review_of(lines: [Text], seed: Int = 1) -> Review { review(sheet.read(lines.join("\n")), seed) }
+fn review_of(lines: [Text], seed: Int = 1) -> Review {
+  review(sheet.read(lines.join("\n")), none, seed)
+}
 
 fn Review.members(self) -> List<List<Size>> { @groups.map(group => group.members) }
 
@@ -70,5 +73,32 @@ test "answers share a group just when their exact values agree" (trees: List<Tre
     for j, other in values {
       expect homes[0].members.has(j) == (other is some(theirs) and theirs.equals(ratio))
     }
+  }
+}
+
+fn review_against(model_text: Str, lines: Str) -> Review {
+  review(sheet.read(lines), model.read(model_text), 1)
+}
+
+test "a chance zero in the model, or in one of its mistakes, brings new points too" {
+  first = review_of([]).sample
+  root = first.points[0].letters[0]
+  text = each("2a(a - {root})/(a - {root})", "2a(a + {root})/(a + {root})")
+  found = review_against(text, "2a")
+  expect found.sample != first
+  expect found.verdict(found.groups[0]) == :correct
+}
+
+test "a slip that changes nothing isn't called a mistake" {
+  found = review_against(each("0", "x - x", "(x - y)^1 + y - x"), "0")
+  expect found.verdict(found.groups[0]) == :correct
+}
+
+test "an answer is called correct just when it equals the model" (wanted: Tree, given: Tree) {
+  exact = wanted.value(far_x, far_y) else return
+  ratio = given.value(far_x, far_y) else return
+  found = review_against(wanted.typed(), "{given.typed()}\n1({wanted.typed()})")
+  for group in found.groups {
+    expect (found.verdict(group) == :correct) == (group.members.has(1) or ratio.equals(exact))
   }
 }

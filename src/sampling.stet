@@ -43,7 +43,7 @@ pub fn Sample.key(self, steps: [Step]) -> Key? {
 
 // This tries points that are seeded by the formula itself. So even someone who knows the class's
 // seed can't write a divisor that's zero at these points and nowhere else.
-fn has_any_value(steps: [Step]) -> Bool {
+pub fn has_any_value(steps: [Step]) -> Bool {
   digest = sha256.sha256("{steps}")
   var rng = random.new(digest.load_le64(0))
   Sample.draw(edit rng).points.any(point => evaluation.value_at(steps, point) is not none)

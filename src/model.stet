@@ -1,0 +1,36 @@
+// The teacher's model answer, and the keys that it and its likely mistakes are filed under.
+import ./formula { Formula }
+import ./mistakes { Mistake }
+import ./parser
+import ./problem { Problem }
+import ./sampling { Key, Sample }
+
+pub type Model { pub readonly text: Str, pub readonly formula: Formula }
+
+pub type Verdict = correct | mistake(Mistake)
+
+// An answer whose key is keys[i] gets verdicts[i]. If several match, the first applies.
+pub data Landmarks { keys: List<Key> = [], verdicts: List<Verdict> = [] }
+
+pub fn read(text: Str) -> Model {
+  formula = parser.parse(text)
+  if not sampling.has_any_value(formula.steps) { fail Problem.divides_by_zero }
+  Model { text, formula }
+}
+
+// The model comes first, since a slip may make no difference, as flipping the sign of 0 doesn't.
+pub fn Model.landmarks(self, sample: Sample) -> Landmarks {
+  own_key = sample.key(@formula.steps) else panic("the model has a value")
+  var landmarks = Landmarks { keys: [own_key], verdicts: [:correct] }
+  for mistake in mistakes.likely(@formula) {
+    // If the mistake always divides by zero, so does any answer that makes it.
+    key = sample.key(mistake.steps(@formula)) else continue
+    landmarks.keys.push(key)
+    landmarks.verdicts.push(:mistake(mistake))
+  }
+
+  landmarks
+}
+
+// Returns the text of the part that a mistake was made in.
+pub fn Model.text_of(self, mistake: Mistake) -> Str { @formula.parts[mistake.at].span.of(@text) }
