@@ -93,6 +93,12 @@ test "a model marks each group" with scenarios {
   })
 }
 
+test "a flipped sign inside a square is blamed on the second term" with scenarios {
+  with_tool(() => {
+    expect run_command("--model (x+3)^2", input: "(x-3)^2").stdout.contains("the sign of 3.\n")
+  })
+}
+
 test "a model may begin with a minus, and may match nobody" with scenarios {
   with_tool(() => {
     expect run_command("--model -x --as-typed", input: "").stdout

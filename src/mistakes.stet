@@ -21,9 +21,10 @@ pub fn likely(model: Formula) -> List<Mistake> {
   for at, step in model.steps {
     match step {
       :add | :subtract => {
+        // The second term goes first, so that (x - 3)^2 for (x + 3)^2 is blamed on the 3.
+        add_term_mistakes(edit mistakes, at - 1)
         left = model.left_operand(at)
         if not is_sum(model, left) { add_term_mistakes(edit mistakes, left) }
-        add_term_mistakes(edit mistakes, at - 1)
       }
       :power(_) if is_sum(model, at - 1) => {
         mistakes.push(Mistake { slip: :term_by_term, at })

@@ -15,13 +15,13 @@ fn expect_answers(text: Str, slip: Slip, answers: [Str]) {
 
 test "a sign is flipped" {
   expect_answers("x - 1", :whole_sign, ["1 - x"])
-  expect_answers("a - 2b + c", :term_sign, ["-a - 2b + c", "a + 2b + c", "a - 2b - c"])
-  expect_answers("a - (b + c)", :term_sign, ["a + b - c", "a - b + c", "-a - b - c", "a + b + c"])
+  expect_answers("a - 2b + c", :term_sign, ["a + 2b + c", "-a - 2b + c", "a - 2b - c"])
+  expect_answers("a - (b + c)", :term_sign, ["a - b + c", "a + b - c", "a + b + c", "-a - b - c"])
 }
 
 test "a term is left out" {
-  expect_answers("x^2 + 2x + 1", :term_left_out, ["2x + 1", "x^2 + 1", "x^2 + 2x"])
-  expect_answers("3(x - 0.5)", :term_left_out, ["-1.5", "3x"])
+  expect_answers("x^2 + 2x + 1", :term_left_out, ["x^2 + 1", "2x + 1", "x^2 + 2x"])
+  expect_answers("3(x - 0.5)", :term_left_out, ["3x", "-1.5"])
 }
 
 test "a power is taken term by term" {
