@@ -12,6 +12,7 @@ const class = """
   (1 + x)(1 + x)
   Eve:
   -2x
+  Fay:
   """
 
 fn with_tool(scene: fn()) {
@@ -20,7 +21,7 @@ fn with_tool(scene: fn()) {
 
 test "reports the groups, largest first, and then the unreadable answers" with scenarios {
   expected = """
-    9 answers: 3 groups, 2 unreadable.
+    10 answers: 3 groups, 3 unreadable.
 
     Group 1: 4 answers.
     open bracket x plus 1 close bracket squared
@@ -34,12 +35,14 @@ test "reports the groups, largest first, and then the unreadable answers" with s
     minus 2 x
     From line 10.
 
-    Unreadable 1: its brackets do not match.
+    Unreadable: 2 answers.
+    Reason: it is blank.
+    From Eve, Fay.
+
+    Unreadable: 1 answer.
+    Reason: its brackets do not match.
     2 open bracket x plus 1
     From Di.
-
-    Unreadable 2: it is blank.
-    From Eve.
 
     """
 
@@ -146,7 +149,8 @@ test "stray bytes and control characters never reach the terminal" with scenario
       1
       From Ren\u{fffd}.
 
-      Unreadable 1: it has an unknown symbol.
+      Unreadable: 1 answer.
+      Reason: it has an unknown symbol.
       2\u{fffd}
       From A\u{fffd}c.
 

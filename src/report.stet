@@ -27,7 +27,7 @@ pub fn write(answers: [Answer], model: Model?, review: Review, style: Style) -> 
     report.add_members(group)
   }
 
-  for index, entry in review.unreadable { report.add_unreadable(index + 1, entry) }
+  report.add_unreadable(review.unreadable)
   report.text
 }
 
@@ -68,15 +68,20 @@ fn Report.add_members(edit self, group: Group) {
   @add_authors(group.members)
 }
 
-fn Report.add_unreadable(edit self, number: Int, entry: Unreadable) {
-  text = @answers[entry.position].text
-  @add_line("")
-  @add_line("Unreadable {number}: {entry.problem.reason}.")
-  if entry.problem != :blank {
-    @add_line(if @style == :spoken { speech.unreadable(text) } else { text })
-  }
+// Answers that were typed alike are listed together, so that each is heard once.
+fn Report.add_unreadable(edit self, unreadable: [Unreadable]) {
+  batches = unreadable.group_by(entry => @answers[entry.position].text).values()
+  for batch in batches.sorted_by(entries => -entries.size) {
+    (text, problem) = (@answers[batch[0].position].text, batch[0].problem)
+    @add_line("")
+    @add_line("Unreadable: {answer_count(batch.size)}.")
+    @add_line("Reason: {problem.reason}.")
+    if problem != :blank {
+      @add_line(if @style == :spoken { speech.unreadable(text) } else { text })
+    }
 
-  @add_authors([entry.position])
+    @add_authors(batch.map(entry => entry.position))
+  }
 }
 
 fn Report.formula(self, text: Str) -> Text {
