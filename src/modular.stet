@@ -2,6 +2,7 @@
 //
 // The modulus is 2^62 - gap, for a small gap. So 2^62 is congruent to the gap, and a product is
 // reduced by folding its high bits onto its low ones, with no division.
+import ./congruence { congruent }
 
 pub const ceiling = 1 << 62
 pub const max_gap = 1 << 28
@@ -39,13 +40,25 @@ pub inline fn Modulus.multiply(self, a: Residue, b: Residue) -> Residue {
 
 pub fn Modulus.power(self, base: Residue, exponent: Int) -> Residue {
   require exponent >= 0
-  tested claim result == base.power(exponent) % @value()
+  claim result < @value() and congruent(result, base.power(exponent), @value())
 
   var total: Residue = 1, square = base, remaining = exponent
+  proof congruence.reflexive(base.power(exponent), @value())
   while remaining > 0 {
+    invariant total < @value() and remaining >= 0
+    invariant congruent(total * square.power(remaining), base.power(exponent), @value())
+
+    spec before = total * square.power(remaining)
+    proof congruence.squaring_step(total, square, remaining, @value())
     if remaining % 2 == 1 { total = @multiply(total, square) }
     square = @multiply(square, square)
     remaining /= 2
+    proof congruence.transitive(
+      total * square.power(remaining),
+      before,
+      base.power(exponent),
+      @value(),
+    )
   }
 
   total
@@ -55,15 +68,42 @@ pub fn Modulus.power(self, base: Residue, exponent: Int) -> Residue {
 // which for a prime means that `a` is 0.
 pub fn Modulus.inverse(self, a: Residue) -> Residue? {
   require a < @value()
-  tested claim if result is some(inverse) { (a * inverse) % @value() == 1 }
+  claim if result is some(inverse) { congruent(a * inverse, 1, @value()) }
 
-  // Each remainder is congruent to `a` times its coefficient.
   var remainder = @value(), coefficient = 0, next_remainder: Int = a, next_coefficient = 1
+  proof congruence.by_multiple(0, @value(), @value(), -1)
+  proof congruence.reflexive(a, @value())
   while next_remainder != 0 {
+    invariant congruent(a * coefficient, remainder, @value())
+    invariant congruent(a * next_coefficient, next_remainder, @value())
+
     quotient = remainder / next_remainder
+    prove congruent(
+      a * (coefficient - quotient * next_coefficient),
+      remainder % next_remainder,
+      @value(),
+    ) by {
+      congruence.scaled(a * next_coefficient, next_remainder, -quotient, @value())
+      congruence.of_sums(
+        a * coefficient,
+        remainder,
+        a * next_coefficient * -quotient,
+        next_remainder * -quotient,
+        @value(),
+      )
+    }
+
     (remainder, next_remainder) = (next_remainder, remainder % next_remainder)
     (coefficient, next_coefficient) = (next_coefficient, coefficient - quotient * next_coefficient)
   }
 
-  if remainder == 1 { coefficient.floor_mod(@value()) } else { none }
+  if remainder != 1 { return none }
+  inverse = coefficient.floor_mod(@value())
+  prove congruent(a * inverse, 1, @value()) by {
+    congruence.by_multiple(coefficient, inverse, @value(), coefficient.floor_div(@value()))
+    congruence.scaled(inverse, coefficient, a, @value())
+    congruence.transitive(a * inverse, a * coefficient, 1, @value())
+  }
+
+  inverse
 }
