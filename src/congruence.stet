@@ -105,3 +105,21 @@ pub proof fn squaring_step(total: Int, square: Int, n: Int, m: Int) {
     of_products(total, total, (square * square % m).power(n / 2), half, m)
   }
 }
+
+pub proof fn of_reduced_products(a: Int, b: Int, c: Int, d: Int, m: Int) {
+  require congruent(a, b, m), congruent(c, d, m)
+  claim congruent(a * c % m, b * d, m)
+
+  of_remainder(a * c, m)
+  of_products(a, b, c, d, m)
+  transitive(a * c % m, a * c, b * d, m)
+}
+
+pub proof fn of_reduced_sums(a: Int, b: Int, c: Int, d: Int, m: Int) {
+  require congruent(a, b, m), congruent(c, d, m)
+  claim congruent((a + c) % m, b + d, m)
+
+  of_remainder(a + c, m)
+  of_sums(a, b, c, d, m)
+  transitive((a + c) % m, a + c, b + d, m)
+}

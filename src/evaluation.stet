@@ -1,4 +1,8 @@
 // Works out a formula's value at one test point, modulo that point's prime.
+part proofs/evaluation
+
+import ./congruence { congruent }
+import ./exact { Ratio }
 import ./formula { Exponent, SmallNumber, Step }
 import ./modular { Modulus, Residue }
 import ./tokens { letter_count }
@@ -10,55 +14,49 @@ data Fraction { top: Residue, bottom: Residue }
 
 // Returns none if the formula divides by zero at this point.
 pub fn value_at(steps: [Step], point: Point) -> Residue? {
-  var stack = List<Fraction>()
-  for step in steps {
-    if not run(step, point, edit stack) { return none }
+  claim (result is none) == exact.divides_by_zero(steps, point.letters, point.prime.value())
+  claim if result is some(residue) {
+    exact.reduces_to(exact.value(steps, point.letters), residue, point.prime.value())
   }
 
-  total = pop(edit stack)
+  var stack = List<Fraction>()
+  for at, step in steps {
+    invariant all_match(point.prime, stack, exact.stack(steps[..at], point.letters))
+    invariant not exact.divides_by_zero(steps[..at], point.letters, point.prime.value())
+
+    count = step.operand_count()
+    if count > stack.size { panic("an operator has its operands") }
+    proof step_matches(steps, at, point, stack)
+    value = try outcome(step, stack[stack.size - count..], point)
+    stack.truncate(stack.size - count)
+    stack.push(value)
+  }
+
+  total = stack.last() else panic("a formula has a step")
   inverse = point.prime.inverse(total.bottom) else panic("no divisor was zero modulo the prime")
+  proof quotient_reduces(point.prime, total, exact.value(steps, point.letters), inverse)
   point.prime.multiply(total.top, inverse)
 }
 
-// Returns false if the step divides by zero.
-fn run(step: Step, point: Point, edit stack: List<Fraction>) -> Bool {
+// Returns none if the step divides by zero.
+inline fn outcome(step: Step, operands: [Fraction], point: Point) -> Fraction? {
+  require operands.size == step.operand_count()
+
   prime = point.prime
-  value = match step {
+  match step {
     :number(number) => whole(number)
     :letter(letter) => whole(point.letters[letter])
-    :append_digit(digit) => sum(prime, product(prime, pop(edit stack), whole(10)), whole(digit))
-    :decimal_places(places) => product(prime, pop(edit stack), power(prime, whole(10), -places))
-    :negate => negated(prime, pop(edit stack))
-    :power(exponent) => {
-      base = pop(edit stack)
-      if exponent < 0 and base.top == 0 { return false }
-      power(prime, base, exponent)
-    }
-    :add => {
-      right = pop(edit stack)
-      sum(prime, pop(edit stack), right)
-    }
-    :subtract => {
-      right = pop(edit stack)
-      sum(prime, pop(edit stack), negated(prime, right))
-    }
-    :multiply => {
-      right = pop(edit stack)
-      product(prime, pop(edit stack), right)
-    }
-    :divide => {
-      right = pop(edit stack)
-      if right.top == 0 { return false }
-      product(prime, pop(edit stack), reciprocal(right))
-    }
+    :append_digit(digit) => sum(prime, product(prime, operands[0], whole(10)), whole(digit))
+    :decimal_places(places) => product(prime, operands[0], power(prime, whole(10), -places))
+    :negate => negated(prime, operands[0])
+    :power(exponent) if exponent < 0 and operands[0].top == 0 => none
+    :power(exponent) => power(prime, operands[0], exponent)
+    :add => sum(prime, operands[0], operands[1])
+    :subtract => sum(prime, operands[0], negated(prime, operands[1]))
+    :multiply => product(prime, operands[0], operands[1])
+    :divide if operands[1].top == 0 => none
+    :divide => product(prime, operands[0], reciprocal(operands[1]))
   }
-
-  stack.push(value)
-  true
-}
-
-fn pop(edit stack: List<Fraction>) -> Fraction {
-  stack.pop() else panic("an operator has its operands")
 }
 
 fn whole(number: SmallNumber) -> Fraction { Fraction { top: number, bottom: 1 } }

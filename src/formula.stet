@@ -21,6 +21,14 @@ pub type Step =
   | multiply
   | divide
 
+pub fn Step.operand_count(self) -> Size {
+  match self {
+    :number(_) | :letter(_) => 0
+    :append_digit(_) | :decimal_places(_) | :negate | :power(_) => 1
+    :add | :subtract | :multiply | :divide => 2
+  }
+}
+
 // The piece of a formula that ends with some step. Its span includes any brackets around it.
 pub data Part { first_step: Size, span: Span }
 
