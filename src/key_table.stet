@@ -7,24 +7,51 @@ import ./sampling { Key }
 const empty = -1
 
 // Each slot is empty, or has a position in `keys`.
-pub type KeyTable { home_count: Size, slots: List<Int>, pub readonly keys: List<Key> }
+pub type KeyTable {
+  home_count: Size,
+  slots: List<Int>,
+  pub readonly keys: List<Key>,
+  places: ProofOnly<List<Int>> = proof_only([]),  // keys[i] is filed in slot places[i].
+}
+  // No key is filed twice.
+  claim every i in 0..@keys.size {
+    every j in 0..i { @keys[i] != @keys[j] }
+  }
+
+  // A search for a key meets no empty slot on the way to it.
+  claim @places.size == @keys.size
+  claim every i, place in @places {
+    home_slot(@keys[i], @home_count) <= place < @slots.size
+      and @slots[place] == i
+      and every slot in home_slot(@keys[i], @home_count)..place { @slots[slot] != empty }
+  }
 
 // Makes a table with room for `capacity` different keys.
 pub fn KeyTable.new(capacity: Size) -> KeyTable {
+  claim result.keys.is_empty()
+
   home_count = 2 * capacity
   KeyTable { home_count, slots: List.filled(home_count + capacity, empty), keys: [] }
 }
 
 // Returns the key's position in `keys`, after adding it if it's new.
 pub fn KeyTable.file(edit self, key: Key) -> Size {
+  claim result < @keys.size and @keys[result] == key
+  claim @keys == if result < (old @keys).size { old @keys } else { old @keys + [key] }
+
   var slot = home_slot(key, @home_count)
   while @slots[slot] != empty {
+    invariant every passed in home_slot(key, @home_count)..slot {
+      0 <= @slots[passed] < @keys.size and @keys[@slots[passed]] != key
+    }
+
     if @keys[@slots[slot]] == key { return @slots[slot] }
     slot += 1
   }
 
   @slots[slot] = @keys.size
   @keys.push(key)
+  @places = proof_only(@places + [slot])
   @keys.size - 1
 }
 
