@@ -20,6 +20,12 @@ pub fn read(text: Str) -> Model {
 
 // The model comes first, since a slip may make no difference, as flipping the sign of 0 doesn't.
 pub fn Model.landmarks(self, sample: Sample) -> Landmarks {
+  claim if succeeds {
+    result.keys.size == result.verdicts.size > 0
+      and sample.is_key(result.keys[0], @formula.steps)
+      and every i, verdict in result.verdicts { (verdict == :correct) == (i == 0) }
+  }
+
   own_key = sample.key(@formula.steps) else panic("the model has a value")
   var landmarks = Landmarks { keys: [own_key], verdicts: [:correct] }
   for mistake in mistakes.likely(@formula) {

@@ -1,5 +1,6 @@
 // Decides where each answer goes: into a group, or among the unreadable ones.
 import random
+import ./exact
 import ./grouping { Group }
 import ./model { Landmarks, Model, Verdict }
 import ./parser
@@ -19,7 +20,50 @@ pub data Review {
 
 pub fn Review.verdict(self, group: Group) -> Verdict? { @landmarks.verdicts[try group.landmark] }
 
+pub spec fn has_key(text: Str, key: Key, sample: Sample) -> Bool {
+  parser.parse(text) returns formula and sample.is_key(key, formula.steps)
+}
+
+pub spec fn is_unreadable(text: Str) -> Bool {
+  if parser.parse(text) returns formula { not sampling.has_any_value(formula.steps) } else { true }
+}
+
 pub fn review(answers: [Answer], model: Model?, seed: Int) -> Review {
+  // Every answer appears once, in a group or among the unreadable ones.
+  claim every position in 0..answers.size {
+    grouping.appearances(result.groups, position)
+        + result.unreadable.count(entry => entry.position == position)
+      == 1
+  }
+
+  // Everyone in a group has the group's values, and all the groups use the same points.
+  claim every group in result.groups {
+    every member in group.members {
+      member < answers.size and has_key(answers[member].text, group.key, result.sample)
+    }
+  }
+
+  // No two groups have the same values.
+  claim every key: Key { result.groups.count(group => group.key == key) <= 1 }
+
+  // An answer isn't set aside for a division by zero at the class's points alone.
+  claim every entry in result.unreadable {
+    entry.position < answers.size and is_unreadable(answers[entry.position].text)
+  }
+
+  // The group with the model's values is marked correct, and no other is.
+  claim if model is some(given) {
+    result.landmarks.keys.size > 0
+      and result.sample.is_key(result.landmarks.keys[0], given.formula.steps)
+      and every group in result.groups {
+        (result.verdict(group) == :correct) == (group.key == result.landmarks.keys[0])
+      }
+  }
+
+  claim every i in 1..result.groups.size {
+    result.groups[i - 1].members.size >= result.groups[i].members.size
+  }
+
   var rng = random.new(seed)
 
   // This needs no limit. A formula that asks for new points has a value somewhere, so it has one at
@@ -29,10 +73,75 @@ pub fn review(answers: [Answer], model: Model?, seed: Int) -> Review {
   }
 }
 
+// If groups i and j have members that are algebraically equal, they're the same group.
+pub proof fn equal_answers_share_a_group(
+  answers: [Answer],
+  model: Model?,
+  seed: Int,
+  i: Size,
+  a: Size,
+  j: Size,
+  b: Size,
+) {
+  found = review(answers, model, seed)
+
+  require i < found.groups.size, found.groups[i].members.has(a)
+  require j < found.groups.size, found.groups[j].members.has(b)
+  require exact.are_equal(parser.parse(answers[a].text).steps, parser.parse(answers[b].text).steps)
+
+  claim i == j
+
+  (first, second) = (found.groups[i].key, found.groups[j].key)
+  sampling.equal_formulas_share_a_key(
+    found.sample,
+    parser.parse(answers[a].text).steps,
+    first,
+    parser.parse(answers[b].text).steps,
+    second,
+  )
+  prove found.groups.count(group => group.key == first) <= 1
+}
+
+pub proof fn a_right_answer_is_marked_correct(
+  answers: [Answer],
+  model: Model,
+  seed: Int,
+  group: Group,
+  member: Size,
+) {
+  found = review(answers, model, seed)
+
+  require found.groups.has(group), group.members.has(member)
+  require exact.are_equal(parser.parse(answers[member].text).steps, model.formula.steps)
+
+  claim found.verdict(group) == :correct
+
+  sampling.equal_formulas_share_a_key(
+    found.sample,
+    parser.parse(answers[member].text).steps,
+    group.key,
+    model.formula.steps,
+    found.landmarks.keys[0],
+  )
+}
+
 fn review_at(answers: [Answer], model: Model?, sample: Sample) -> Review {
   landmarks = if model is some(given) { given.landmarks(sample) } else { Landmarks {} }
   var keys = List<Key?>(), unreadable = List<Unreadable>()
   for position, answer in answers {
+    invariant keys.size == position
+    invariant every i, found in keys {
+      if found is some(key) { has_key(answers[i].text, key, sample) }
+    }
+
+    invariant every i in 0..answers.size {
+      unreadable.count(entry => entry.position == i) == Int(i < position and keys[i] is none)
+    }
+
+    invariant every entry in unreadable {
+      entry.position < answers.size and is_unreadable(answers[entry.position].text)
+    }
+
     key: Key? = key_of(answer.text, sample) catch Problem(problem) {
       unreadable.push(Unreadable { position, problem })
       none
@@ -46,5 +155,8 @@ fn review_at(answers: [Answer], model: Model?, sample: Sample) -> Review {
 }
 
 fn key_of(text: Str, sample: Sample) -> Key {
+  claim if succeeds { has_key(text, result, sample) }
+  claim if fails Problem(_) { is_unreadable(text) }
+
   sample.key(parser.parse(text).steps) else fail Problem.divides_by_zero
 }

@@ -3,6 +3,7 @@ import arrays
 import random
 import sha256
 import ./evaluation { Point }
+import ./exact
 import ./formula { SmallNumber, Step }
 import ./modular { Residue }
 import ./primes
@@ -28,10 +29,49 @@ fn draw_point(edit rng: random.Rng) -> Point {
   Point { prime: primes.draw(edit rng), letters }
 }
 
+// Says whether the key is the formula's exact value at each point, modulo that point's prime.
+pub spec fn Sample.is_key(self, key: Key, steps: [Step]) -> Bool {
+  every i, point in @points {
+    exact.reduces_to(exact.value(steps, point.letters), key[i], point.prime.value())
+  }
+}
+
+pub proof fn equal_formulas_share_a_key(
+  sample: Sample,
+  a: [Step],
+  a_key: Key,
+  b: [Step],
+  b_key: Key,
+) {
+  require exact.are_equal(a, b), sample.is_key(a_key, a), sample.is_key(b_key, b)
+  claim a_key == b_key
+
+  prove every i, point in sample.points { a_key[i] == b_key[i] } by {
+    exact.same_ratios_reduce_alike(
+      exact.value(a, point.letters),
+      exact.value(b, point.letters),
+      a_key[i],
+      b_key[i],
+      point.prime.value(),
+    )
+  }
+}
+
 // Returns none for a formula that always divides by zero, such as `1/(x - x)`.
 pub fn Sample.key(self, steps: [Step]) -> Key? {
+  claim if succeeds and result is some(key) { @is_key(key, steps) }
+  claim if succeeds and result is none { not has_any_value(steps) }
+  claim (succeeds and result is not none) == every point in @points {
+    not exact.divides_by_zero(steps, point.letters, point.prime.value())
+  }
+
   var key: Key = [0; point_count]
   for i, point in @points {
+    invariant every j in 0..i {
+      exact.reduces_to(exact.value(steps, @points[j].letters), key[j], @points[j].prime.value())
+        and not exact.divides_by_zero(steps, @points[j].letters, @points[j].prime.value())
+    }
+
     key[i] = evaluation.value_at(steps, point) else {
       if has_any_value(steps) { fail ChanceZero {} }
       return none
