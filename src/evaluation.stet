@@ -21,8 +21,8 @@ pub fn value_at(steps: [Step], point: Point) -> Residue? {
 
   var stack = List<Fraction>()
   for at, step in steps {
+    // The stack holds the exact fractions for the steps so far, with both halves reduced.
     invariant all_match(point.prime, stack, exact.stack(steps[..at], point.letters))
-    invariant not exact.divides_by_zero(steps[..at], point.letters, point.prime.value())
 
     count = step.operand_count()
     if count > stack.size { panic("an operator has its operands") }

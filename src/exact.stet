@@ -90,13 +90,7 @@ proof fn same_inverses(a: Ratio, b: Ratio, i: Int, j: Int, x: Int, y: Int, m: In
 
   // Both residues are congruent to this.
   common = a.top * b.bottom * (i * j)
-  multiply_both_sides(a.top * b.bottom, b.top * a.bottom, i * j)
-  congruence.symmetric(x, a.top * i, m)
-  congruence.symmetric(y, b.top * j, m)
   congruence.of_products(a.top * i, x, b.bottom * j, 1, m)
   congruence.of_products(b.top * j, y, a.bottom * i, 1, m)
   prove congruent(common, x, m) and congruent(common, y, m)
-  congruence.symmetric(common, x, m)
-  congruence.transitive(x, common, y, m)
-  congruence.residues_are_equal(x, y, m)
 }

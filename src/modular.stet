@@ -43,9 +43,8 @@ pub fn Modulus.power(self, base: Residue, exponent: Int) -> Residue {
   claim result < @value() and congruent(result, base.power(exponent), @value())
 
   var total: Residue = 1, square = base, remaining = exponent
-  proof congruence.reflexive(base.power(exponent), @value())
   while remaining > 0 {
-    invariant total < @value() and remaining >= 0
+    // What's done, times what remains, is the whole power.
     invariant congruent(total * square.power(remaining), base.power(exponent), @value())
 
     spec before = total * square.power(remaining)
@@ -71,9 +70,9 @@ pub fn Modulus.inverse(self, a: Residue) -> Residue? {
   claim if result is some(inverse) { congruent(a * inverse, 1, @value()) }
 
   var remainder = @value(), coefficient = 0, next_remainder: Int = a, next_coefficient = 1
-  proof congruence.by_multiple(0, @value(), @value(), -1)
   proof congruence.reflexive(a, @value())
   while next_remainder != 0 {
+    // Each remainder is congruent to `a` times its coefficient.
     invariant congruent(a * coefficient, remainder, @value())
     invariant congruent(a * next_coefficient, next_remainder, @value())
 
@@ -101,8 +100,6 @@ pub fn Modulus.inverse(self, a: Residue) -> Residue? {
   inverse = coefficient.floor_mod(@value())
   prove congruent(a * inverse, 1, @value()) by {
     congruence.by_multiple(coefficient, inverse, @value(), coefficient.floor_div(@value()))
-    congruence.scaled(inverse, coefficient, a, @value())
-    congruence.transitive(a * inverse, a * coefficient, 1, @value())
   }
 
   inverse

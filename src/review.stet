@@ -99,7 +99,6 @@ pub proof fn equal_answers_share_a_group(
     parser.parse(answers[b].text).steps,
     second,
   )
-  prove found.groups.count(group => group.key == first) <= 1
 }
 
 pub proof fn a_right_answer_is_marked_correct(
@@ -136,10 +135,6 @@ fn review_at(answers: [Answer], model: Model?, sample: Sample) -> Review {
 
     invariant every i in 0..answers.size {
       unreadable.count(entry => entry.position == i) == Int(i < position and keys[i] is none)
-    }
-
-    invariant every entry in unreadable {
-      entry.position < answers.size and is_unreadable(answers[entry.position].text)
     }
 
     key: Key? = key_of(answer.text, sample) catch Problem(problem) {

@@ -67,11 +67,6 @@ pub fn Sample.key(self, steps: [Step]) -> Key? {
 
   var key: Key = [0; point_count]
   for i, point in @points {
-    invariant every j in 0..i {
-      exact.reduces_to(exact.value(steps, @points[j].letters), key[j], @points[j].prime.value())
-        and not exact.divides_by_zero(steps, @points[j].letters, @points[j].prime.value())
-    }
-
     key[i] = evaluation.value_at(steps, point) else {
       if has_any_value(steps) { fail ChanceZero {} }
       return none

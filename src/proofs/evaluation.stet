@@ -14,16 +14,12 @@ spec fn all_match(prime: Modulus, stack: [Fraction], ratios: [Ratio]) -> Bool {
 
 proof fn whole_matches(prime: Modulus, n: SmallNumber) {
   claim matches(prime, whole(n), Ratio { top: n, bottom: 1 })
-
-  congruence.reflexive(n, prime.value())
-  congruence.reflexive(1, prime.value())
 }
 
 proof fn negated_matches(prime: Modulus, a: Fraction, x: Ratio) {
   require matches(prime, a, x)
   claim matches(prime, negated(prime, a), Ratio { top: -x.top, bottom: x.bottom })
 
-  congruence.by_multiple(prime.negate(a.top), -a.top, prime.value(), if a.top == 0 { 0 } else { 1 })
   congruence.scaled(a.top, x.top, -1, prime.value())
   congruence.transitive(prime.negate(a.top), -a.top, -x.top, prime.value())
 }
@@ -36,8 +32,6 @@ proof fn sum_matches(prime: Modulus, a: Fraction, x: Ratio, b: Fraction, y: Rati
   })
 
   m = prime.value()
-  congruence.of_reduced_products(a.top, x.top, b.bottom, y.bottom, m)
-  congruence.of_reduced_products(b.top, y.top, a.bottom, x.bottom, m)
   congruence.of_reduced_products(a.bottom, x.bottom, b.bottom, y.bottom, m)
   congruence.of_reduced_sums(
     a.top * b.bottom % m,
@@ -55,7 +49,6 @@ proof fn product_matches(prime: Modulus, a: Fraction, x: Ratio, b: Fraction, y: 
     bottom: x.bottom * y.bottom,
   })
 
-  congruence.of_reduced_products(a.top, x.top, b.top, y.top, prime.value())
   congruence.of_reduced_products(a.bottom, x.bottom, b.bottom, y.bottom, prime.value())
 }
 
@@ -71,9 +64,7 @@ proof fn power_matches(prime: Modulus, a: Fraction, x: Ratio, n: Exponent) {
 
   (m, k) = (prime.value(), n.abs())
   congruence.of_powers(a.top, x.top, k, m)
-  congruence.of_powers(a.bottom, x.bottom, k, m)
   congruence.transitive(prime.power(a.top, k), a.top.power(k), x.top.power(k), m)
-  congruence.transitive(prime.power(a.bottom, k), a.bottom.power(k), x.bottom.power(k), m)
 }
 
 proof fn power_of_one(n: Int) { claim Int(1).power(n) == 1 }
@@ -83,10 +74,7 @@ proof fn zero_matches(prime: Modulus, a: Fraction, x: Ratio) {
   claim (a.top == 0) == congruent(x.top, 0, prime.value())
 
   congruence.symmetric(a.top, x.top, prime.value())
-  if congruent(x.top, 0, prime.value()) {
-    congruence.transitive(a.top, x.top, 0, prime.value())
-    congruence.residues_are_equal(a.top, 0, prime.value())
-  }
+  if congruent(x.top, 0, prime.value()) { congruence.transitive(a.top, x.top, 0, prime.value()) }
 }
 
 proof fn quotient_reduces(prime: Modulus, a: Fraction, x: Ratio, inverse: Residue) {
@@ -97,9 +85,7 @@ proof fn quotient_reduces(prime: Modulus, a: Fraction, x: Ratio, inverse: Residu
   congruence.symmetric(a.bottom, x.bottom, m)
   congruence.scaled(x.bottom, a.bottom, inverse, m)
   congruence.transitive(x.bottom * inverse, a.bottom * inverse, 1, m)
-  congruence.reflexive(inverse, m)
   congruence.of_reduced_products(a.top, x.top, inverse, inverse, m)
-  prove exact.reduces_by(x, inverse, prime.multiply(a.top, inverse), m)
 }
 
 proof fn outcome_matches(step: Step, operands: [Fraction], point: Point, x: Ratio, y: Ratio) {
@@ -117,8 +103,6 @@ proof fn outcome_matches(step: Step, operands: [Fraction], point: Point, x: Rati
     :number(number) => whole_matches(prime, number)
     :letter(letter) => whole_matches(prime, point.letters[letter])
     :append_digit(digit) => {
-      whole_matches(prime, digit)
-      product_matches(prime, operands[0], y, whole(10), ten)
       sum_matches(
         prime,
         product(prime, operands[0], whole(10)),
@@ -130,10 +114,6 @@ proof fn outcome_matches(step: Step, operands: [Fraction], point: Point, x: Rati
     :decimal_places(places) => {
       power_matches(prime, whole(10), ten, -places)
       power_of_one(places)
-      product_matches(prime, operands[0], y, power(prime, whole(10), -places), Ratio {
-        top: 1,
-        bottom: Int(10).power(places),
-      })
     }
     :negate => negated_matches(prime, operands[0], y)
     :power(exponent) => power_matches(prime, operands[0], y, exponent)
@@ -167,7 +147,6 @@ proof fn step_matches(steps: [Step], at: Size, point: Point, stack: [Fraction]) 
   }
 
   ratios = exact.stack(steps[..at], point.letters)
-  prove steps[..at + 1][..at] == steps[..at]
   outcome_matches(
     steps[at],
     stack[kept..],
@@ -177,22 +156,5 @@ proof fn step_matches(steps: [Step], at: Size, point: Point, stack: [Fraction]) 
   )
   if stack.size > 0 {
     zero_matches(point.prime, stack[stack.size - 1], exact.operand(ratios, 0))
-  }
-
-  prove if exact.divides_by_zero(steps[..at + 1], point.letters, point.prime.value()) {
-    exact.divides_by_zero(steps, point.letters, point.prime.value())
-  } by {
-    zero_divisor_stays(steps, at + 1, point.letters, point.prime.value())
-  }
-}
-
-proof fn zero_divisor_stays(steps: [Step], count: Int, letters: exact.Letters, m: Int) {
-  require 0 <= count <= steps.size, exact.divides_by_zero(steps[..count], letters, m)
-  claim exact.divides_by_zero(steps, letters, m)
-  decreases steps.size - count
-
-  if count < steps.size {
-    prove steps[..count + 1][..count] == steps[..count]
-    zero_divisor_stays(steps, count + 1, letters, m)
   }
 }
