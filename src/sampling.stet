@@ -1,5 +1,4 @@
 // Draws the test points, and turns a formula into a key: its value at each of them.
-import arrays
 import random
 import sha256
 import ./evaluation { Point }
@@ -20,7 +19,9 @@ pub data Sample { points: [Point; point_count] }
 pub data ChanceZero {}
 
 pub fn Sample.draw(edit rng: random.Rng) -> Sample {
-  Sample { points: arrays.map([0; point_count], _ => draw_point(edit rng)) }
+  var points = [draw_point(edit rng); point_count]
+  for edit point in points[1..] { point = draw_point(edit rng) }
+  Sample { points }
 }
 
 fn draw_point(edit rng: random.Rng) -> Point {

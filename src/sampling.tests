@@ -7,6 +7,12 @@ fn sample_for(seed: Int) -> Sample {
 
 fn Sample.key_of(self, text: Str) -> Key? { @key(parser.parse(text).steps) }
 
+test "each point has its own prime and its own values" (seed: u32) {
+  points = sample_for(seed).points
+  expect Set.of(points.map(point => point.letters[0])).size == point_count
+  expect points.any(point => point.prime != points[0].prime)
+}
+
 test "equal formulas have the same key" (seed: u32) {
   sample = sample_for(seed)
   for (a, b) in [
