@@ -17,3 +17,19 @@
 5. The largest group comes first.
 6. A right answer is never called a mistake.
 7. What I hear means what the student typed.
+
+## Other rules
+- Blank lines are skipped, but a name with nothing after it is a blank, unreadable answer.
+- An answer with no name goes by its line number, and a name that's used twice gets its line too.
+- A group is shown by its shortest answer. Groups of one size are in the order of their first lines.
+- Unreadable answers that were typed exactly alike are listed together, the commonest first.
+- Letters side by side are multiplied, so `no idea` is a product and `f(x)` is f times x. But `pi` is
+  pi, and these names make an answer unreadable, in either case: abs, cbrt, ceil, cos, cot, csc, exp,
+  floor, ln, log, mod, root, sec, sin, sqrt and tan.
+- A number straight after a value, as in `x2` or `1 1/2`, is unreadable, since its meaning is unclear.
+- `-x^2` is the negative of a square, `x^2^3` is `x^8`, and anything to the power 0 is 1, even 0.
+- An exponent may be arithmetic, if every step of it is a whole number that fits in 64 bits.
+- Decimals are exact, so `0.333` isn't `1/3`.
+- Fractions that agree wherever both have a value share a group, as `x/x` and `1` do.
+- If several likely mistakes lead to one answer, only one is named, and a flipped sign comes first.
+- Control characters, and bytes that aren't UTF-8, are shown as a replacement character.
