@@ -1,5 +1,7 @@
 // These tests run the real main on a simulated machine.
+import random
 import server/scenarios { CommandResult, run_command, start_command, write_file }
+import ./sampling { Sample }
 
 const class = """
   Ana: x^2 + 1
@@ -56,6 +58,21 @@ test "formulas can be shown as they were typed" with scenarios {
   with_tool(() => {
     report = run_command("class --as-typed").stdout
     expect report.contains("\n(x+1)^2\nFrom Ben") and report.contains("\n2(x+1\nFrom Di")
+  })
+}
+
+// This isn't 0, but it's 0 at each of the points that the seed chooses.
+fn false_zero(seed: Int) -> Text {
+  var rng = random.new(seed)
+  Sample.draw(edit rng).points.map(point => "(a - {point.letters[0]})").join("")
+}
+
+test "the seed chooses the test points, and is 1 unless it's given" with scenarios {
+  (options, fooled_line) = each(("", 2), ("--seed 1", 2), ("--seed 99", 3), ("--seed -7", 4))
+  input = ["0", false_zero(1), false_zero(99), false_zero(-7)].join("\n")
+  with_tool(() => {
+    expect run_command(options, input: input).stdout
+      .starts_with("4 answers: 3 groups.\n\nGroup 1: 2 answers.\n0\nFrom lines 1, {fooled_line}.\n")
   })
 }
 

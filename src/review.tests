@@ -21,6 +21,21 @@ test "each answer is in a group or is unreadable" {
   ]
 }
 
+test "every letter is an unknown of its own, and so is pi" (seed: u32) {
+  alphabet = "abcdefghijklmnopqrstuvwxyzABCDEFGHIJKLMNOPQRSTUVWXYZ"
+  letters = alphabet.char_list().map(letter => "{letter}") + ["pi"]
+  expect review_of(letters.map(letter => "{letter} r^2"), seed).groups.size == 53
+  expect review_of(["pi", "p i", "π", "i p", "Pi", "3.141592653589793"], seed).members()
+    == [[0, 2, 4], [1, 3], [5]]
+}
+
+test "answers that agree at three of the four points are kept apart" {
+  points = review_of([]).sample.points
+  spared = points[each(0..4)]
+  factors = points.filter(point => point != spared).map(point => "(a - {point.letters[0]})")
+  expect review_of(["0", factors.join("")]).members() == [[0], [1]]
+}
+
 // This equals 2a, but can't be worked out at the sample's last point.
 fn trap_for(sample: Sample) -> Text {
   root = sample.points[3].letters[0]

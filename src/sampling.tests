@@ -13,6 +13,45 @@ test "each point has its own prime and its own values" (seed: u32) {
   expect points.any(point => point.prime != points[0].prime)
 }
 
+// README.md's odds rest on the numbers in the next three tests, so they're written out.
+
+test "four points have four primes, and no two letters share a value" {
+  points = sample_for(each(1, 0, -1, 2, 99, Int.min_value(), Int.max_value())).points
+  expect Set.of(points.map(point => point.prime.value())).size == 4
+  expect Set.of(points.flat_map(point => copy point.letters[..])).size == 4 * 53
+}
+
+test "every letter's value is drawn from all the numbers of up to 18 digits" {
+  samples = List.filled_by(200, seed => sample_for(seed))
+  for point in 0..4 {
+    for letter in 0..53 {
+      values = samples.map(sample => Int(sample.points[point].letters[letter]))
+      for place in [0, 6, 12, 17] {
+        expect Set.of(values.map(value => value / Int(10).pow(place) % 10)).size == 10
+      }
+    }
+  }
+}
+
+test "every point's prime is drawn from the 2^28 numbers below 2^62" {
+  samples = List.filled_by(100, seed => sample_for(seed))
+  for point in 0..4 {
+    gaps = samples.map(sample => (1 << 62) - sample.points[point].prime.value())
+    expect Set.of(gaps).size == gaps.size
+    expect Set.of(gaps.map(gap => gap >> 25)).keys().sorted() == [0, 1, 2, 3, 4, 5, 6, 7]
+  }
+}
+
+test "no letter's value follows from the others" {
+  letters = sample_for(1).points[each(0..point_count)].letters
+  var sums = Set<Int>()
+  for i, letter in letters {
+    for other in letters[..=i] { sums.add(Int(letter) + other) }
+  }
+
+  expect sums.size == 53 * 54 / 2
+}
+
 test "equal formulas have the same key" (seed: u32) {
   sample = sample_for(seed)
   for (a, b) in [
