@@ -26,6 +26,73 @@ test "a function is never read as a product of letters" {
   expect split(each("sqrt(x)", "2xsinx", "Log(x)", "ln x", "√x")) fails :function
 }
 
+// This is the list in NOTES.md.
+const listed_functions = "abs cbrt ceil cos cot csc exp floor ln log mod root sec sin sqrt tan"
+
+test "each function's name is refused in either case, wherever it stands" {
+  for name in listed_functions.words() {
+    for typed in [copy name, name.upper_ascii(), name[..1].upper_ascii() + name[1..]] {
+      for text in [typed, "{typed}(x + y)", "2x{typed}y", "pi{typed} x", "1 + {typed}²x"] {
+        expect split(text) fails :function
+      }
+    }
+  }
+}
+
+test "every other word of up to three letters is a product" {
+  letters = "abcdefghijklmnopqrstuvwxyz".char_list().map(letter => "{letter}")
+  names = listed_functions.words().list()
+  first = letters[each(0..26)]
+  for second in letters {
+    for third in letters + [""] {
+      word = "{first}{second}{third}"
+      if names.any(name => word.contains(name)) { continue }
+      expect split(word).size == word.size - word.count("pi")
+    }
+  }
+}
+
+test "letters are numbered a to z, and then A to Z" {
+  for i, letter in "abcdefghijklmnopqrstuvwxyzABCDEFGHIJKLMNOPQRSTUVWXYZ".char_list() {
+    expect kinds("{letter}") == [:letter(i)]
+  }
+}
+
+// Unicode puts the superscript digits from 4 in order after U+2070, and the others in Latin-1.
+table raised(digit: Int) -> Int {
+  1    => 0xb9
+  2    => 0xb2
+  3    => 0xb3
+  else => 0x2070 + digit
+}
+
+fn char_at(code: Int) -> Char? { Char.of(u32(code)) }
+
+test "a superscript is the number that it shows" {
+  for n in 0..=120 {
+    digits = "{n}".bytes.filter_map(digit => char_at(raised(Int(digit - '0'))))
+    typed = digits.map(char => "{char}").join("")
+    expect kinds("{typed} ⁻{typed}") == [:superscript(n), :superscript(-n)]
+  }
+}
+
+test "no character is given a meaning, or skipped, unless it's listed here" {
+  var read = "", skipped = List<Int>()
+  for code in 0..=0x10ffff {
+    char = char_at(code) else continue
+    found = split("{char}") catch _ { continue }
+    if found.is_empty() { skipped.push(code) } else { read.push_char(char) }
+  }
+
+  expect read
+    == "()*+-/0123456789ABCDEFGHIJKLMNOPQRSTUVWXYZ[]^abcdefghijklmnopqrstuvwxyz\{}"
+      + "²³·¹×÷π–⁰⁴⁵⁶⁷⁸⁹−⋅"
+  expect skipped
+    == [9, 10, 11, 12, 13, 32, 0x85, 0xa0, 0x1680]
+      + List.filled_by(12, i => 0x2000 + i)
+      + [0x2028, 0x2029, 0x202f, 0x205f, 0x3000, 0xfeff]
+}
+
 test "other symbols are refused" {
   expect split(each("x!", "|x|", "0,5", "x.y", "x⁻", "½", "é", "x\u{1b}")) fails :unknown_symbol
   expect split("y = x") fails :equation
