@@ -4,12 +4,13 @@ import ./plain { Tree }
 
 const prime = Modulus { gap: 57 }
 
-fn value(text: Str, x: SmallNumber, y: SmallNumber = 0) -> Residue? {
+fn value_with(text: Str, values: plain.Values) -> Residue? {
   var letters: [SmallNumber; letter_count] = [0; letter_count]
-  letters[23] = x
-  letters[24] = y
+  for i, letter in [23, 24, 49, 15, 52] { letters[letter] = values[i] }
   value_at(parser.parse(text).steps, Point { prime, letters })
 }
+
+fn value(text: Str, x: SmallNumber) -> Residue? { value_with(text, [x, 0, 0, 0, 0]) }
 
 test value {
   "(x + 1)^2 - 2x", 3          => 10
@@ -27,8 +28,9 @@ test value {
 }
 
 test "typed text has its exact value, modulo the prime" (tree: Tree, x: SmallNumber, y: u8) {
-  found = value(tree.typed(), x, y)
-  exact = tree.value(x, y)
+  values: plain.Values = [x, y, 1009, 1013, 1019]
+  found = value_with(tree.typed(), values)
+  exact = tree.value(values)
   expect (found is none) == (exact is none)
   if found is some(residue) and exact is some(ratio) {
     error = ratio.bottom.mul_int(residue).sub(ratio.top)

@@ -5,17 +5,48 @@ import ./formula { Step }
 
 pub type SmallPower = Int where -2 <= it <= 3
 
+// Besides x and y, these are the letters that are most easily confused with another.
+pub table Unknown | typed: Str | slot: Size {
+  capital_x       | "X"        | 2
+  p               | "p"        | 3
+  pi              | "pi"       | 4
+  capital_pi      | "Pi"       | 4
+  greek_pi        | "π"        | 4
+}
+
+// These are the values of x, y, X, p and pi.
+pub type Values = [Int; 5]
+
+pub table Shape | open: Str | close: Str {
+  round         | "("       | ")"
+  square        | "["       | "]"
+  curly         | "\{"      | "}"
+}
+
+// The ways to type each operator. An empty `times` puts the factors side by side.
+pub table Spelling | plus: Str | minus: Str | times: Str | divide: Str | caret: Str {
+  usual            | " + "     | "-"        | ""         | "/"         | "^"
+  spaced           | " + "     | " - "      | " "        | " / "       | " ^ "
+  program          | "+"       | "-"        | "*"        | "/"         | "**"
+  textbook         | "+"       | "−"        | "×"        | "÷"         | "^"
+  pasted           | "\u{a0}+" | "–"        | "·"        | "\u{200b}/" | "^"
+}
+
 pub type Tree =
   | number(u8)
   | tenths(u8)
   | x
   | y
-  | negative(Tree)
-  | power(Tree, SmallPower)
-  | sum(Tree, Tree)
-  | difference(Tree, Tree)
-  | product(Tree, Tree)
-  | quotient(Tree, Tree)
+  | unknown(Unknown)
+  | bracketed(Tree, Shape)
+  | negative(Tree, Spelling)
+  | power(Tree, SmallPower, Spelling)
+  | superscript(Tree, SmallPower)
+  | sum(Tree, Tree, Spelling)
+  | difference(Tree, Tree, Spelling)
+  | product(Tree, Tree, Spelling)
+  | quotient(Tree, Tree, Spelling)
+  | canceled(Tree)  // This is the tree minus itself, so that hidden zeros are common.
 
 pub data Ratio { top: Integer, bottom: Integer }
 
@@ -41,55 +72,80 @@ fn Ratio.flipped(self) -> Ratio? {
 }
 
 // Returns none if the tree divides by zero.
-pub fn Tree.value(self, x: Int, y: Int) -> Ratio? {
+pub fn Tree.value(self, at: Values) -> Ratio? {
   match self {
     :number(n) => ratio(n, 1)
     :tenths(n) => ratio(n, 10)
-    :x => ratio(x, 1)
-    :y => ratio(y, 1)
-    :negative(a) => ratio(-1, 1).times(try a.value(x, y))
-    :power(a, n) => {
-      base = try a.value(x, y)
+    :x => ratio(at[0], 1)
+    :y => ratio(at[1], 1)
+    :unknown(letter) => ratio(at[letter.slot], 1)
+    :bracketed(a, _) => a.value(at)
+    :negative(a, _) => ratio(-1, 1).times(try a.value(at))
+    :power(a, n, _) | :superscript(a, n) => {
+      base = try a.value(at)
       var total = ratio(1, 1)
       for _ in 0..n.abs() { total = total.times(base) }
       if n < 0 { total.flipped() } else { total }
     }
-    :sum(a, b) => (try a.value(x, y)).plus(try b.value(x, y))
-    :difference(a, b) => (try a.value(x, y)).plus(ratio(-1, 1).times(try b.value(x, y)))
-    :product(a, b) => (try a.value(x, y)).times(try b.value(x, y))
-    :quotient(a, b) => (try a.value(x, y)).times(try (try b.value(x, y)).flipped())
+    :sum(a, b, _) => (try a.value(at)).plus(try b.value(at))
+    :difference(a, b, _) => (try a.value(at)).plus(ratio(-1, 1).times(try b.value(at)))
+    :product(a, b, _) => (try a.value(at)).times(try b.value(at))
+    :quotient(a, b, _) => (try a.value(at)).times(try (try b.value(at)).flipped())
+    :canceled(a) => ratio(0, 1).times(try a.value(at))
   }
 }
 
-// Types the tree as a student would, with only the brackets that it needs.
+// Types the tree as a student would, adding only the brackets that it needs.
 pub fn Tree.typed(self) -> Text {
   match self {
     :number(n) => "{n}"
     :tenths(n) => "{n / 10}.{n % 10}"
     :x => "x"
     :y => "y"
-    :negative(a) => "-{a.typed_at(3)}"
-    :power(a, n) => "{a.typed_at(5)}^{n}"
-    :sum(a, b) => "{a.typed_at(1)} + {b.typed_at(2)}"
-    :difference(a, b) => "{a.typed_at(1)} - {b.typed_at(2)}"
-    :product(a, b) => {
+    :unknown(letter) => letter.typed
+    :bracketed(a, shape) => "{shape.open}{a.typed()}{shape.close}"
+    :negative(a, way) => "{way.minus}{a.typed_at(3)}"
+    :power(a, n, way) => "{a.typed_at(5)}{way.caret}{n}"
+    :superscript(a, n) => a.typed_at(5) + raised("{n}")
+    :sum(a, b, way) => "{a.typed_at(1)}{way.plus}{b.typed_at(2)}"
+    :difference(a, b, way) => "{a.typed_at(1)}{way.minus}{b.typed_at(2)}"
+    :product(a, b, way) => {
       right = b.typed_at(3)
-      "{a.typed_at(2)}{if right[0] is '0'..='9' | '-' { "*" } else { "" }}{right}"
+      needs_sign =
+        way.times.is_blank() and right.trim().char_list()[0] is '0'..='9' | '-' | '−' | '–'
+      "{a.typed_at(2)}{if needs_sign { "*" } else { way.times }}{right}"
     }
-    :quotient(a, b) => "{a.typed_at(2)}/{b.typed_at(3)}"
+    :quotient(a, b, way) => "{a.typed_at(2)}{way.divide}{b.typed_at(3)}"
+    :canceled(a) => "{a.typed_at(1)} - {a.typed_at(2)}"
   }
 }
 
 fn Tree.typed_at(self, needed: Int) -> Text {
   tightness = match self {
-    :sum(_, _) | :difference(_, _) => 1
-    :product(_, _) | :quotient(_, _) => 2
-    :negative(_) => 3
-    :power(_, _) => 4
-    :number(_) | :tenths(_) | :x | :y => 5
+    :sum(_, _, _) | :difference(_, _, _) | :canceled(_) => 1
+    :product(_, _, _) | :quotient(_, _, _) => 2
+    :negative(_, _) => 3
+    :power(_, _, _) | :superscript(_, _) => 4
+    :number(_) | :tenths(_) | :x | :y | :unknown(_) | :bracketed(_, _) => 5
   }
 
   if tightness < needed { "({@typed()})" } else { @typed() }
+}
+
+// Writes a whole number as a superscript.
+pub fn raised(number: Str) -> Text { number.bytes.map(byte => "{raised_char(byte)}").join("") }
+
+// Unicode has the superscripts 1 to 3 in Latin-1, and the others in order from U+2070.
+fn raised_char(byte: u8) -> Char {
+  code: u32 = match byte {
+    '-' => 0x207b
+    '1' => 0xb9
+    '2' => 0xb2
+    '3' => 0xb3
+    else => 0x2070 + u32(byte - '0')
+  }
+
+  Char.of(code) else panic("a superscript is a character")
 }
 
 // Says whether every operator has its operands, and exactly one value is left at the end.

@@ -3,8 +3,9 @@ import ./plain { Tree }
 import ./sheet
 
 // No tree that is small enough to be generated is zero here, unless it is zero everywhere.
-const far_x = 1_000_000_007
-const far_y = 999_999_999_989
+const far: plain.Values = [
+  1_000_000_007, 999_999_999_989, 73_939_133_719, 5_915_587_277_041, 314_159_265_359,
+]
 
 fn review_of(lines: [Text], seed: Int = 1) -> Review {
   review(sheet.read(lines.join("\n")), none, seed)
@@ -69,7 +70,7 @@ test "rewriting by the laws of algebra never changes the group" (a: Tree, b: Tre
     seed,
   )
 
-  is_defined = a.value(far_x, far_y) is not none and b.value(far_x, far_y) is not none
+  is_defined = a.value(far) is not none and b.value(far) is not none
   if is_defined {
     expect found.members() == [[0, 1, 2], [3]]
   } else {
@@ -78,7 +79,7 @@ test "rewriting by the laws of algebra never changes the group" (a: Tree, b: Tre
 }
 
 test "answers share a group just when their exact values agree" (trees: List<Tree>, seed: u32) {
-  values = trees.map(tree => tree.value(far_x, far_y))
+  values = trees.map(tree => tree.value(far))
   found = review_of(trees.map(tree => tree.typed()), seed)
   for i, value in values {
     homes = found.groups.filter(group => group.members.has(i))
@@ -110,8 +111,8 @@ test "a slip that changes nothing isn't called a mistake" {
 }
 
 test "an answer is called correct just when it equals the model" (wanted: Tree, given: Tree) {
-  exact = wanted.value(far_x, far_y) else return
-  ratio = given.value(far_x, far_y) else return
+  exact = wanted.value(far) else return
+  ratio = given.value(far) else return
   found = review_against(wanted.typed(), "{given.typed()}\n1({wanted.typed()})")
   for group in found.groups {
     expect (found.verdict(group) == :correct) == (group.members.has(1) or ratio.equals(exact))

@@ -1,3 +1,5 @@
+import ./plain
+
 fn kinds(text: Str) -> List<Kind> { split(text).map(token => token.kind) }
 
 fn pieces(text: Str) -> Text { split(text).map(token => token.span.of(text)).join("|") }
@@ -58,28 +60,14 @@ test "letters are numbered a to z, and then A to Z" {
   }
 }
 
-// Unicode puts the superscript digits from 4 in order after U+2070, and the others in Latin-1.
-table raised(digit: Int) -> Int {
-  1    => 0xb9
-  2    => 0xb2
-  3    => 0xb3
-  else => 0x2070 + digit
-}
-
-fn char_at(code: Int) -> Char? { Char.of(u32(code)) }
-
 test "a superscript is the number that it shows" {
-  for n in 0..=120 {
-    digits = "{n}".bytes.filter_map(digit => char_at(raised(Int(digit - '0'))))
-    typed = digits.map(char => "{char}").join("")
-    expect kinds("{typed} ⁻{typed}") == [:superscript(n), :superscript(-n)]
-  }
+  for n in -120..=120 { expect kinds(plain.raised("{n}")) == [:superscript(n)] }
 }
 
 test "no character is given a meaning, or skipped, unless it's listed here" {
   var read = "", skipped = List<Int>()
   for code in 0..=0x10ffff {
-    char = char_at(code) else continue
+    char = Char.of(u32(code)) else continue
     found = split("{char}") catch _ { continue }
     if found.is_empty() { skipped.push(code) } else { read.push_char(char) }
   }
