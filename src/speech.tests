@@ -21,6 +21,29 @@ test unreadable {
   "y=sqrt(x**2)"  => "y equals sqrt open bracket x to the power 2 close bracket"
 }
 
+test "each symbol in an unreadable answer is called by its name" {
+  (symbol, name) = each([
+    ("=", "equals"),
+    ("<", "less than"),
+    (">", "greater than"),
+    ("√", "root"),
+    ("|", "bar"),
+    ("_", "underscore"),
+    (",", "comma"),
+    (":", "colon"),
+    ("!", "exclamation mark"),
+    ("?", "question mark"),
+    ("+", "plus"),
+    ("-", "minus"),
+    ("*", "times"),
+    ("/", "divided by"),
+    ("^", "to the power"),
+    ("π", "pi"),
+  ])
+
+  expect unreadable("a{symbol}b") == "a {name} b"
+}
+
 // What a listener would write down. "Squared" and "cubed" are complete, as superscripts are, but
 // what follows "to the power" may have a power of its own.
 const dictation = [

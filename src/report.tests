@@ -1,0 +1,148 @@
+import ./model
+import ./problem { Problem }
+import ./mistakes { Slip }
+import ./review
+import ./sheet
+
+fn report_for(input: Str, style: Style, model_text: Str? = none) -> Text {
+  answers = sheet.read(input)
+  given: Model? = if model_text is some(text) { model.read(text) } else { none }
+  write(answers, given, review.review(answers, given, 1), style)
+}
+
+// Gives a model, an answer with the slip in it, and what the teacher should be told. A new slip
+// won't compile without a row here.
+table slip_case(slip: Slip) -> (Str, Str, Str) {
+  :whole_sign      => ("x - 1", "1 - x", "flipped the sign of the whole answer")
+  :term_sign       => ("x - 2y + 1", "x + 2y + 1", "flipped the sign of 2y")
+  :term_left_out   => ("x - 2y + 1", "x + 1", "left out 2y")
+  :term_by_term    => ("1 + (a - b)^2", "1 + a^2 - b^2", "took the power of each term in (a - b)^2")
+  :signed_by_term  => ("1 + (a - b)^2", "1 + a^2 + b^2", "took the power of each term in (a - b)^2")
+  :first_term_only => ("y + 3(x - 4)", "y + 3x - 4", "multiplied only the first term in 3(x - 4)")
+  :upside_down     => ("1 + x/3", "1 + 3/x", "inverted the fraction x/3")
+}
+
+test "each kind of mistake is described, with the part of the model that it's in" {
+  (model_text, answer, description) = slip_case(each(Slip.all))
+  expect report_for(answer, :as_typed, model_text) == """
+    1 answer: 1 group.
+    Model: {model_text}
+    Matched by 0 answers.
+
+    Group 1: 1 answer.
+    Likely mistake: {description}.
+    {answer}
+    From line 1.
+
+    """
+}
+
+test "if a flipped sign and another mistake give one answer, the sign is blamed" {
+  // Leaving out 2x gives y - x, and so does flipping the sign of the x that's added.
+  expect report_for("y - x", :as_typed, "y + 2x - 2x + x").contains("flipped the sign of x.\n")
+}
+
+table problem_case(problem: Problem) -> (Str, Str) {
+  :blank            => ("", "it is blank")
+  :unknown_symbol   => ("x!", "it has an unknown symbol")
+  :equation         => ("y = x", "it has an equals sign")
+  :function         => ("cos x", "it uses a function")
+  :missing_operand  => ("x +", "a number or a letter is missing")
+  :missing_operator => ("x2", "an operator is missing before a number")
+  :unmatched        => ("(x]", "its brackets do not match")
+  :bad_exponent     => ("2^n", "an exponent is not a plain whole number")
+  :huge_exponent    => ("x^9^9^9", "an exponent is too large")
+  :divides_by_zero  => ("1/(x - x)", "it always divides by zero")
+}
+
+test "each kind of unreadable answer is given its reason" {
+  (answer, reason) = problem_case(each(Problem.all))
+  expect report_for("Ana: {answer}", :as_typed) == """
+    1 answer: 0 groups, 1 unreadable.
+
+    Unreadable: 1 answer.
+    Reason: {reason}.
+    {if answer.is_empty() { "" } else { "{answer}\n" }}From Ana.
+
+    """
+}
+
+// Answers with one `kind` belong together. Its `note` is the line below the heading, when the model
+// is 2x - 6.
+table Typed         | text: Str | kind: Int | note: Str {
+  expanded          | "2x - 6"  | 0         | "Matches the model."
+  factored          | "2(x-3)"  | 0         | "Matches the model."
+  fewest_characters | "2×x−6"   | 0         | "Matches the model."
+  flipped           | "2x + 6"  | 1         | "Likely mistake: flipped the sign of 6."
+  flipped_again     | "6+x+x"   | 1         | "Likely mistake: flipped the sign of 6."
+  wrong             | "x²"      | 2         | "Differs from the model."
+  broken            | "x +"     | 3         | "Reason: a number or a letter is missing."
+  broken_again      | "x+"      | 4         | "Reason: a number or a letter is missing."
+  undefined         | "1/0"     | 5         | "Reason: it always divides by zero."
+}
+
+fn Typed.is_readable(self) -> Bool { @kind < 3 }
+
+type Student = ana | ben | cy | di | nameless
+
+data Entry { student: Student, typed: Typed }
+
+fn plain_authors(class: [Entry], members: [Int]) -> Text {
+  var authors = members.filter(i => class[i].student != :nameless).map(i => {
+    student = class[i].student
+    is_shared = class.count(entry => entry.student == student) > 1
+    if is_shared { "{student.name} on line {i + 1}" } else { "{student.name}" }
+  })
+
+  lines = members.filter(i => class[i].student == :nameless).map(i => "{i + 1}")
+  if lines.size == 1 { authors.push("line {lines[0]}") }
+  if lines.size > 1 { authors.push("lines {lines.join(", ")}") }
+  authors.join(", ")
+}
+
+// Returns the positions of each kind's answers, the commonest kind first and then the earliest.
+fn plain_batches(class: [Entry], is_readable: Bool) -> List<List<Int>> {
+  var batches = List<List<Int>>()
+  for size in reverse 1..=class.size {
+    for first, entry in class {
+      members =
+        List.filled_by(class.size, i => Int(i)).filter(i => class[i].typed.kind == entry.typed.kind)
+      if entry.typed.is_readable() == is_readable and members.size == size and members[0] == first {
+        batches.push(members)
+      }
+    }
+  }
+
+  batches
+}
+
+fn counted(count: Int, noun: Str) -> Text { "{count} {noun}{if count == 1 { "" } else { "s" }}" }
+
+fn plain_block(class: [Entry], heading: Str, members: [Int]) -> Text {
+  var shortest = class[members[0]].typed
+  for i in members {
+    if class[i].typed.text.char_count() < shortest.text.char_count() { shortest = class[i].typed }
+  }
+
+  "\n{heading}: {counted(members.size, "answer")}.\n{shortest.note}\n{shortest.text}\n"
+    + "From {plain_authors(class, members)}.\n"
+}
+
+test "the whole report agrees with a plain version" (class: List<Entry>) {
+  groups = plain_batches(class, true)
+  unreadable = class.count(entry => not entry.typed.is_readable())
+  var expected = "{counted(class.size, "answer")}: {counted(groups.size, "group")}"
+  if unreadable > 0 { expected.add(", {unreadable} unreadable") }
+  expected.add(".\nModel: 2x - 6\n")
+  expected.add("Matched by {counted(class.count(entry => entry.typed.kind == 0), "answer")}.\n")
+  for i, members in groups { expected.add(plain_block(class, "Group {i + 1}", members)) }
+  for members in plain_batches(class, false) {
+    expected.add(plain_block(class, "Unreadable", members))
+  }
+
+  lines = class.map(entry => {
+    "{if entry.student == :nameless { "" } else { "{entry.student.name}: " }}{entry.typed.text}"
+  })
+
+  expect report_for(lines.join("\n"), :as_typed, "2x - 6") == expected
+}
