@@ -23,6 +23,8 @@
 - An answer with no name goes by its line number, and a name that's used twice gets its line too.
 - A group is shown by its shortest answer. Groups of one size are in the order of their first lines.
 - Unreadable answers that were typed exactly alike are listed together, the commonest first.
+- In an unreadable answer, punctuation, superscripts and the shapes of brackets are spoken. Its words,
+  capitals and rarer symbols are left to the screen reader.
 - Letters side by side are multiplied, so `no idea` is a product and `f(x)` is f times x. But `pi` is
   pi, and these names make an answer unreadable, in either case: abs, cbrt, ceil, cos, cot, csc, exp,
   floor, ln, log, mod, root, sec, sin, sqrt and tan.

@@ -83,11 +83,17 @@ fn letter_words(letter: Letter) -> Text {
 // Speaks an unreadable answer. It may be a sentence, so its words are left alone and only its
 // symbols are named.
 pub fn unreadable(text: Str) -> Text {
+  chars = text.replace("**", "^").char_list()
   var spoken = ""
-  for char in text.replace("**", "^").chars {
-    if tokens.symbol(char) is some(kind) {
-      spoken.add(" {token_words(kind, "{char}")} ")
-    } else if other_symbol(char) is some(name) {
+  for at, char in chars {
+    (before, after) = (chars.get(at - 1) else ' ', chars.get(at + 1) else ' ')
+    if is_raised(char) != is_raised(before) {
+      spoken.add(if is_raised(char) { " to the power " } else { " " })
+    }
+
+    if tokens.superscript_digit(char) is some(digit) {
+      spoken.add_int(digit)
+    } else if not is_inside_word(before, char, after) and symbol_words(char) is some(name) {
       spoken.add(" {name} ")
     } else {
       spoken.push_char(char)
@@ -97,16 +103,57 @@ pub fn unreadable(text: Str) -> Text {
   spoken.words().list().join(" ")
 }
 
-table other_symbol(char: Char) -> Str? {
-  '='  => "equals"
-  '<'  => "less than"
-  '>'  => "greater than"
-  '√'  => "root"
-  '|'  => "bar"
-  '_'  => "underscore"
-  ','  => "comma"
-  ':'  => "colon"
-  '!'  => "exclamation mark"
-  '?'  => "question mark"
-  else => none
+fn is_raised(char: Char) -> Bool {
+  char is '⁻' | '⁺' or tokens.superscript_digit(char) is not none
+}
+
+// A screen reader makes sense of "2.5" and "don't" by itself.
+table is_inside_word(before: Char, char: Char, after: Char) -> Bool {
+  '0'..='9'              | '.'         | '0'..='9'              => true
+  'a'..='z' or 'A'..='Z' | '\'' or '’' | 'a'..='z' or 'A'..='Z' => true
+  _                      | _           | _                      => false
+}
+
+fn symbol_words(char: Char) -> Text? {
+  if symbol_name(char) is some(name) { return name }
+  token_words(try tokens.symbol(char), "{char}")
+}
+
+// A bracket's shape matters here, since it may be what doesn't match, or the end of an interval.
+table symbol_name(char: Char) -> Str? {
+  '['                => "open square bracket"
+  ']'                => "close square bracket"
+  '{'                => "open curly bracket"
+  '}'                => "close curly bracket"
+  '='                => "equals"
+  '≠'                => "does not equal"
+  '≈'                => "is about"
+  '<'                => "less than"
+  '>'                => "greater than"
+  '≤'                => "less than or equal to"
+  '≥'                => "greater than or equal to"
+  '±'                => "plus or minus"
+  '⁺'                => "plus"
+  '⁻'                => "minus"
+  '√'                => "root"
+  '|'                => "bar"
+  '_'                => "underscore"
+  '.'                => "dot"
+  ','                => "comma"
+  ':'                => "colon"
+  ';'                => "semicolon"
+  '!'                => "exclamation mark"
+  '?'                => "question mark"
+  '\'' or '‘' or '’' => "apostrophe"
+  '"' or '“' or '”'  => "quote"
+  '`'                => "backtick"
+  '\\'               => "backslash"
+  '‐' or '‑' or '—'  => "dash"
+  '~'                => "tilde"
+  '%'                => "percent"
+  '$'                => "dollar"
+  '#'                => "hash"
+  '&'                => "ampersand"
+  '@'                => "at sign"
+  else               => none
 }

@@ -19,29 +19,34 @@ test formula {
 test unreadable {
   "I don't know?" => "I don't know question mark"
   "y=sqrt(x**2)"  => "y equals sqrt open bracket x to the power 2 close bracket"
+  "[0, 1)"        => "open square bracket 0 comma 1 close bracket"
+  "(0, 1]"        => "open bracket 0 comma 1 close square bracket"
+  "\{x}!"         => "open curly bracket x close curly bracket exclamation mark"
+  "y = .5x + 2.5" => "y equals dot 5x plus 2.5"
+  "f' isn’t x.y"  => "f apostrophe isn’t x dot y"
+  "x⁻¹²3 = y²⁺¹"  => "x to the power minus 12 3 equals y to the power 2 plus 1"
 }
 
 test "each symbol in an unreadable answer is called by its name" {
-  (symbol, name) = each([
-    ("=", "equals"),
-    ("<", "less than"),
-    (">", "greater than"),
-    ("√", "root"),
-    ("|", "bar"),
-    ("_", "underscore"),
-    (",", "comma"),
-    (":", "colon"),
-    ("!", "exclamation mark"),
-    ("?", "question mark"),
-    ("+", "plus"),
-    ("-", "minus"),
-    ("*", "times"),
-    ("/", "divided by"),
-    ("^", "to the power"),
-    ("π", "pi"),
-  ])
+  expect unreadable("a=b≠c≈d") == "a equals b does not equal c is about d"
+  expect unreadable("a<b>c") == "a less than b greater than c"
+  expect unreadable("a≤b≥c") == "a less than or equal to b greater than or equal to c"
+  expect unreadable("a+b-c*d/e^π") == "a plus b minus c times d divided by e to the power pi"
+  expect unreadable("±√|a_b") == "plus or minus root bar a underscore b"
+  expect unreadable("a,b:c;d!?") == "a comma b colon c semicolon d exclamation mark question mark"
+  expect unreadable("\"“”'‘’`") == "quote quote quote apostrophe apostrophe apostrophe backtick"
+  expect unreadable("\\‐‑—~") == "backslash dash dash dash tilde"
+  expect unreadable("%$#&@") == "percent dollar hash ampersand at sign"
+}
 
-  expect unreadable("a{symbol}b") == "a {name} b"
+test "no punctuation on a keyboard is left for the screen reader to skip, or sounds like another" {
+  var heard = Set<Text>()
+  for byte in u8('!')..='~' {
+    spoken = unreadable("1{Char(byte)}x")
+    expect spoken.bytes.all(said => said.is_letter() or said.is_digit() or said == ' ')
+    expect not heard.has(spoken)
+    heard.add(spoken)
+  }
 }
 
 // What a listener would write down. "Squared" and "cubed" are complete, as superscripts are, but

@@ -122,4 +122,4 @@ fn first_superscript(rest: Str) -> (Kind, Size) {
 
 const superscript_digits = ['⁰', '¹', '²', '³', '⁴', '⁵', '⁶', '⁷', '⁸', '⁹']
 
-fn superscript_digit(char: Char) -> Int? { superscript_digits.find(char) }
+pub fn superscript_digit(char: Char) -> Int? { superscript_digits.find(char) }
