@@ -19,6 +19,7 @@
 7. What I hear means what the student typed.
 
 ## Other rules
+- A line ends with LF, CR LF or CR. Rarer breaks, such as a form feed, count as spaces.
 - Blank lines are skipped, but a name with nothing after it is a blank, unreadable answer.
 - An answer with no name goes by its line number, and a name that's used twice gets its line too.
 - A group is shown by its shortest answer. Groups of one size are in the order of their first lines.

@@ -8,7 +8,7 @@ const separators = ascii_set(":\t")
 
 pub fn read(text: Str) -> List<Answer> {
   var answers = List<Answer>()
-  for index, line in text.trim_prefix("\u{feff}").lines() {
+  for index, line in lines(text.trim_prefix("\u{feff}")) {
     if unicode.trim(line).is_empty() { continue }
     (name, rest) = if line.find_in(separators) is some(at) {
       (line[..at], line[at + 1..])
@@ -26,6 +26,16 @@ pub fn read(text: Str) -> List<Answer> {
   answers
 }
 
+// Some spreadsheets on a Mac end each line with a carriage return alone.
+fn lines(text: Str) -> List<Str> {
+  var found = List<Str>()
+  for line in text.lines() {
+    for part in line.split('\r') { found.push(part) }
+  }
+
+  found
+}
+
 test "names are optional, and blank lines are skipped but counted" {
   expect read("\u{feff}Ana: x + 1\r\n \n 2x \nBo Li\tx:2\nCy:") == [
     Answer { line_number: 1, name: "Ana", text: "x + 1" },
@@ -33,4 +43,18 @@ test "names are optional, and blank lines are skipped but counted" {
     Answer { line_number: 4, name: "Bo Li", text: "x:2" },
     Answer { line_number: 5, name: "Cy", text: "" },
   ]
+}
+
+test "each kind of line ending keeps two answers apart" {
+  (first, second) = (each("\n", "\r\n", "\r"), each("\n", "\r\n", "\r"))
+  expect read("x + 1{first}x - 1{second}{second}Ana: y{first}") == [
+    Answer { line_number: 1, name: "", text: "x + 1" },
+    Answer { line_number: 2, name: "", text: "x - 1" },
+    Answer { line_number: 4, name: "Ana", text: "y" },
+  ]
+}
+
+test "a name ends at the first colon or tab" {
+  expect read(each("Ana : x\t+ y:2", "Ana\tx\t+ y:2"))
+    == [Answer { line_number: 1, name: "Ana", text: "x\t+ y:2" }]
 }
