@@ -1,5 +1,6 @@
 // Splits a typed formula into numbers, letters and symbols.
 import ./problem { Problem }
+import ./spelling { Word }
 
 // The letters are numbered a to z, then A to Z, and then pi. Pi isn't the root of any polynomial
 // with whole coefficients, so treating it as one more letter is exact.
@@ -37,9 +38,26 @@ const function_names = [
   "sin", "sqrt", "tan",
 ]
 
+pub spec fn Token.word(self, text: [u8]) -> Word {
+  spelling.word(
+    @kind,
+    if @span.start <= @span.end <= text.size { text[@span.start..@span.end] } else { [] },
+  )
+}
+
 pub fn split(text: Str) -> List<Token> {
+  claim if spelling.words(text) is some(words) {
+    succeeds and result.map(token => token.word(text)) == words
+  }
+
   var tokens = List<Token>(), start: Size = 0
   while text.decode_char(start) is some((char, size)) {
+    invariant start <= text.size
+    invariant if spelling.words(text) is some(words) {
+      spelling.words(text.bytes[start..]) is some(rest)
+        and words == tokens.map(token => token.word(text)) + rest
+    }
+
     if is_space(char) {
       start += size
       continue
@@ -58,6 +76,11 @@ fn is_space(char: Char) -> Bool { char.is_space() or char is '\u{200b}' | '\u{fe
 
 // Returns the kind and the length of the token that `rest` begins with, given its first character.
 fn first_token(rest: Str, char: Char, size: Size) -> (Kind, Size) {
+  proved require rest.decode_char(0) == (char, size)
+  claim if spelling.first_word(rest, char, size) is some((kind, length)) {
+    succeeds and result.0 == kind and result.1 == length
+  }
+
   match char {
     '0'..='9' | '.' => (:number, number_length(rest))
     'a'..='z' | 'A'..='Z' => first_letter(rest)
@@ -85,6 +108,8 @@ pub table symbol(char: Char) -> Kind? {
 }
 
 fn number_length(rest: Str) -> Size {
+  claim if spelling.number_length(rest) is some(length) { succeeds and result == length }
+
   whole_end = rest.skip(0, digits)
   if rest.get(whole_end) != '.' { return whole_end }
   end = rest.skip(whole_end + 1, digits)
@@ -93,6 +118,10 @@ fn number_length(rest: Str) -> Size {
 }
 
 fn first_letter(rest: Str) -> (Kind, Size) {
+  claim if spelling.first_letter(rest) is some((kind, length)) {
+    succeeds and result.0 == kind and result.1 == length
+  }
+
   if rest.get(1) is some(second) and second.is_letter() {
     if function_names.any(name => starts_with_word(rest, name)) { fail Problem.function }
     if rest.starts_with("pi") or rest.starts_with("Pi") { return (:letter(pi), 2) }
@@ -107,14 +136,28 @@ fn starts_with_word(rest: [u8], word: [u8]) -> Bool {
 }
 
 fn first_superscript(rest: Str) -> (Kind, Size) {
+  spec is_unsigned =
+    rest.decode_char(0) is some((first, _)) and spelling.raised_digit(first) is not none
+  claim if is_unsigned and spelling.superscript(rest, 0, 0) is some((kind, end)) {
+    succeeds and result.0 == kind and result.1 == end
+  }
+
   unsigned = rest.trim_prefix("⁻")
+  prove if is_unsigned { unsigned == rest }
   var magnitude = 0, length: Size = 0
   for char in unsigned.chars {
+    invariant if is_unsigned and spelling.superscript(rest, 0, 0) is not none {
+      spelling.superscript(_rest, magnitude, length) == spelling.superscript(rest, 0, 0)
+    }
+
+    invariant length + _rest.size == unsigned.size
+
     digit = superscript_digit(char) else break
     magnitude = Int.of(i128(magnitude) * 10 + digit) else fail Problem.huge_exponent
     length += char.utf8_size()
   }
 
+  prove if is_unsigned { length > 0 }
   if length == 0 { fail Problem.unknown_symbol }
   sign_length = rest.size - unsigned.size
   (:superscript(if sign_length > 0 { -magnitude } else { magnitude }), sign_length + length)
@@ -122,4 +165,8 @@ fn first_superscript(rest: Str) -> (Kind, Size) {
 
 const superscript_digits = ['⁰', '¹', '²', '³', '⁴', '⁵', '⁶', '⁷', '⁸', '⁹']
 
-pub fn superscript_digit(char: Char) -> Int? { superscript_digits.find(char) }
+pub fn superscript_digit(char: Char) -> Int? {
+  claim result == spelling.raised_digit(char)
+
+  superscript_digits.find(char)
+}
