@@ -4,6 +4,8 @@ import ./formula { Step }
 import ./problem { Problem }
 
 pub fn whole_value(steps: [Step]) -> Int {
+  claim if steps is [:number(number)] { succeeds and result == number }
+
   var stack = List<Int>()
   for step in steps {
     value: Int? = match step {

@@ -1,7 +1,10 @@
 // Turns a typed formula into steps, by the shunting-yard algorithm.
+part proofs/parser
+
 import ./exponents
 import ./formula { Exponent, Formula, Part, SmallNumber, Step }
 import ./problem { Problem }
+import ./spelling { Word }
 import ./tokens { Bracket, Span, Token }
 
 table Operator | precedence: Int {
@@ -24,13 +27,30 @@ type Parser {
   pending: List<Pending> = [],
   needs_operand: Bool = true,
 }
+  // A number's first step begins its part, which is how an exponent's steps are found.
+  claim @formula.parts.size == @formula.steps.size
+  claim every i, step in @formula.steps {
+    if step is :number(_) { @formula.parts[i].first_step == i }
+  }
 
 pub fn parse(text: Str) -> Formula {
+  claim if spelling.words(text) is some(words) and steps_for(words) is some(steps) {
+    succeeds and result.steps == steps
+  }
+
   all_tokens = tokens.split(text)
   if all_tokens.is_empty() { fail Problem.blank }
 
   var parser = Parser { text }
-  for token in all_tokens {
+  spec start = parser.state()
+  spec typed = all_tokens.map(token => token.word(text))
+  for at, token in all_tokens {
+    invariant parser.text == text
+    invariant if after_words(start, typed) is not none {
+      after_words(start, typed[..at]) == parser.state()
+    }
+
+    proof prefix_is_read(start, typed, at + 1)
     if parser.needs_operand { parser.read_operand(token) } else { parser.read_operator(token) }
   }
 
@@ -41,6 +61,10 @@ pub fn parse(text: Str) -> Formula {
 }
 
 fn Parser.read_operand(edit self, token: Token) {
+  claim if after_operand(old @state(), token.word(@text)) is some(next) {
+    succeeds and @state() == next
+  }
+
   match token.kind {
     :number => @emit_number(token.span)
     :letter(letter) => @emit(:letter(letter), @part_from_here(token.span))
@@ -54,6 +78,11 @@ fn Parser.read_operand(edit self, token: Token) {
 }
 
 fn Parser.read_operator(edit self, token: Token) {
+  proved require not @needs_operand
+  claim if after_operator(old @state(), token.word(@text)) is some(next) {
+    succeeds and @state() == next
+  }
+
   at = token.span.start
   match token.kind {
     :plus => @begin(:add, at)
@@ -73,6 +102,8 @@ fn Parser.read_operator(edit self, token: Token) {
 }
 
 fn Parser.begin(edit self, operator: Operator, at: Size) {
+  claim if begun(old @state(), operator) is some(next) { succeeds and @state() == next }
+
   // Powers group from the right, and nothing binds more tightly.
   if operator != :power { @apply_pending(operator.precedence) }
   @pending.push(:operator(operator, at))
@@ -80,6 +111,8 @@ fn Parser.begin(edit self, operator: Operator, at: Size) {
 }
 
 fn Parser.close(edit self, bracket: Bracket, end: Size) {
+  claim if closed(old @state(), bracket) is some(next) { succeeds and @state() == next }
+
   @apply_pending(0)
   some(:bracket(opened, start)) = @pending.pop() else fail Problem.unmatched
   if opened != bracket { fail Problem.unmatched }
@@ -88,13 +121,23 @@ fn Parser.close(edit self, bracket: Bracket, end: Size) {
 
 // Applies the operators since the last open bracket that bind at least as tightly as `precedence`.
 fn Parser.apply_pending(edit self, precedence: Int) {
+  claim if flushed(old @state(), precedence) is some(next) { succeeds and @state() == next }
+
   while @pending.last() is some(:operator(operator, at)) and operator.precedence >= precedence {
+    invariant if flushed(old @state(), precedence) is some(next) {
+      flushed(@state(), precedence) == next
+    }
+
     _ = @pending.pop()
     @apply(operator, at)
   }
 }
 
 fn Parser.apply(edit self, operator: Operator, at: Size) {
+  claim if applied(old @formula.steps, operator) is some(steps) {
+    succeeds and @formula.steps == steps
+  }
+
   right = @formula.parts[@last_step()]
   match operator {
     :add => @emit_binary(:add)
@@ -113,9 +156,13 @@ fn Parser.apply(edit self, operator: Operator, at: Size) {
 }
 
 fn Parser.emit_number(edit self, span: Span) {
+  claim @formula.steps == old @formula.steps + number_steps(span.of(@text))
+
   part = @part_from_here(span)
   @emit(:number(0), part)
-  for byte in span.of(@text).bytes {
+  for at, byte in span.of(@text).bytes {
+    invariant @formula.steps == old @formula.steps + digit_steps(span.of(@text).bytes[..at])
+
     digit = byte.to_digit(10) else continue  // This skips the decimal point.
     last = @last_step()
     if @formula.steps[last] is :number(n) and SmallNumber.of(i128(n) * 10 + digit) is some(longer) {
@@ -135,11 +182,15 @@ fn Parser.emit_power(edit self, exponent: Int, end: Size) {
 }
 
 fn Parser.emit_binary(edit self, step: Step) {
+  proved require step is not :number(_)
+
   left = @formula.parts[@formula.left_operand(@formula.steps.size)]
   @emit(step, extended(left, @formula.parts[@last_step()].span.end))
 }
 
 fn Parser.emit(edit self, step: Step, part: Part) {
+  proved require if step is :number(_) { part.first_step == @formula.steps.size }
+
   @formula.steps.push(step)
   @formula.parts.push(part)
 }
