@@ -1,8 +1,9 @@
 // Turns a typed formula into steps, by the shunting-yard algorithm.
-part proofs/parser
+part proofs/parser, proofs/grammar
 
 import ./exponents
 import ./formula { Exponent, Formula, Part, SmallNumber, Step }
+import ./polynomial { Join, Polynomial }
 import ./problem { Problem }
 import ./spelling { Word }
 import ./tokens { Bracket, Span, Token }
