@@ -89,3 +89,8 @@ pub proof fn of_reduced_sums(a: Int, b: Int, c: Int, d: Int, m: Int) {
   require congruent(a, b, m), congruent(c, d, m)
   claim congruent((a + c) % m, b + d, m)
 }
+
+pub proof fn small_is_not_zero(a: Int, m: Int) {
+  require 0 < a.abs() < m
+  claim not congruent(a, 0, m)
+}

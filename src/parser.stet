@@ -1,6 +1,8 @@
 // Turns a typed formula into steps, by the shunting-yard algorithm.
-part proofs/parser, proofs/grammar
+part proofs/parser, proofs/grammar, proofs/meaning
 
+import ./congruence
+import ./exact { Letters, Ratio }
 import ./exponents
 import ./formula { Exponent, Formula, Part, SmallNumber, Step }
 import ./polynomial { Join, Polynomial }

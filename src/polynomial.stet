@@ -71,7 +71,8 @@ pub spec fn join_tightness(join: Join) -> Int {
 // divisors.
 pub spec fn Polynomial.is_well_formed(self) -> Bool {
   match self {
-    :number(_) | :letter(_) => true
+    :number(digits) => digits.size <= Size.largest()
+    :letter(_) => true
     :bracketed(_, a) => a.is_well_formed()
     :signed(_, a) => a.is_well_formed() and a.tightness() >= 3
     :superscript(a, _) => a.is_well_formed() and a.tightness() == 5
