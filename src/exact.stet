@@ -23,6 +23,15 @@ pub spec fn divides_by_zero(steps: [Step], letters: Letters, m: Int) -> Bool {
   divides_by_zero(before, letters, m) or has_zero_divisor(last, stack(before, letters), m)
 }
 
+// Every test point's modulus is above this limit.
+pub spec fn never_divides_by_zero(steps: [Step]) -> Bool {
+  every letters: Letters {
+    every m: Int {
+      if m >= formula.small_number_limit { not divides_by_zero(steps, letters, m) }
+    }
+  }
+}
+
 pub spec fn has_zero_divisor(step: Step, before: [Ratio], m: Int) -> Bool {
   (step is :divide or (step is :power(n) and n < 0)) and congruent(operand(before, 0).top, 0, m)
 }

@@ -2,6 +2,7 @@
 import ./formula { Formula }
 import ./mistakes { Mistake }
 import ./parser
+import ./polynomial { Polynomial }
 import ./problem { Problem }
 import ./sampling { Key, Sample }
 
@@ -13,6 +14,10 @@ pub type Verdict = correct | mistake(Mistake)
 pub data Landmarks { keys: List<Key> = [], verdicts: List<Verdict> = [] }
 
 pub fn read(text: Str) -> Model {
+  claim every p: Polynomial {
+    if p.is_typed_as(text) { succeeds and p.is_computed_by(result.formula.steps) }
+  }
+
   formula = parser.parse(text)
   if not sampling.has_any_value(formula.steps) { fail Problem.divides_by_zero }
   Model { text, formula }

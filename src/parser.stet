@@ -37,8 +37,18 @@ type Parser {
   }
 
 pub fn parse(text: Str) -> Formula {
-  claim if spelling.words(text) is some(words) and steps_for(words) is some(steps) {
-    succeeds and result.steps == steps
+  // A well-formed polynomial is never refused, and its steps have its value.
+  claim every p: Polynomial {
+    if p.is_typed_as(text) { succeeds and p.is_computed_by(result.steps) }
+  }
+
+  prove every p: Polynomial {
+    if p.is_well_formed() {
+      steps_for(p.words()) == steps_of(p) and p.is_computed_by(steps_of(p))
+    }
+  } by {
+    reads_polynomial(p)
+    steps_compute_it(p)
   }
 
   all_tokens = tokens.split(text)

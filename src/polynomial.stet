@@ -1,7 +1,7 @@
 // What a well-formed polynomial is, and what it's worth, as a textbook would say. This is for
 // claims, and never runs. It uses neither the parser nor the evaluator.
 import ./exact { Letters, Ratio }
-import ./formula { small_number_limit }
+import ./formula { Step, small_number_limit }
 import ./spelling { Word }
 import ./tokens { Bracket, Kind, Letter }
 
@@ -21,8 +21,17 @@ pub spec fn Polynomial.is_typed_as(self, text: [u8]) -> Bool {
   @is_well_formed() and spelling.words(text) == @words()
 }
 
+pub spec fn is_polynomial(text: [u8]) -> Bool {
+  any p: Polynomial { p.is_typed_as(text) }
+}
+
 pub spec fn are_equal(a: Polynomial, b: Polynomial) -> Bool {
   every letters: Letters { exact.is_same(a.value(letters), b.value(letters)) }
+}
+
+pub spec fn Polynomial.is_computed_by(self, steps: [Step]) -> Bool {
+  exact.never_divides_by_zero(steps)
+    and every letters: Letters { exact.value(steps, letters) == @value(letters) }
 }
 
 pub spec fn Polynomial.words(self) -> [Word] {

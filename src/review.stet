@@ -4,6 +4,7 @@ import ./exact
 import ./grouping { Group }
 import ./model { Landmarks, Model, Verdict }
 import ./parser
+import ./polynomial { Polynomial }
 import ./problem { Problem }
 import ./sampling { ChanceZero, Key, Sample }
 import ./sheet { Answer }
@@ -22,6 +23,12 @@ pub fn Review.verdict(self, group: Group) -> Verdict? { @landmarks.verdicts[try 
 
 pub spec fn has_key(text: Str, key: Key, sample: Sample) -> Bool {
   parser.parse(text) returns formula and sample.is_key(key, formula.steps)
+}
+
+pub spec fn has_own_value(text: Str, key: Key, sample: Sample) -> Bool {
+  every p: Polynomial {
+    if p.is_typed_as(text) { sample.is_value(key, p) }
+  }
 }
 
 pub spec fn is_unreadable(text: Str) -> Bool {
@@ -51,6 +58,19 @@ pub fn review(answers: [Answer], model: Model?, seed: Int) -> Review {
     entry.position < answers.size and is_unreadable(answers[entry.position].text)
   }
 
+  // A well-formed polynomial is always in a group, which has the values that a textbook gives it.
+  claim every group in result.groups {
+    every member in group.members {
+      member < answers.size and has_own_value(answers[member].text, group.key, result.sample)
+    }
+  }
+
+  claim every position, answer in answers {
+    if polynomial.is_polynomial(answer.text) {
+      any group in result.groups { group.members.has(position) }
+    }
+  }
+
   // The group with the model's values is marked correct, and no other is.
   claim if model is some(given) {
     result.landmarks.keys.size > 0
@@ -70,6 +90,68 @@ pub fn review(answers: [Answer], model: Model?, seed: Int) -> Review {
   // nearly every point.
   loop {
     return review_at(answers, model, Sample.draw(edit rng)) catch ChanceZero(_) { continue }
+  }
+}
+
+// This is the first rule of SPEC.md. It's about the text as it was typed, and doesn't rely on the
+// parser to say what that means.
+pub proof fn equal_polynomials_share_a_group(
+  answers: [Answer],
+  model: Model?,
+  seed: Int,
+  a: Size,
+  p: Polynomial,
+  b: Size,
+  q: Polynomial,
+) {
+  require a < answers.size, p.is_typed_as(answers[a].text)
+  require b < answers.size, q.is_typed_as(answers[b].text)
+  require polynomial.are_equal(p, q)
+
+  claim if review(answers, model, seed) returns found {
+    any group in found.groups { group.members.has(a) and group.members.has(b) }
+  }
+
+  if review(answers, model, seed) returns found {
+    prove polynomial.is_polynomial(answers[a].text) and polynomial.is_polynomial(answers[b].text)
+    some(i) = found.groups.find_where(group => group.members.has(a)) else return
+    some(j) = found.groups.find_where(group => group.members.has(b)) else return
+    sampling.equal_polynomials_share_a_key(
+      found.sample,
+      p,
+      found.groups[i].key,
+      q,
+      found.groups[j].key,
+    )
+    prove i == j
+  }
+}
+
+pub proof fn a_right_polynomial_is_marked_correct(
+  answers: [Answer],
+  model_text: Str,
+  wanted: Polynomial,
+  seed: Int,
+  a: Size,
+  p: Polynomial,
+) {
+  require wanted.is_typed_as(model_text), a < answers.size, p.is_typed_as(answers[a].text)
+  require polynomial.are_equal(p, wanted)
+
+  claim if model.read(model_text) returns given and review(answers, given, seed) returns found {
+    any group in found.groups { group.members.has(a) and found.verdict(group) == :correct }
+  }
+
+  if model.read(model_text) returns given and review(answers, given, seed) returns found {
+    prove polynomial.is_polynomial(answers[a].text)
+    some(i) = found.groups.find_where(group => group.members.has(a)) else return
+    sampling.equal_polynomials_share_a_key(
+      found.sample,
+      p,
+      found.groups[i].key,
+      wanted,
+      found.landmarks.keys[0],
+    )
   }
 }
 
@@ -130,11 +212,17 @@ fn review_at(answers: [Answer], model: Model?, sample: Sample) -> Review {
   for position, answer in answers {
     invariant keys.size == position
     invariant every i, found in keys {
-      if found is some(key) { has_key(answers[i].text, key, sample) }
+      if found is some(key) {
+        has_key(answers[i].text, key, sample) and has_own_value(answers[i].text, key, sample)
+      }
     }
 
     invariant every i in 0..answers.size {
       unreadable.count(entry => entry.position == i) == Int(i < position and keys[i] is none)
+    }
+
+    invariant every i, found in keys {
+      if polynomial.is_polynomial(answers[i].text) { found is not none }
     }
 
     key: Key? = key_of(answer.text, sample) catch Problem(problem) {
@@ -150,8 +238,12 @@ fn review_at(answers: [Answer], model: Model?, sample: Sample) -> Review {
 }
 
 fn key_of(text: Str, sample: Sample) -> Key {
-  claim if succeeds { has_key(text, result, sample) }
+  claim if succeeds {
+    has_key(text, result, sample) and has_own_value(text, result, sample)
+  }
+
   claim if fails Problem(_) { is_unreadable(text) }
+  claim if polynomial.is_polynomial(text) { succeeds }
 
   sample.key(parser.parse(text).steps) else fail Problem.divides_by_zero
 }

@@ -5,6 +5,7 @@ import ./evaluation { Point }
 import ./exact
 import ./formula { SmallNumber, Step }
 import ./modular { Residue }
+import ./polynomial { Polynomial }
 import ./primes
 import ./tokens { letter_count }
 
@@ -58,6 +59,34 @@ pub proof fn equal_formulas_share_a_key(
   }
 }
 
+// Says the same of a polynomial as it was written.
+pub spec fn Sample.is_value(self, key: Key, p: Polynomial) -> Bool {
+  every i, point in @points {
+    exact.reduces_to(p.value(point.letters), key[i], point.prime.value())
+  }
+}
+
+pub proof fn equal_polynomials_share_a_key(
+  sample: Sample,
+  p: Polynomial,
+  p_key: Key,
+  q: Polynomial,
+  q_key: Key,
+) {
+  require polynomial.are_equal(p, q), sample.is_value(p_key, p), sample.is_value(q_key, q)
+  claim p_key == q_key
+
+  prove every i, point in sample.points { p_key[i] == q_key[i] } by {
+    exact.same_ratios_reduce_alike(
+      p.value(point.letters),
+      q.value(point.letters),
+      p_key[i],
+      q_key[i],
+      point.prime.value(),
+    )
+  }
+}
+
 // Returns none for a formula that always divides by zero, such as `1/(x - x)`.
 pub fn Sample.key(self, steps: [Step]) -> Key? {
   claim if succeeds and result is some(key) { @is_key(key, steps) }
@@ -80,6 +109,8 @@ pub fn Sample.key(self, steps: [Step]) -> Key? {
 // This tries points that are seeded by the formula itself. So even someone who knows the class's
 // seed can't write a divisor that's zero at these points and nowhere else.
 pub fn has_any_value(steps: [Step]) -> Bool {
+  claim if exact.never_divides_by_zero(steps) { result }
+
   digest = sha256.sha256("{steps}")
   var rng = random.new(digest.load_le64(0))
   Sample.draw(edit rng).points.any(point => evaluation.value_at(steps, point) is not none)

@@ -1,14 +1,14 @@
 // Shows that the parser's moves turn every well-formed polynomial into its own steps.
 part of parser
 
-pub proof fn reads_polynomial(p: Polynomial) {
+proof fn reads_polynomial(p: Polynomial) {
   require p.is_well_formed()
   claim steps_for(p.words()) == steps_of(p)
 
   reads_operand(State { steps: [], waiting: [], needs_operand: true }, p, 0)
 }
 
-pub spec fn steps_of(p: Polynomial) -> [Step] {
+spec fn steps_of(p: Polynomial) -> [Step] {
   match p {
     :number(digits) => number_steps(digits)
     :letter(letter) => [Step.letter(letter)]

@@ -1,12 +1,21 @@
 // Shows that a polynomial's steps have its value, and never divide by zero.
 part of parser
 
-pub proof fn steps_have_its_value(p: Polynomial, letters: Letters, m: Int) {
-  require p.is_well_formed(), m >= formula.small_number_limit
-  claim exact.value(steps_of(p), letters) == p.value(letters)
-  claim not exact.divides_by_zero(steps_of(p), letters, m)
+proof fn steps_compute_it(p: Polynomial) {
+  require p.is_well_formed()
+  claim p.is_computed_by(steps_of(p))
 
-  pushes_its_value([], p, letters, m)
+  prove every letters: Letters { exact.value(steps_of(p), letters) == p.value(letters) } by {
+    pushes_its_value([], p, letters, formula.small_number_limit)
+  }
+
+  prove every letters: Letters {
+    every m: Int {
+      if m >= formula.small_number_limit { not exact.divides_by_zero(steps_of(p), letters, m) }
+    }
+  } by {
+    pushes_its_value([], p, letters, m)
+  }
 }
 
 // Says whether running `steps` after `before` pushes one value, and meets no divisor that's zero.

@@ -21,7 +21,7 @@ spec fn Parser.state(self) -> State {
   }
 }
 
-pub spec fn steps_for(words: [Word]) -> [Step]? {
+spec fn steps_for(words: [Word]) -> [Step]? {
   read = try after_words(State { steps: [], waiting: [], needs_operand: true }, words)
   done = try flushed(read, 0)
   if read.needs_operand or not done.waiting.is_empty() { none } else { done.steps }
