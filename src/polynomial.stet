@@ -1,5 +1,7 @@
 // What a well-formed polynomial is, and what it's worth, as a textbook would say. This is for
 // claims, and never runs. It uses neither the parser nor the evaluator.
+part proofs/examples
+
 import ./exact { Letters, Ratio }
 import ./formula { Step, small_number_limit }
 import ./spelling { Word }
