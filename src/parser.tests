@@ -49,6 +49,23 @@ test "an exponent has to be a whole number that fits" {
   expect postfix("x^9223372036854775807") == "x ^9223372036854775807"
 }
 
+test "an exponent never wraps around, at any step" {
+  (largest, smallest) = ("9223372036854775807", "(-9223372036854775807 - 1)")
+  exponent = each(
+    "{largest} + {largest}",
+    "-{largest} - {largest}",
+    "4294967296 * 4294967296",
+    "2^64 - 1",
+    "18446744073709551618",
+    "-{smallest} + 1",
+    "{smallest}/-1",
+  )
+
+  expect parse("x^({exponent})") fails :huge_exponent
+}
+
+expect parse("x^0.0000000000000000001") fails :bad_exponent
+
 table Piece | text: Str {
   letter    | "x"
   number    | "2"

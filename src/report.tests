@@ -42,6 +42,15 @@ test "if a flipped sign and another mistake give one answer, the sign is blamed"
   expect report_for("y - x", :as_typed, "y + 2x - 2x + x").contains("flipped the sign of x.\n")
 }
 
+test "a mistake that always divides by zero doesn't hide the ones after it" {
+  expect report_for("2x", :as_typed, "1/(x + x)").contains("inverted the fraction 1/(x + x).\n")
+}
+
+test "a tab in an answer is shown as a space, and a line of no-break spaces is blank" {
+  expect report_for("\u{a0}\u{a0}\nAna: x\t+ 1", :as_typed)
+    == "1 answer: 1 group.\n\nGroup 1: 1 answer.\nx + 1\nFrom Ana.\n"
+}
+
 table problem_case(problem: Problem) -> (Str, Str) {
   :blank            => ("", "it is blank")
   :unknown_symbol   => ("x!", "it has an unknown symbol")

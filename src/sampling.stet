@@ -106,12 +106,16 @@ pub fn Sample.key(self, steps: [Step]) -> Key? {
   key
 }
 
-// This tries points that are seeded by the formula itself. So even someone who knows the class's
-// seed can't write a divisor that's zero at these points and nowhere else.
 pub fn has_any_value(steps: [Step]) -> Bool {
   claim if exact.never_divides_by_zero(steps) { result }
 
+  own_sample(steps).points.any(point => evaluation.value_at(steps, point) is not none)
+}
+
+// These points are seeded by the formula itself. So even someone who knows the class's seed can't
+// write a divisor that's zero at these points and nowhere else.
+fn own_sample(steps: [Step]) -> Sample {
   digest = sha256.sha256("{steps}")
   var rng = random.new(digest.load_le64(0))
-  Sample.draw(edit rng).points.any(point => evaluation.value_at(steps, point) is not none)
+  Sample.draw(edit rng)
 }

@@ -89,3 +89,12 @@ test "so does one that's zero at all of them" {
   factors = sample.points.map(point => "(a - {point.letters[0]})").join("")
   expect sample.key_of("1/({factors})") fails ChanceZero {}
 }
+
+test "a divisor can't be aimed at the points that check it, since writing it moves them" {
+  var text = "1/a"
+  for _ in 0..3 {
+    points = own_sample(parser.parse(text).steps).points
+    text = "1/({points.map(point => "(a - {point.letters[0]})").join("")})"
+    expect has_any_value(parser.parse(text).steps)
+  }
+}
