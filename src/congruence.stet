@@ -46,7 +46,6 @@ pub proof fn of_products(a: Int, b: Int, c: Int, d: Int, m: Int) {
   require congruent(a, b, m), congruent(c, d, m)
   claim congruent(a * c, b * d, m)
 
-  scaled(c, d, b, m)
   transitive(a * c, b * c, b * d, m)
 }
 

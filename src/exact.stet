@@ -101,5 +101,7 @@ proof fn same_inverses(a: Ratio, b: Ratio, i: Int, j: Int, x: Int, y: Int, m: In
   common = a.top * b.bottom * (i * j)
   congruence.of_products(a.top * i, x, b.bottom * j, 1, m)
   congruence.of_products(b.top * j, y, a.bottom * i, 1, m)
+
+  // So they are congruent to each other, and both are below the modulus.
   prove congruent(common, x, m) and congruent(common, y, m)
 }

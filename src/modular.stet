@@ -70,10 +70,11 @@ pub fn Modulus.inverse(self, a: Residue) -> Residue? {
   claim if result is some(inverse) { congruent(a * inverse, 1, @value()) }
 
   var remainder = @value(), coefficient = 0, next_remainder: Int = a, next_coefficient = 1
-  proof congruence.reflexive(a, @value())
   while next_remainder != 0 {
     // Each remainder is congruent to `a` times its coefficient.
     invariant congruent(a * coefficient, remainder, @value())
+
+    // So is the next one.
     invariant congruent(a * next_coefficient, next_remainder, @value())
 
     quotient = remainder / next_remainder
@@ -98,9 +99,5 @@ pub fn Modulus.inverse(self, a: Residue) -> Residue? {
 
   if remainder != 1 { return none }
   inverse = coefficient.floor_mod(@value())
-  prove congruent(a * inverse, 1, @value()) by {
-    congruence.by_multiple(coefficient, inverse, @value(), coefficient.floor_div(@value()))
-  }
-
   inverse
 }

@@ -211,6 +211,8 @@ fn review_at(answers: [Answer], model: Model?, sample: Sample) -> Review {
   var keys = List<Key?>(), unreadable = List<Unreadable>()
   for position, answer in answers {
     invariant keys.size == position
+
+    // Every key so far was worked out at this one sample.
     invariant every i, found in keys {
       if found is some(key) {
         has_key(answers[i].text, key, sample) and has_own_value(answers[i].text, key, sample)

@@ -21,7 +21,6 @@ proof fn negated_matches(prime: Modulus, a: Fraction, x: Ratio) {
   claim matches(prime, negated(prime, a), Ratio { top: -x.top, bottom: x.bottom })
 
   congruence.scaled(a.top, x.top, -1, prime.value())
-  congruence.transitive(prime.negate(a.top), -a.top, -x.top, prime.value())
 }
 
 proof fn sum_matches(prime: Modulus, a: Fraction, x: Ratio, b: Fraction, y: Ratio) {
@@ -119,7 +118,6 @@ proof fn outcome_matches(step: Step, operands: [Fraction], point: Point, x: Rati
     :power(exponent) => power_matches(prime, operands[0], y, exponent)
     :add => sum_matches(prime, operands[0], x, operands[1], y)
     :subtract => {
-      negated_matches(prime, operands[1], y)
       sum_matches(prime, operands[0], x, negated(prime, operands[1]), Ratio {
         top: -y.top,
         bottom: y.bottom,
