@@ -7,6 +7,8 @@
   side would put `x = 3` and `y = 3` in one group.
 - Is `1/2x` half of x? It's taken to be, as on most calculators.
 - Are `x` and `X` the same letter? They're kept apart, since a formula may use both `r` and `R`.
+- Is `ln` the polynomial l times n? It's taken for a function and left unreadable, though `nl` and
+  `l*n` are grouped. Likewise `pi` isn't in the group of `ip`. These are exceptions to rule 1.
 
 ## Rules that must always hold
 1. Polynomial answers that are algebraically equal land in the same group.
@@ -26,11 +28,12 @@
 - Unreadable answers that were typed exactly alike are listed together, the commonest first.
 - In an unreadable answer, punctuation, superscripts and the shapes of brackets are spoken. Its words,
   capitals and rarer symbols are left to the screen reader.
-- Letters side by side are multiplied, so `no idea` is a product and `f(x)` is f times x. But `pi` is
-  pi, and these names make an answer unreadable, in either case: abs, cbrt, ceil, cos, cot, csc, exp,
-  floor, ln, log, mod, root, sec, sin, sqrt and tan.
+- Letters side by side are multiplied, so `no idea` is a product and `f(x)` is f times x. But `pi` and
+  `Pi` are pi, and these names make an answer unreadable, in either case: abs, cbrt, ceil, cos, cot,
+  csc, exp, floor, ln, log, mod, root, sec, sin, sqrt and tan.
 - A number straight after a value, as in `x2` or `1 1/2`, is unreadable, since its meaning is unclear.
 - `-x^2` is the negative of a square, `x^2^3` is `x^8`, and anything to the power 0 is 1, even 0.
+- In speech, "then" raises the power that was just spoken, so `x²^3` is "x squared then cubed".
 - An exponent may be arithmetic, if every step of it is a whole number that fits in 64 bits.
 - Decimals are exact, so `0.333` isn't `1/3`.
 - Fractions that agree wherever both have a value share a group, as `x/x` and `1` do.

@@ -60,8 +60,23 @@ with the square of the model's length, and a model with 5,000 terms took 3.5 s.
 
 ## What's proved
 
-These hold for any run that finishes. They start from the formula that the parser gives, and end
-before the report is worded.
+These hold for any run that finishes. They start once the lines have been split into names and
+answers, and end before the report is worded.
+
+For polynomials, the proofs start from the text that was typed:
+
+- A well-formed polynomial is always put in a group, and is never called unreadable.
+- Polynomials that are algebraically equal are in the same group.
+- A polynomial's group has the value that a textbook gives it, modulo the prime, at each test point.
+- A polynomial is accepted as the model, and one that equals it is marked as matching.
+
+"Well-formed" is defined apart from the parser, in src/spelling.stet and src/polynomial.stet. It
+allows every spelling above, with two limits. An exponent is a plain whole number of up to 18 digits,
+in brackets or not, on a number, a letter or a bracket. A divisor is a constant that isn't zero, with
+a numerator of up to 18 digits. So `(x + 1)²/2` is covered, and `x^(1 + 1)` and `x^2^3` aren't. Nor
+are letters that spell a function, such as `ln`.
+
+For all answers, the proofs start from the formula that the parser gives:
 
 - Readable answers that are algebraically equal are in the same group.
 - Every answer appears once, in a group or among the unreadable ones.
@@ -75,11 +90,21 @@ before the report is worded.
 
 ## What's only tested
 
-- Reading the lines and parsing each formula, which is compared with exact fractions on generated
-  formulas.
+- Splitting the input into lines, names and answers, and that the options take effect.
+- Parsing what isn't such a polynomial, which is compared with exact fractions on generated formulas.
+  That covers other divisors and negative powers. Arithmetic in an exponent has examples.
+- That the parser refuses what it should, which is tried on every function name and every character.
+- That different answers are kept apart. The odds above aren't proved. Tests check what they rest on:
+  four points with their own primes, and a separate value of up to 18 digits for each letter and pi.
 - The check for a divisor that's always zero. It tries four more points, seeded by the formula
   itself, so like the grouping it has a tiny chance of being wrong.
 - That the moduli are prime, that new points are soon found, and that nothing crashes.
 - Which mistakes are filed, and how they're described.
-- The report: that it names every student once, and that a spoken formula, written down again, is
-  the one that was typed. It hasn't been tried with a real screen reader.
+- The report, which is compared with a plain version on generated classes.
+- Speech: that a spoken formula, written down again, is the one that was typed, and that an
+  unreadable answer's punctuation is named. It hasn't been tried with a real screen reader.
+
+## What's checked at run time
+
+The program stops, and prints no report, if an index is out of range, a count overflows, an operator
+lacks its operands, or a divisor that isn't zero has no inverse. No test has made that happen.
