@@ -118,3 +118,8 @@ test "an answer is called correct just when it equals the model" (wanted: Tree, 
     expect (found.verdict(group) == :correct) == (group.members.has(1) or ratio.equals(exact))
   }
 }
+
+test "a subtraction in a raised exponent isn't taken for a power of a power" {
+  found = review_against("3/x³", "3x³⁻¹")
+  expect found.unreadable == [Unreadable { position: 0, problem: :bad_exponent }]
+}
