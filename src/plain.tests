@@ -132,20 +132,26 @@ fn Tree.typed_at(self, needed: Int) -> Text {
   if tightness < needed { "({@typed()})" } else { @typed() }
 }
 
-// Writes a whole number as a superscript.
-pub fn raised(number: Str) -> Text { number.bytes.map(byte => "{raised_char(byte)}").join("") }
+// Writes an exponent in superscripts. Spaces stay as they are.
+pub fn raised(exponent: Str) -> Text {
+  exponent.char_list().map(char => "{raised_char(char)}").join("")
+}
 
 // Unicode has the superscripts 1 to 3 in Latin-1, and the others in order from U+2070.
-fn raised_char(byte: u8) -> Char {
-  code: u32 = match byte {
-    '-' => 0x207b
+fn raised_char(char: Char) -> Char {
+  code = match char {
     '1' => 0xb9
     '2' => 0xb2
     '3' => 0xb3
-    else => 0x2070 + u32(byte - '0')
+    '0' | '4'..='9' => 0x2070 + Int(char) - '0'
+    '+' => 0x207a
+    '-' => 0x207b
+    '(' => 0x207d
+    ')' => 0x207e
+    else => Int(char)
   }
 
-  Char.of(code) else panic("a superscript is a character")
+  Char.of(u32(code)) else panic("a superscript is a character")
 }
 
 // Says whether every operator has its operands, and exactly one value is left at the end.

@@ -123,3 +123,21 @@ test "a subtraction in a raised exponent isn't taken for a power of a power" {
   found = review_against("3/x³", "3x³⁻¹")
   expect found.unreadable == [Unreadable { position: 0, problem: :bad_exponent }]
 }
+
+const exponent_pieces = ["1", "2", "0", "-", "+", " ", "\u{200b}", "(", ")", ""]
+
+// Returns whether the answer is unreadable, or else is grouped with the same power after a caret.
+fn is_never_misread(exponent: Str) -> Bool {
+  found = review_of(["x{plain.raised(exponent)}", "x^({exponent})"])
+  found.unreadable.any(entry => entry.position == 0) or found.members() == [[0, 1]]
+}
+
+test "a raised exponent means what it would after a caret, or else it's unreadable" {
+  var exponents: List<Text> = [exponent_pieces[each(0..exponent_pieces.size)]]
+  for _ in 0..3 {
+    exponents = exponents.flat_map(start => exponent_pieces.map(piece => "{start}{piece}"))
+  }
+
+  exponents.retain(exponent => exponent.bytes.any(byte => byte.is_digit()))
+  expect exponents.filter(exponent => not is_never_misread(exponent)) == []
+}
