@@ -44,15 +44,19 @@ pub fn parse(text: Str) -> Formula {
 
   prove every p: Polynomial {
     if p.is_well_formed() {
-      steps_for(p.words()) == steps_of(p) and p.is_computed_by(steps_of(p))
+      steps_for(p.words()) == steps_of(p)
+        and p.is_computed_by(steps_of(p))
+        and has_lone_superscripts(p.words())
     }
   } by {
     reads_polynomial(p)
     steps_compute_it(p)
+    superscripts_stand_alone(p)
   }
 
   all_tokens = tokens.split(text)
   if all_tokens.is_empty() { fail Problem.blank }
+  if has_superscripts_in_a_row(all_tokens) { fail Problem.bad_exponent }
 
   var parser = Parser { text }
   spec start = parser.state()
@@ -71,6 +75,15 @@ pub fn parse(text: Str) -> Formula {
   parser.apply_pending(0)
   if not parser.pending.is_empty() { fail Problem.unmatched }
   parser.formula
+}
+
+// The `⁵` and `⁻²` in `x⁵⁻²` are parts of one exponent, and not a power of a power.
+fn has_superscripts_in_a_row(all: [Token]) -> Bool {
+  for at in 1..all.size {
+    if all[at - 1].kind is :superscript(_) and all[at].kind is :superscript(_) { return true }
+  }
+
+  false
 }
 
 fn Parser.read_operand(edit self, token: Token) {

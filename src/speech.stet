@@ -24,7 +24,7 @@ pub fn formula(text: Str) -> Text {
 // Returns the word to say between two tokens that were typed with no operator between them.
 fn joining_word(before: [Token], next: Kind) -> Str? {
   previous = (try before.last()).kind
-  if previous is :superscript(_) and next is :caret | :superscript(_) { return "then" }
+  if previous is :superscript(_) and next is :caret { return "then" }
   if not ends_operand(previous) or next is not :letter(_) | :open(_) { return none }
 
   // "2 x" is clear enough, but "1 divided by 2 x" would sound as if x were in the divisor.

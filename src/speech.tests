@@ -50,8 +50,10 @@ test "no punctuation on a keyboard is left for the screen reader to skip, or sou
 }
 
 // What a listener would write down. "Squared" and "cubed" are complete, as superscripts are, but
-// what follows "to the power" may have a power of its own.
+// what follows "to the power" may have a power of its own. Two superscripts can't be in a row.
 const dictation = [
+  ("then squared", "then ^2"),
+  ("then cubed", "then ^3"),
   ("open bracket", "("),
   ("close bracket", ")"),
   ("plus", "+"),

@@ -162,3 +162,25 @@ proof fn small_number_is_one_step(digits: [u8]) {
 
   claim if n < formula.small_number_limit { digit_steps(digits) == [Step.number(n)] }
 }
+
+spec fn is_raised(word: Word) -> Bool { word is :symbol(:superscript(_)) }
+
+spec fn has_lone_superscripts(words: [Word]) -> Bool {
+  every at in 1..words.size { not (is_raised(words[at - 1]) and is_raised(words[at])) }
+}
+
+// A superscript follows a number, a letter or a bracket, so refusing two in a row loses nothing.
+proof fn superscripts_stand_alone(p: Polynomial) {
+  require p.is_well_formed()
+  claim has_lone_superscripts(p.words()) and not is_raised(p.words()[0])
+  claim if p.tightness() == 5 { not is_raised(p.words()[p.words().size - 1]) }
+
+  match p {
+    :number(_) | :letter(_) => {}
+    :bracketed(_, a) | :signed(_, a) | :superscript(a, _) => superscripts_stand_alone(a)
+    :joined(a, _, b) => {
+      superscripts_stand_alone(a)
+      superscripts_stand_alone(b)
+    }
+  }
+}
