@@ -51,6 +51,12 @@ test "a tab in an answer is shown as a space, and a line of no-break spaces is b
     == "1 answer: 1 group.\n\nGroup 1: 1 answer.\nx + 1\nFrom Ana.\n"
 }
 
+test "answers on either side of a word processor's line break aren't multiplied together" {
+  line_break = each("\u{b}", "\u{2028}")
+  expect report_for("x + 1{line_break}x - 1", :as_typed, "2x - 1")
+    .starts_with("2 answers: 2 groups.\nModel: 2x - 1\nMatched by 0 answers.\n")
+}
+
 table problem_case(problem: Problem) -> (Str, Str) {
   :blank            => ("", "it is blank")
   :unknown_symbol   => ("x!", "it has an unknown symbol")
