@@ -1,0 +1,50 @@
+import ./tokens
+
+// This asks Unicode which characters are spaces, and doesn't use the program's list of breaks.
+fn is_space_within_a_line(char: Char) -> Bool {
+  char == '\t' or unicode.category(char) is :space_separator | :format
+}
+
+test "whatever the formulas would skip, other than a space within a line, keeps answers apart" {
+  var joiners = List<Int>()
+  for code in 0..=0x10ffff {
+    char = Char.of(u32(code)) else continue
+    found = tokens.split("{char}") catch _ { continue }
+    if not found.is_empty() { continue }
+    texts = read("Ana: x + 1{char}x - 1").map(answer => copy answer.text)
+    if is_space_within_a_line(char) {
+      expect texts == ["x + 1{char}x - 1"]
+    } else if texts != ["x + 1", "x - 1"] {
+      joiners.push(code)
+    }
+  }
+
+  expect joiners == []
+}
+
+table Ending          | text: Str {
+  line_feed           | "\n"
+  windows             | "\r\n"
+  carriage_return     | "\r"
+  vertical_tab        | "\u{b}"
+  form_feed           | "\u{c}"
+  new_page            | "\n\u{c}"
+  next_line           | "\u{85}"
+  line_separator      | "\u{2028}"
+  paragraph_separator | "\u{2029}"
+}
+
+table Line | text: Str    | name: Str {
+  nameless | "x - 1"      | ""
+  colon    | "Ana: x - 1" | "Ana"
+  tab      | "Bo\tx - 1"  | "Bo"
+}
+
+test "every line is one answer, however the lines end" (lines: List<(Line, Ending)>) {
+  text = lines.map(((line, ending)) => "{line.text}{ending.text}").join("")
+  expect read(text) == List.filled_by(lines.size, i => Answer {
+    line_number: i + 1,
+    name: lines[i].0.name,
+    text: "x - 1",
+  })
+}
