@@ -21,7 +21,8 @@
 7. What I hear means what the student typed.
 
 ## Other rules
-- A line ends with LF, CR LF or CR. Rarer breaks, such as a form feed, count as spaces.
+- A line ends at any of Unicode's line breaks, including the soft break of a word processor. So an
+  answer can't run over two lines. A form feed beside LF or CR LF doesn't count as another line.
 - Blank lines are skipped, but a name with nothing after it is a blank, unreadable answer.
 - An answer with no name goes by its line number, and a name that's used twice gets its line too.
 - A group is shown by its shortest answer. Groups of one size are in the order of their first lines.

@@ -26,14 +26,14 @@ pub fn read(text: Str) -> List<Answer> {
   answers
 }
 
-// Some spreadsheets on a Mac end each line with a carriage return alone.
+// A form feed beside a line's ending only starts a new page, so it doesn't count as another line.
 fn lines(text: Str) -> List<Str> {
-  var found = List<Str>()
-  for line in text.lines() {
-    for part in line.split('\r') { found.push(part) }
-  }
+  text.lines().flat_map(line => unicode.split_where(line.trim_chars("\u{c}"), is_line_break))
+}
 
-  found
+// Spreadsheets and word processors end lines with these, as well as with LF and CR LF.
+fn is_line_break(char: Char) -> Bool {
+  char is '\r' | '\u{b}' | '\u{c}' | '\u{85}' | '\u{2028}' | '\u{2029}'
 }
 
 test "names are optional, and blank lines are skipped but counted" {
