@@ -27,6 +27,11 @@ test unreadable {
   "x⁻¹²3 = y²⁺¹"  => "x to the power minus 12 3 equals y to the power 2 plus 1"
 }
 
+test "an unreadable answer's raised exponent is heard whole, and apart from what follows" {
+  expect unreadable("nxⁿ⁻¹") == "nx to the power open bracket n minus 1 close bracket"
+  expect unreadable("y = x²⁺¹") != unreadable("y = x² + 1")
+}
+
 test "each symbol in an unreadable answer is called by its name" {
   expect unreadable("a=b≠c≈d") == "a equals b does not equal c is about d"
   expect unreadable("a<b>c") == "a less than b greater than c"
