@@ -137,7 +137,7 @@ pub fn raised(exponent: Str) -> Text {
   exponent.char_list().map(char => "{raised_char(char)}").join("")
 }
 
-// Unicode has the superscripts 1 to 3 in Latin-1, and the others in order from U+2070.
+// Unicode has the superscripts 1 to 3 in Latin-1, and the other digits in order from U+2070.
 fn raised_char(char: Char) -> Char {
   code = match char {
     '1' => 0xb9
@@ -148,6 +148,8 @@ fn raised_char(char: Char) -> Char {
     '-' => 0x207b
     '(' => 0x207d
     ')' => 0x207e
+    'n' => 0x207f
+    'x' => 0x2e3
     else => Int(char)
   }
 

@@ -1,3 +1,4 @@
+import unicode
 import ./parser
 import ./plain { Tree }
 
@@ -61,6 +62,10 @@ const dictation = [
   ("then cubed", "then ^3"),
   ("open bracket", "("),
   ("close bracket", ")"),
+  ("open square bracket", "["),
+  ("close square bracket", "]"),
+  ("open curly bracket", "\{"),
+  ("close curly bracket", "}"),
   ("plus", "+"),
   ("minus", "-"),
   ("times", "*"),
@@ -71,9 +76,14 @@ const dictation = [
   ("capital X", "X"),
 ]
 
-fn written_down(spoken: Str) -> Text {
+fn in_symbols(spoken: Str) -> Text {
   var heard = copy spoken
   for (words, symbol) in dictation { heard = heard.replace(words, symbol) }
+  heard
+}
+
+fn written_down(spoken: Str) -> Text {
+  var heard = in_symbols(spoken)
 
   // "Then" says that the power before it is complete too.
   while heard.cut_text(" then ") is (before, some(after)) {
@@ -96,6 +106,10 @@ fn expect_faithful(text: Str) {
   // A screen reader says x and X alike.
   expect spoken.count("X") == spoken.count("capital X")
   expect parser.parse(written_down(spoken)).steps == parser.parse(text).steps
+
+  // The same formula may be one side of an equation, which is unreadable.
+  side = unreadable("y = {text}").trim_prefix("y equals ")
+  expect parser.parse(written_down(side)).steps == parser.parse(text).steps
 }
 
 test "writing down what's spoken gives the same formula" (tree: Tree) {
@@ -114,6 +128,48 @@ test "so it does for every run of up to four powers and factors" {
         expect_faithful(text)
       }
     }
+  }
+}
+
+// Returns the exponent that a listener hears, and what follows it. An exponent is a bracket, or
+// else one number or letter with its sign. If a letter or a number runs on from it, the listener
+// takes that to be raised too.
+fn heard_power(spoken: Str) -> (Text, Text) {
+  (_, some(power)) = in_symbols(spoken).cut('^') else return ("", "")
+  (exponent, rest) = if power.starts_with(" (") and power.cut_last(')') is (inside, some(after)) {
+    (inside[2..], after)
+  } else {
+    start = if power.starts_with(" -") { 2 } else { 0 }
+    end = [" then ", " + ", " - "].filter_map(stop => power[start..].find_bytes(stop)).min()
+    at = start + (end else power.size - start)
+    (power[..at], power[at..])
+  }
+
+  (exponent.replace(" ", ""), rest.trim_prefix(" then ").replace(" ", ""))
+}
+
+const exponent_pieces = ["1", "2", "n", "x", "-", "+", " ", "(", ")", ""]
+
+test "a listener can tell which part of an unreadable answer was raised" {
+  after = each("", "+1", "-n", "x", "3")
+  var exponents: List<Text> = [each("2", "n", "-", "(")]
+  for _ in 0..3 {
+    exponents = exponents.flat_map(start => exponent_pieces.map(piece => "{start}{piece}"))
+  }
+
+  for exponent in exponents {
+    typed = "y = 5{plain.raised(exponent.trim())}{after}"
+    expect (typed, heard_power(unreadable(typed))) == (typed, (exponent.replace(" ", ""), after))
+  }
+}
+
+test "every Latin letter that Unicode has as a superscript is spoken as a power" {
+  for code in 0..=0x10ffff {
+    char = Char.of(u32(code)) else continue
+    is_subscript = code is 0x1d62..=0x1d6a | 0x2090..=0x209c | 0x2c7c
+    if is_subscript or unicode.category(char) != :modifier_letter { continue }
+    letter = unicode.nfkc("{char}")
+    if letter.is_ascii() { expect unreadable("2{char}") == "2 to the power {letter}" }
   }
 }
 
