@@ -34,7 +34,8 @@
   csc, exp, floor, ln, log, mod, root, sec, sin, sqrt and tan.
 - A number straight after a value, as in `x2` or `1 1/2`, is unreadable, since its meaning is unclear.
 - `-x^2` is the negative of a square, `x^2^3` is `x^8`, and anything to the power 0 is 1, even 0.
-- In speech, "then" raises the power that was just spoken, so `x²^3` is "x squared then cubed".
+- In speech, "then" ends the superscript that was just spoken, so `x²^3` is "x squared then cubed".
+- A raised exponent that's more than one number or letter, as in `xⁿ⁻¹`, is spoken in brackets.
 - An exponent after a caret may be arithmetic, if every step of it is a whole number that fits in 64
   bits. One in superscripts has to be a single whole number, so `x⁵⁻²` and `x² ³` are unreadable.
 - Decimals are exact, so `0.333` isn't `1/3`.

@@ -1,5 +1,6 @@
 // Puts formulas into words. Screen readers skip most punctuation unless they're told not to, and
 // then `(x - 1)^2` is heard as "x 1 2".
+import unicode
 import ./tokens { Kind, Letter, Token }
 
 // Speaks a readable formula, or a part of one, in the order that it was typed. Every bracket is
@@ -83,17 +84,11 @@ fn letter_words(letter: Letter) -> Text {
 // Speaks an unreadable answer. It may be a sentence, so its words are left alone and only its
 // symbols are named.
 pub fn unreadable(text: Str) -> Text {
-  chars = text.replace("**", "^").char_list()
+  chars = with_superscripts_lowered(text.replace("**", "^")).char_list()
   var spoken = ""
   for at, char in chars {
     (before, after) = (chars.get(at - 1) else ' ', chars.get(at + 1) else ' ')
-    if is_raised(char) != is_raised(before) {
-      spoken.add(if is_raised(char) { " to the power " } else { " " })
-    }
-
-    if tokens.superscript_digit(char) is some(digit) {
-      spoken.add_int(digit)
-    } else if not is_inside_word(before, char, after) and symbol_words(char) is some(name) {
+    if not is_inside_word(before, char, after) and symbol_words(char) is some(name) {
       spoken.add(" {name} ")
     } else {
       spoken.push_char(char)
@@ -103,8 +98,39 @@ pub fn unreadable(text: Str) -> Text {
   spoken.words().list().join(" ")
 }
 
-fn is_raised(char: Char) -> Bool {
-  char is '⁻' | '⁺' or tokens.superscript_digit(char) is not none
+// Writes `xⁿ⁻¹` as `x^(n−1)`, so that a listener can tell where the exponent ends.
+fn with_superscripts_lowered(text: Str) -> Text {
+  var lowered = "", rest = text
+  loop {
+    (level, power) = unicode.split_prefix_where(rest, char => not is_raised(char))
+    lowered.add(level)
+    if power.is_empty() { return lowered }
+
+    (run, _) = unicode.split_prefix_where(power, char => is_raised(char) or char.is_space())
+    raised = unicode.trim(run)
+    exponent = unicode.nfkc(raised)
+    lowered.add(if needs_brackets(exponent) { "^({exponent}) " } else { "^{exponent} " })
+    rest = power[raised.size..]
+    if would_run_on(rest) { lowered.add("then ") }
+  }
+}
+
+const superscripts =
+  "⁰¹²³⁴⁵⁶⁷⁸⁹⁺⁻⁼⁽⁾ᵃᵇᶜᵈᵉᶠᵍʰⁱʲᵏˡᵐⁿᵒᵖ𐞥ʳˢᵗᵘᵛʷˣʸᶻᴬᴮꟲᴰᴱꟳᴳᴴᴵᴶᴷᴸᴹᴺᴼᴾꟴᴿ\u{a7f1}ᵀᵁⱽᵂᵝᵞᵟᶿᵠᵡ".char_list()
+
+fn is_raised(char: Char) -> Bool { superscripts.has(char) }
+
+// One number or one letter needs none, even if it's negative.
+fn needs_brackets(exponent: Str) -> Bool {
+  chars = exponent.trim_prefix("−").char_list()
+  if chars is [char] and unicode.is_letter(char) { return false }
+  chars.is_empty() or not chars.all(char => char.is_digit())
+}
+
+// Says whether what follows a superscript would sound like more of its exponent.
+fn would_run_on(rest: Str) -> Bool {
+  (next, _) = rest.decode_char(0) else return false
+  next.is_digit() or unicode.is_letter(next) or unicode.trim(rest).starts_with("^")
 }
 
 // A screen reader makes sense of "2.5" and "don't" by itself.
@@ -133,8 +159,6 @@ table symbol_name(char: Char) -> Str? {
   '≤'                => "less than or equal to"
   '≥'                => "greater than or equal to"
   '±'                => "plus or minus"
-  '⁺'                => "plus"
-  '⁻'                => "minus"
   '√'                => "root"
   '|'                => "bar"
   '_'                => "underscore"

@@ -25,7 +25,7 @@ test unreadable {
   "\{x}!"         => "open curly bracket x close curly bracket exclamation mark"
   "y = .5x + 2.5" => "y equals dot 5x plus 2.5"
   "f' isn’t x.y"  => "f apostrophe isn’t x dot y"
-  "x⁻¹²3 = y²⁺¹"  => "x to the power minus 12 3 equals y to the power 2 plus 1"
+  "x⁻¹²3 = y²⁺¹"  => "x to the power minus 12 then 3 equals y to the power open bracket 2 plus 1 close bracket"
 }
 
 test "an unreadable answer's raised exponent is heard whole, and apart from what follows" {

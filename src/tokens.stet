@@ -165,7 +165,7 @@ fn first_superscript(rest: Str) -> (Kind, Size) {
 
 const superscript_digits = ['⁰', '¹', '²', '³', '⁴', '⁵', '⁶', '⁷', '⁸', '⁹']
 
-pub fn superscript_digit(char: Char) -> Int? {
+fn superscript_digit(char: Char) -> Int? {
   claim result == spelling.raised_digit(char)
 
   superscript_digits.find(char)
