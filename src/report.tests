@@ -57,6 +57,12 @@ test "answers on either side of a word processor's line break aren't multiplied 
     .starts_with("2 answers: 2 groups.\nModel: 2x - 1\nMatched by 0 answers.\n")
 }
 
+test "joining files that begin with a byte order mark adds no answer and hides no repeated name" {
+  files = ["\u{feff}Ana: x\n", "\u{feff}\n", "\u{feff}Ana: x\n"]
+  expect report_for(files.join(""), :as_typed)
+    == "2 answers: 1 group.\n\nGroup 1: 2 answers.\nx\nFrom Ana on line 1, Ana on line 3.\n"
+}
+
 table problem_case(problem: Problem) -> (Str, Str) {
   :blank            => ("", "it is blank")
   :unknown_symbol   => ("x!", "it has an unknown symbol")
