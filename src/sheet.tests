@@ -1,5 +1,17 @@
 import ./tokens
 
+// Returns every character that the tokenizer passes over.
+fn skipped_chars() -> List<Char> {
+  var skipped = List<Char>()
+  for code in 0..=0x10ffff {
+    char = Char.of(u32(code)) else continue
+    found = tokens.split("{char}") catch _ { continue }
+    if found.is_empty() { skipped.push(char) }
+  }
+
+  skipped
+}
+
 // This asks Unicode which characters are spaces, and doesn't use the program's list of breaks.
 fn is_space_within_a_line(char: Char) -> Bool {
   char == '\t' or unicode.category(char) is :space_separator | :format
@@ -7,19 +19,23 @@ fn is_space_within_a_line(char: Char) -> Bool {
 
 test "whatever the formulas would skip, other than a space within a line, keeps answers apart" {
   var joiners = List<Int>()
-  for code in 0..=0x10ffff {
-    char = Char.of(u32(code)) else continue
-    found = tokens.split("{char}") catch _ { continue }
-    if not found.is_empty() { continue }
+  for char in skipped_chars() {
     texts = read("Ana: x + 1{char}x - 1").map(answer => copy answer.text)
     if is_space_within_a_line(char) {
       expect texts == ["x + 1{char}x - 1"]
     } else if texts != ["x + 1", "x - 1"] {
-      joiners.push(code)
+      joiners.push(Int(char))
     }
   }
 
   expect joiners == []
+}
+
+test "a space around a name or an answer, or on a line of its own, changes nothing" {
+  plain = read("\nAna:x\n\ny\nBo:")
+  spaces = skipped_chars().filter(char => is_space_within_a_line(char) and char != '\t')
+  noticed = spaces.filter(s => read("\n{s}Ana{s}:{s}x{s}\n{s}\n{s}y{s}\nBo:{s}") != plain)
+  expect noticed.map(char => Int(char).hex(4)) == []
 }
 
 table Ending          | text: Str {
