@@ -1,5 +1,6 @@
 // Reads the class's answers: one to a line, with an optional name before a colon or a tab.
 import unicode
+import ./tokens
 
 // The name is empty if the line has none.
 pub data Answer { line_number: Int, name: Str, text: Str }
@@ -8,8 +9,8 @@ const separators = ascii_set(":\t")
 
 pub fn read(text: Str) -> List<Answer> {
   var answers = List<Answer>()
-  for index, line in lines(text.trim_prefix("\u{feff}")) {
-    if unicode.trim(line).is_empty() { continue }
+  for index, line in lines(text) {
+    if tokens.trim(line).is_empty() { continue }
     (name, rest) = if line.find_in(separators) is some(at) {
       (line[..at], line[at + 1..])
     } else {
@@ -18,8 +19,8 @@ pub fn read(text: Str) -> List<Answer> {
 
     answers.push(Answer {
       line_number: index + 1,
-      name: unicode.trim(name),
-      text: unicode.trim(rest),
+      name: tokens.trim(name),
+      text: tokens.trim(rest),
     })
   }
 

@@ -1,5 +1,3 @@
-import ./tokens
-
 // Returns every character that the tokenizer passes over.
 fn skipped_chars() -> List<Char> {
   var skipped = List<Char>()

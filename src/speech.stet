@@ -106,8 +106,8 @@ fn with_superscripts_lowered(text: Str) -> Text {
     lowered.add(level)
     if power.is_empty() { return lowered }
 
-    (run, _) = unicode.split_prefix_where(power, char => is_raised(char) or char.is_space())
-    raised = unicode.trim(run)
+    (run, _) = unicode.split_prefix_where(power, char => is_raised(char) or tokens.is_space(char))
+    raised = tokens.trim(run)
     exponent = unicode.nfkc(raised)
     lowered.add(if needs_brackets(exponent) { "^({exponent}) " } else { "^{exponent} " })
     rest = power[raised.size..]
@@ -130,7 +130,7 @@ fn needs_brackets(exponent: Str) -> Bool {
 // Says whether what follows a superscript would sound like more of its exponent.
 fn would_run_on(rest: Str) -> Bool {
   (next, _) = rest.decode_char(0) else return false
-  next.is_digit() or unicode.is_letter(next) or unicode.trim(rest).starts_with("^")
+  next.is_digit() or unicode.is_letter(next) or tokens.trim(rest).starts_with("^")
 }
 
 // A screen reader makes sense of "2.5" and "don't" by itself.

@@ -1,4 +1,5 @@
 // Splits a typed formula into numbers, letters and symbols.
+import unicode
 import ./problem { Problem }
 import ./spelling { Word }
 
@@ -72,7 +73,9 @@ pub fn split(text: Str) -> List<Token> {
 }
 
 // Text that's pasted from a document often has no-break or zero-width spaces.
-fn is_space(char: Char) -> Bool { char.is_space() or char is '\u{200b}' | '\u{feff}' }
+pub fn is_space(char: Char) -> Bool { char.is_space() or char is '\u{200b}' | '\u{feff}' }
+
+pub fn trim(text: Str) -> Str { unicode.trim_where(text, is_space) }
 
 // Returns the kind and the length of the token that `rest` begins with, given its first character.
 fn first_token(rest: Str, char: Char, size: Size) -> (Kind, Size) {
