@@ -2,13 +2,27 @@
 
 ## Open questions
 - SPEC.md gives no format for the answers. They're taken one to a line, with an optional name
-  before a colon or a tab. So `x:2` is the answer 2 from a student named x, and not a division.
+  before a colon or a tab. Should any of these be read another way, or be unreadable?
+  - The ratios `3:4` and `1:4` are both the answer 4, from students named 3 and 1.
+  - A list's numbers and dashes are part of the answer, so `3. x + 1` matches the model `3x + 1`.
+  - A spreadsheet's third column is multiplied in, so Ben, Lopez and `x + 1` give `Lopez x + 1`.
+  - An answer with no name and a tab after it is a name with a blank answer.
 - Should `y = 2x + 1` count as `2x + 1`? For now an equation is unreadable, since dropping the left
   side would put `x = 3` and `y = 3` in one group.
 - Is `1/2x` half of x? It's taken to be, as on most calculators.
 - Are `x` and `X` the same letter? They're kept apart, since a formula may use both `r` and `R`.
 - Is `ln` the polynomial l times n? It's taken for a function and left unreadable, though `nl` and
-  `l*n` are grouped. Likewise `pi` isn't in the group of `ip`. These are exceptions to rule 1.
+  `l*n` are grouped. Likewise `pi` and `Pi` are always pi, so in a question on interest `P + Pi`
+  differs from the model `P(1 + i)`. These are exceptions to rule 1. Reading `Pi` as P times i would
+  instead part `Pi r^2` from `pi r^2`.
+- Should other notation that looks like a polynomial be unreadable? For now it's read as one, so
+  `f(x + h)` is grouped with `f(x) + f(h)`, `lg(x + y)` with `lg x + lg y`, `1e-3` with `e - 3`, and
+  `+-3` with `-3`. Only a group's shortest answer is shown, so the teacher may never hear the other.
+  Refusing them would also refuse polynomials such as `a(x + h)`, against rule 1.
+- Should an unreadable answer's capitals be spoken? They aren't, since it may be a sentence. So
+  `A = R - r` and `A = r - R` may sound alike, which is an exception to rule 7.
+- Is "x to the power 2 cubed then squared" clear enough for `x^2³^2`? It means `x^64`, but could be
+  heard as `x^16`. The alternative is to speak brackets that the student didn't type.
 
 ## Rules that must always hold
 1. Polynomial answers that are algebraically equal land in the same group.

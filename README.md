@@ -40,10 +40,14 @@ couldn't be written.
 
 ## Writing answers
 
-Put one answer on each line, with an optional name before a colon or a tab. An answer can have
-numbers of any length, decimals, single letters, pi, brackets of any shape, `+ - * /`, and whole
-powers written as `x^2`, `x**2` or `x²`. The signs `− × · ÷ π` work too. Equations, functions such as
-`sqrt`, and powers such as `2^n` are listed as unreadable, for you to judge.
+Save the file as UTF-8. Put one answer on each line, with an optional name before a colon or a tab.
+Leave out list numbers and any other columns, since they'd be read as part of the answer.
+
+An answer can have numbers of any length, decimals, single letters, pi, brackets of any shape,
+`+ - * /`, and whole powers written as `x^2`, `x**2` or `x²`. The signs `− × · ÷ π` work too.
+Equations, common functions such as `sqrt`, and powers such as `2^n` or `x⁵⁻²` are listed as
+unreadable, for you to judge. Other letters are multiplied, so `f(x)` is f times x. `pi` and `Pi`
+always mean pi, so write `P*i` for a product.
 
 Groups go by value and not by form, so `2(x - 3)` and `2x - 6` are one group even if you asked for
 factors.
@@ -72,9 +76,10 @@ For polynomials, the proofs start from the text that was typed:
 
 "Well-formed" is defined apart from the parser, in src/spelling.stet and src/polynomial.stet. It
 allows every spelling above, with two limits. An exponent is a plain whole number of up to 18 digits,
-in brackets or not, on a number, a letter or a bracket. A divisor is a constant that isn't zero, with
-a numerator of up to 18 digits. So `(x + 1)²/2` is covered, and `x^(1 + 1)` and `x^2^3` aren't. Nor
-are letters that spell a function, such as `ln`.
+in brackets or not, on a number, a letter or a bracket. A divisor is a number or a fraction that isn't
+zero, with a numerator of up to 18 digits. So `(x + 1)²/2` is covered, and `x^(1 + 1)`, `x^2^3` and
+`x/pi` aren't. Nor are letters that spell a function, such as `ln`. The proofs read `pi` and `Pi` as
+pi, so they don't make `P + Pi` equal to `P(1 + i)`.
 
 For all answers, the proofs start from the formula that the parser gives:
 
@@ -93,7 +98,8 @@ For all answers, the proofs start from the formula that the parser gives:
 - Splitting the input into lines, names and answers, and that the options take effect.
 - Parsing what isn't such a polynomial, which is compared with exact fractions on generated formulas.
   That covers other divisors and negative powers. Arithmetic in an exponent has examples.
-- That the parser refuses what it should, which is tried on every function name and every character.
+- That the parser refuses what it should, which is tried on every function name, every character and
+  short runs of superscripts.
 - That different answers are kept apart. The odds above aren't proved. Tests check what they rest on:
   four points with their own primes, and a separate value of up to 18 digits for each letter and pi.
 - The check for a divisor that's always zero. It tries four more points, seeded by the formula
@@ -102,7 +108,8 @@ For all answers, the proofs start from the formula that the parser gives:
 - Which mistakes are filed, and how they're described.
 - The report, which is compared with a plain version on generated classes.
 - Speech: that a spoken formula, written down again, is the one that was typed, and that an
-  unreadable answer's punctuation is named. It hasn't been tried with a real screen reader.
+  unreadable answer's punctuation and exponents can be heard. It hasn't been tried with a real
+  screen reader.
 
 ## What's checked at run time
 
