@@ -191,3 +191,27 @@ test "a reader that goes away ends the tool with 141" with scenarios {
     expect process.wait_for_exit(1m) == 141
   })
 }
+
+test "the numbers of a list are names, and not factors" with scenarios {
+  input = "1. x + 1\n2) 1 + x\n3. x + 1\n4. 3x + 1\n3.0x + 1.\n"
+  expected = """
+    5 answers: 2 groups.
+    Model: 3 x plus 1
+    Matched by 2 answers.
+
+    Group 1: 3 answers.
+    Differs from the model.
+    x plus 1
+    From 1, 2, 3.
+
+    Group 2: 2 answers.
+    Matches the model.
+    3 x plus 1
+    From 4, line 5.
+
+    """
+
+  with_tool(() => {
+    expect run_command("--model '3x + 1'", input: input) == CommandResult { stdout: expected }
+  })
+}
