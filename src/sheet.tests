@@ -1,3 +1,5 @@
+import ./plain { Tree }
+
 // Returns every character that the tokenizer passes over.
 fn skipped_chars() -> List<Char> {
   var skipped = List<Char>()
@@ -61,4 +63,37 @@ test "every line is one answer, however the lines end" (lines: List<(Line, Endin
     name: lines[i].0.name,
     text: "x - 1",
   })
+}
+
+test "numbering a list changes none of its answers" (items: List<(u32, Tree)>) {
+  (indent, mark) = (each("", "  ", "\t"), each(". ", ") ", ".   ", ")\u{a0}"))
+  names = items.map(((number, _)) => "{number}")
+  texts = items.map(((_, tree)) => copy tree.typed().trim())
+  lines = List.filled_by(items.size, i => "{indent}{names[i]}{mark}{texts[i]}")
+  expect read(lines.join("\n")) == List.filled_by(items.size, i => Answer {
+    line_number: i + 1,
+    name: names[i],
+    text: texts[i],
+  })
+}
+
+test "no part of a formula on a line of its own is taken for a name" (tree: Tree) {
+  line = each("", "3.", "3.0 ", ".5 ", "(3) ", "- ", "x. ", ". ") + tree.typed().trim()
+  expect read(line) == [Answer { line_number: 1, name: "", text: line }]
+}
+
+fn name_and_text(line: Str) -> (Str, Str) {
+  [answer] = read(line) else panic("a line is one answer")
+  (answer.name, answer.text)
+}
+
+test "a list's number is the name only if there's an answer after it, and no other name" {
+  expect name_and_text("007. 2. x") == ("007", "2. x")
+  expect name_and_text(each("3.", "3. ", "3.\u{a0}")) == ("", "3.")
+  expect name_and_text("3)x") == ("", "3)x")
+  expect name_and_text("1. Ana: x") == ("1. Ana", "x")
+  expect name_and_text("Ben: 2. x") == ("Ben", "2. x")
+  expect name_and_text("3.\tx") == ("3.", "x")
+  expect name_and_text("\t3.\tx") == ("", "3.\tx")
+  expect name_and_text("3. x\t") == ("3. x", "")
 }
