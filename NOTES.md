@@ -4,7 +4,6 @@
 - SPEC.md gives no format for the answers. They're taken one to a line, with an optional name
   before a colon or a tab. Should any of these be read another way, or be unreadable?
   - The ratios `3:4` and `1:4` are both the answer 4, from students named 3 and 1.
-  - A list's numbers and dashes are part of the answer, so `3. x + 1` matches the model `3x + 1`.
   - A spreadsheet's third column is multiplied in, so Ben, Lopez and `x + 1` give `Lopez x + 1`.
 - Should an unreadable answer's capitals be spoken? They aren't, since it may be a sentence. So
   `A = R - r` and `A = r - R` may sound alike, which is an exception to rule 7.
@@ -24,6 +23,8 @@
   answer can't run over two lines. A form feed beside LF or CR LF doesn't count as another line.
 - Blank lines are skipped, but a name with nothing after it is a blank, unreadable answer. So is
   a name with only a tab after it, even if the name looks like a formula.
+- A list may be indented, by spaces or tabs. Any space will do after its `.` or `)`, but a tab there
+  ends a name as usual, so the name is then `3.` with its point.
 - An answer with no name goes by its line number, and a name that's used twice gets its line too.
 - A group is shown by its shortest answer. Groups of one size are in the order of their first lines.
 - Unreadable answers that were typed exactly alike are listed together, the commonest first.

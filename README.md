@@ -41,7 +41,14 @@ couldn't be written.
 ## Writing answers
 
 Save the file as UTF-8. Put one answer on each line, with an optional name before a colon or a tab.
-Leave out list numbers and any other columns, since they'd be read as part of the answer.
+Leave out any other columns, since they'd be read as part of the answer.
+
+A line can't always say what it means, so these rules have limits:
+
+- **Lists.** If a line has no other name, and begins with digits, then `.` or `)`, then a space and
+  more text, the digits are its name. So `3. x + 1` is `x + 1` from 3, even if the student meant 3.0
+  times x. Other list marks are part of the answer: `3.x` is 3 times x, `Ben: 2. x` is 2 times x, and
+  a list's dash is a minus sign.
 
 An answer can have numbers of any length, decimals, single letters, pi, brackets of any shape,
 `+ - * /`, and whole powers written as `x^2`, `x**2` or `x²`. The signs `− × · ÷ π` work too.

@@ -1,4 +1,5 @@
 // Reads the class's answers: one to a line, with an optional name before a colon or a tab.
+// In a numbered list, a line with no other name goes by its number.
 import unicode
 import ./tokens
 
@@ -6,25 +7,38 @@ import ./tokens
 pub data Answer { line_number: Int, name: Str, text: Str }
 
 const separators = ascii_set(":\t")
+const digits = ascii_set("0123456789")
 
 pub fn read(text: Str) -> List<Answer> {
   var answers = List<Answer>()
   for index, line in lines(text) {
     if tokens.trim(line).is_empty() { continue }
-    (name, rest) = if line.find_in(separators) is some(at) {
-      (line[..at], line[at + 1..])
-    } else {
-      ("", line)
-    }
-
-    answers.push(Answer {
-      line_number: index + 1,
-      name: tokens.trim(name),
-      text: tokens.trim(rest),
-    })
+    (name, rest) = cut_name(line)
+    answers.push(Answer { line_number: index + 1, name, text: tokens.trim(rest) })
   }
 
   answers
+}
+
+// Returns the line's name, which may be empty, and what follows it.
+fn cut_name(line: Str) -> (Str, Str) {
+  (name, rest) = if line.find_in(separators) is some(at) {
+    (tokens.trim(line[..at]), line[at + 1..])
+  } else {
+    ("", line)
+  }
+
+  if name.is_empty() and cut_list_number(line) is some(parts) { parts } else { (name, rest) }
+}
+
+// Cuts `3. x` or `3) x` into "3" and " x". Without the space, `3.x` is a product.
+fn cut_list_number(line: Str) -> (Str, Str)? {
+  item = tokens.trim(line)
+  end = item.skip(0, digits)
+  if end == 0 or item.get(end) is not some('.' | ')') { return none }
+  (next, _) = try item.decode_char(end + 1)
+  if next == '\t' or not tokens.is_space(next) { return none }
+  (item[..end], item[end + 1..])
 }
 
 // A form feed beside a line's ending only starts a new page, so it doesn't count as another line.
