@@ -215,3 +215,63 @@ test "the numbers of a list are names, and not factors" with scenarios {
     expect run_command("--model '3x + 1'", input: input) == CommandResult { stdout: expected }
   })
 }
+
+test "a row with a third column is unreadable, and its tabs are spoken" with scenarios {
+  rows = "Ben\tLopez\tx + 1\nDi\tx + 1\t-1\nCy\tx + 1\t\nEve\t\t1 + x\nFay\t\t\n"
+  expected = """
+    5 answers: 1 group, 3 unreadable.
+    Model: x plus 1
+    Matched by 2 answers.
+
+    Group 1: 2 answers.
+    Matches the model.
+    x plus 1
+    From Cy, Eve.
+
+    Unreadable: 1 answer.
+    Reason: it has more than one column.
+    Lopez tab x plus 1
+    From Ben.
+
+    Unreadable: 1 answer.
+    Reason: it has more than one column.
+    x plus 1 tab minus 1
+    From Di.
+
+    Unreadable: 1 answer.
+    Reason: it is blank.
+    From Fay.
+
+    """
+
+  with_tool(() => {
+    write_file("class.txt", rows)
+    expect run_command("class.txt --model 'x + 1'") == CommandResult { stdout: expected }
+  })
+}
+
+test "a third column outranks any other reason, and its tab is shown as a space" with scenarios {
+  input = "Ana: sqrt(R)\t5\nBen\t2\tx\nCy: 2\tx\nDi:\t2 x\n"
+  expected = """
+    4 answers: 1 group, 3 unreadable.
+
+    Group 1: 1 answer.
+    2 x
+    From Di.
+
+    Unreadable: 2 answers.
+    Reason: it has more than one column.
+    2 x
+    From Ben, Cy.
+
+    Unreadable: 1 answer.
+    Reason: it has more than one column.
+    sqrt(R) 5
+    From Ana.
+
+    """
+
+  with_tool(() => {
+    expect run_command("--as-typed", input: input) == CommandResult { stdout: expected }
+  })
+}
