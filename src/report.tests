@@ -167,3 +167,30 @@ test "the whole report agrees with a plain version" (class: List<Entry>) {
 
   expect report_for(lines.join("\n"), :as_typed, "2x - 6") == expected
 }
+
+// Any two of these would be a polynomial if they were joined, unless one is empty or broken.
+table Cell | text: Str {
+  empty    | ""
+  spaces   | " \u{a0}\u{200b}"
+  surname  | "Lopez"
+  sum      | "x + 1"
+  negative | "-1"
+  bracket  | "(x)"
+  broken   | "y = sin(1/0"
+}
+
+test "a row is read just as its one filled cell would be, and is unreadable if it has more" {
+  start = each("Ana\t", "Ana: ", "\t")
+  (first, second) = (each(Cell.all), each(Cell.all))
+  for third in Cell.all {
+    cells = [first, second, third]
+    filled = cells.filter(cell => cell is not :empty | :spaces)
+    report = report_for("{start}{cells.map(cell => cell.text).join("\t")}", :spoken)
+    if filled.size > 1 {
+      expect report.starts_with("1 answer: 0 groups, 1 unreadable.\n")
+      expect report.contains("\nReason: it has more than one column.\n")
+    } else {
+      expect report == report_for("{start}{filled.first()?.text else ""}", :spoken)
+    }
+  }
+}

@@ -50,6 +50,11 @@ pub fn review(answers: [Answer], model: Model?, seed: Int) -> Review {
     }
   }
 
+  // Text from two columns is never joined into one readable answer.
+  claim every group in result.groups {
+    every member in group.members { member < answers.size and not answers[member].text.has('\t') }
+  }
+
   // No two groups have the same values.
   claim every key: Key { result.groups.count(group => group.key == key) <= 1 }
 
