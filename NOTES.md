@@ -4,7 +4,6 @@
 - SPEC.md gives no format for the answers. They're taken one to a line, with an optional name
   before a colon or a tab. Should any of these be read another way, or be unreadable?
   - The ratios `3:4` and `1:4` are both the answer 4, from students named 3 and 1.
-  - A spreadsheet's third column is multiplied in, so Ben, Lopez and `x + 1` give `Lopez x + 1`.
 - Should an unreadable answer's capitals be spoken? They aren't, since it may be a sentence. So
   `A = R - r` and `A = r - R` may sound alike, which is an exception to rule 7.
 
@@ -17,6 +16,7 @@
 5. The largest group comes first.
 6. A right answer is never called a mistake.
 7. What I hear means what the student typed.
+8. Text from two columns is never joined into one readable answer, even if it would be a polynomial.
 
 ## Other rules
 - A line ends at any of Unicode's line breaks, including the soft break of a word processor. So an
@@ -25,6 +25,8 @@
   a name with only a tab after it, even if the name looks like a formula.
 - A list may be indented, by spaces or tabs. Any space will do after its `.` or `)`, but a tab there
   ends a name as usual, so the name is then `3.` with its point.
+- A tab in the model is only a space. In an unreadable answer it's spoken as "tab", or shown as a
+  space with `--as-typed`.
 - An answer with no name goes by its line number, and a name that's used twice gets its line too.
 - A group is shown by its shortest answer. Groups of one size are in the order of their first lines.
 - Unreadable answers that were typed exactly alike are listed together, the commonest first.

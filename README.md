@@ -41,7 +41,6 @@ couldn't be written.
 ## Writing answers
 
 Save the file as UTF-8. Put one answer on each line, with an optional name before a colon or a tab.
-Leave out any other columns, since they'd be read as part of the answer.
 
 A line can't always say what it means, so these rules have limits:
 
@@ -49,6 +48,10 @@ A line can't always say what it means, so these rules have limits:
   more text, the digits are its name. So `3. x + 1` is `x + 1` from 3, even if the student meant 3.0
   times x. Other list marks are part of the answer: `3.x` is 3 times x, `Ben: 2. x` is 2 times x, and
   a list's dash is a minus sign.
+- **Columns.** If what follows the name has a tab with text on both sides, the answer is unreadable,
+  because "it has more than one column". That's so even if the tab was only meant as a space. Tabs
+  before or after an answer are ignored. The first column is always the name, even if it looks like a
+  formula, and only a tab marks a further one.
 
 An answer can have numbers of any length, decimals, single letters, pi, brackets of any shape,
 `+ - * /`, and whole powers written as `x^2`, `x**2` or `x²`. The signs `− × · ÷ π` work too.
@@ -74,7 +77,7 @@ with the square of the model's length, and a model with 5,000 terms took 3.5 s.
 These hold for any run that finishes. They start once the lines have been split into names and
 answers, and end before the report is worded.
 
-For polynomials, the proofs start from the text that was typed:
+For polynomials with no tab inside them, the proofs start from the text that was typed:
 
 - A well-formed polynomial is always put in a group, and is never called unreadable.
 - Polynomials that are algebraically equal are in the same group.
@@ -94,8 +97,9 @@ For all answers, the proofs start from the formula that the parser gives:
 - Every answer appears once, in a group or among the unreadable ones.
 - Everyone in a group has the same exact value, modulo the prime, at each test point. All the groups
   use the same points.
-- An answer is unreadable only if the parser refuses it, or if it also fails a separate check for a
-  divisor that's always zero. A chance zero at the class's points is never enough.
+- An answer with a tab inside it is never in a group, and its reason is that it has several columns.
+- Any other answer is unreadable only if the parser refuses it, or if it also fails a separate check
+  for a divisor that's always zero. A chance zero at the class's points is never enough.
 - A readable answer that equals the model is marked as matching it, and so is never called a
   mistake. Only a group with the model's values is marked that way.
 - The largest group comes first.

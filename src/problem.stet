@@ -1,6 +1,7 @@
 // Why an answer is unreadable. The reasons are spoken, so they're short and have no symbols.
 pub table Problem  | reason: Str {
   blank            | "it is blank"
+  columns          | "it has more than one column"
   unknown_symbol   | "it has an unknown symbol"
   equation         | "it has an equals sign"
   function         | "it uses a function"

@@ -47,8 +47,20 @@ test "a mistake that always divides by zero doesn't hide the ones after it" {
 }
 
 test "a tab in an answer is shown as a space, and a line of no-break spaces is blank" {
-  expect report_for("\u{a0}\u{a0}\nAna: x\t+ 1", :as_typed)
-    == "1 answer: 1 group.\n\nGroup 1: 1 answer.\nx + 1\nFrom Ana.\n"
+  expect report_for("\u{a0}\u{a0}\nAna: x\t+ 1", :as_typed) == """
+    1 answer: 0 groups, 1 unreadable.
+
+    Unreadable: 1 answer.
+    Reason: it has more than one column.
+    x + 1
+    From Ana.
+
+    """
+}
+
+test "a tab in the model is only a space" {
+  style = each(Style.all)
+  expect report_for("1 + x", style, "x\t+ 1") == report_for("1 + x", style, "x + 1")
 }
 
 test "answers on either side of a word processor's line break aren't multiplied together" {
@@ -65,6 +77,7 @@ test "joining files that begin with a byte order mark adds no answer and hides n
 
 table problem_case(problem: Problem) -> (Str, Str) {
   :blank            => ("", "it is blank")
+  :columns          => ("2\tx", "it has more than one column")
   :unknown_symbol   => ("x!", "it has an unknown symbol")
   :equation         => ("y = x", "it has an equals sign")
   :function         => ("cos x", "it uses a function")
@@ -83,7 +96,7 @@ test "each kind of unreadable answer is given its reason" {
 
     Unreadable: 1 answer.
     Reason: {reason}.
-    {if answer.is_empty() { "" } else { "{answer}\n" }}From Ana.
+    {if answer.is_empty() { "" } else { "{answer.replace("\t", " ")}\n" }}From Ana.
 
     """
 }

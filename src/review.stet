@@ -31,8 +31,15 @@ pub spec fn has_own_value(text: Str, key: Key, sample: Sample) -> Bool {
   }
 }
 
+// An answer comes without the tabs around it, so any that's left has text on both sides.
+pub spec fn is_one_column(text: Str) -> Bool { not text.has('\t') }
+
 pub spec fn is_unreadable(text: Str) -> Bool {
   if parser.parse(text) returns formula { not sampling.has_any_value(formula.steps) } else { true }
+}
+
+pub spec fn has_cause(text: Str, problem: Problem) -> Bool {
+  if is_one_column(text) { is_unreadable(text) } else { problem == :columns }
 }
 
 pub fn review(answers: [Answer], model: Model?, seed: Int) -> Review {
@@ -52,18 +59,22 @@ pub fn review(answers: [Answer], model: Model?, seed: Int) -> Review {
 
   // Text from two columns is never joined into one readable answer.
   claim every group in result.groups {
-    every member in group.members { member < answers.size and not answers[member].text.has('\t') }
+    every member in group.members {
+      member < answers.size and is_one_column(answers[member].text)
+    }
   }
 
   // No two groups have the same values.
   claim every key: Key { result.groups.count(group => group.key == key) <= 1 }
 
-  // An answer isn't set aside for a division by zero at the class's points alone.
+  // An answer isn't set aside for a division by zero at the class's points alone. If it has several
+  // columns, that's the reason given.
   claim every entry in result.unreadable {
-    entry.position < answers.size and is_unreadable(answers[entry.position].text)
+    entry.position < answers.size and has_cause(answers[entry.position].text, entry.problem)
   }
 
-  // A well-formed polynomial is always in a group, which has the values that a textbook gives it.
+  // A well-formed polynomial in one column is always in a group, which has the values that a
+  // textbook gives it.
   claim every group in result.groups {
     every member in group.members {
       member < answers.size and has_own_value(answers[member].text, group.key, result.sample)
@@ -71,7 +82,7 @@ pub fn review(answers: [Answer], model: Model?, seed: Int) -> Review {
   }
 
   claim every position, answer in answers {
-    if polynomial.is_polynomial(answer.text) {
+    if polynomial.is_polynomial(answer.text) and is_one_column(answer.text) {
       any group in result.groups { group.members.has(position) }
     }
   }
@@ -109,8 +120,8 @@ pub proof fn equal_polynomials_share_a_group(
   b: Size,
   q: Polynomial,
 ) {
-  require a < answers.size, p.is_typed_as(answers[a].text)
-  require b < answers.size, q.is_typed_as(answers[b].text)
+  require a < answers.size, p.is_typed_as(answers[a].text), is_one_column(answers[a].text)
+  require b < answers.size, q.is_typed_as(answers[b].text), is_one_column(answers[b].text)
   require polynomial.are_equal(p, q)
 
   claim if review(answers, model, seed) returns found {
@@ -141,7 +152,7 @@ pub proof fn a_right_polynomial_is_marked_correct(
   p: Polynomial,
 ) {
   require wanted.is_typed_as(model_text), a < answers.size, p.is_typed_as(answers[a].text)
-  require polynomial.are_equal(p, wanted)
+  require is_one_column(answers[a].text), polynomial.are_equal(p, wanted)
 
   claim if model.read(model_text) returns given and review(answers, given, seed) returns found {
     any group in found.groups { group.members.has(a) and found.verdict(group) == :correct }
@@ -220,7 +231,9 @@ fn review_at(answers: [Answer], model: Model?, sample: Sample) -> Review {
     // Every key so far was worked out at this one sample.
     invariant every i, found in keys {
       if found is some(key) {
-        has_key(answers[i].text, key, sample) and has_own_value(answers[i].text, key, sample)
+        has_key(answers[i].text, key, sample)
+          and has_own_value(answers[i].text, key, sample)
+          and is_one_column(answers[i].text)
       }
     }
 
@@ -229,7 +242,9 @@ fn review_at(answers: [Answer], model: Model?, sample: Sample) -> Review {
     }
 
     invariant every i, found in keys {
-      if polynomial.is_polynomial(answers[i].text) { found is not none }
+      if polynomial.is_polynomial(answers[i].text) and is_one_column(answers[i].text) {
+        found is not none
+      }
     }
 
     key: Key? = key_of(answer.text, sample) catch Problem(problem) {
@@ -246,11 +261,13 @@ fn review_at(answers: [Answer], model: Model?, sample: Sample) -> Review {
 
 fn key_of(text: Str, sample: Sample) -> Key {
   claim if succeeds {
-    has_key(text, result, sample) and has_own_value(text, result, sample)
+    has_key(text, result, sample) and has_own_value(text, result, sample) and is_one_column(text)
   }
 
-  claim if fails Problem(_) { is_unreadable(text) }
-  claim if polynomial.is_polynomial(text) { succeeds }
+  claim if fails Problem(problem) { has_cause(text, problem) }
+  claim if polynomial.is_polynomial(text) and is_one_column(text) { succeeds }
 
+  // This isn't left to the parser, since a model has no columns and may have tabs for spaces.
+  if text.has('\t') { fail Problem.columns }
   sample.key(parser.parse(text).steps) else fail Problem.divides_by_zero
 }

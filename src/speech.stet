@@ -81,9 +81,13 @@ fn letter_words(letter: Letter) -> Text {
   "capital {Char(u8('A' + letter - tokens.first_capital))}"
 }
 
-// Speaks an unreadable answer. It may be a sentence, so its words are left alone and only its
-// symbols are named.
+// Speaks an unreadable answer a column at a time, so that no exponent runs on into the next.
 pub fn unreadable(text: Str) -> Text {
+  text.split('\t').map(column_words).join(" tab ").words().list().join(" ")
+}
+
+// The text may be a sentence, so its words are left alone and only its symbols are named.
+fn column_words(text: Str) -> Text {
   chars = with_superscripts_lowered(text.replace("**", "^")).char_list()
   var spoken = ""
   for at, char in chars {
@@ -95,7 +99,7 @@ pub fn unreadable(text: Str) -> Text {
     }
   }
 
-  spoken.words().list().join(" ")
+  spoken
 }
 
 // Writes `xⁿ⁻¹` as `x^(n−1)`, so that a listener can tell where the exponent ends.

@@ -33,6 +33,12 @@ test "an unreadable answer's raised exponent is heard whole, and apart from what
   expect unreadable("y = x²⁺¹") != unreadable("y = x² + 1")
 }
 
+test "each tab is spoken, and ends an exponent" {
+  expect unreadable("a\t\tb \t c") == "a tab tab b tab c"
+  expect unreadable("x²\t³") == "x to the power 2 tab to the power 3"
+  expect unreadable("x²\t^3") == "x to the power 2 tab to the power 3"
+}
+
 test "each symbol in an unreadable answer is called by its name" {
   expect unreadable("a=b≠c≈d") == "a equals b does not equal c is about d"
   expect unreadable("a<b>c") == "a less than b greater than c"
