@@ -275,3 +275,57 @@ test "a third column outranks any other reason, and its tab is shown as a space"
     expect run_command("--as-typed", input: input) == CommandResult { stdout: expected }
   })
 }
+
+test "a ratio is unreadable, and is not a name and an answer" with scenarios {
+  input = "3:4\n1:4\nAna: 3:4\n17: 4\nS1:4\n10:32\t2 + 2\nЮ2:4\n"
+  expected = """
+    7 answers: 1 group, 3 unreadable.
+    Model: 4
+    Matched by 4 answers.
+
+    Group 1: 4 answers.
+    Matches the model.
+    4
+    From 17, S1, 10:32, Ю2.
+
+    Unreadable: 2 answers.
+    Reason: it has an unknown symbol.
+    3 colon 4
+    From Ana, line 1.
+
+    Unreadable: 1 answer.
+    Reason: it has an unknown symbol.
+    1 colon 4
+    From line 2.
+
+    """
+
+  with_tool(() => {
+    expect run_command("--model 4", input: input) == CommandResult { stdout: expected }
+  })
+}
+
+test "a numbered line keeps any other name, and may hold a ratio" with scenarios {
+  input = "1. Ana: 2x\n2.x\n2.\n7. 2\n7. x + x\nBen: 2. x\n12. 3:4\n"
+  expected = """
+    7 answers: 2 groups, 1 unreadable.
+
+    Group 1: 4 answers.
+    2x
+    From 1. Ana, 7 on line 5, Ben, line 2.
+
+    Group 2: 2 answers.
+    2
+    From 7 on line 4, line 3.
+
+    Unreadable: 1 answer.
+    Reason: it has an unknown symbol.
+    3:4
+    From 12.
+
+    """
+
+  with_tool(() => {
+    expect run_command("--as-typed", input: input) == CommandResult { stdout: expected }
+  })
+}
