@@ -97,3 +97,37 @@ test "a list's number is the name only if there's an answer after it, and no oth
   expect name_and_text("\t3.\tx") == ("", "3.\tx")
   expect name_and_text("3. x\t") == ("3. x", "")
 }
+
+test "a ratio is kept whole, as an answer or as a name" (first: u16, second: u16, more: List<u8>) {
+  (before, after) = (each("", "-", "(", "0.", "1/", "2 + "), each("", ")", "x", " or so"))
+  ratio = "{before}{first}:{second}{more.map(part => ":{part}").join("")}{after}"
+  expect name_and_text(ratio) == ("", ratio)
+  expect name_and_text("7. {ratio}") == ("7", ratio)
+  for separator in [": ", " :", "\t"] {
+    expect name_and_text("17{separator}{ratio}") == ("17", ratio)
+    expect name_and_text("{ratio}{separator}4") == (ratio, "4")
+  }
+}
+
+test "a colon between digits ends a name just when a letter of some alphabet comes earlier" {
+  var misread = List<Int>()
+  for code in 0x21..=0x10ffff {
+    char = Char.of(u32(code)) else continue
+    category = unicode.category(char)
+    if char == ':' or is_line_break(char) or category is :unassigned | :private_use { continue }
+    line = "({char} 1:4"
+    expected = if category.label.starts_with("L") { "4" } else { line[..] }
+    if name_and_text(line).1 != expected { misread.push(code) }
+  }
+
+  expect misread.first_items(5) == []
+}
+
+test "a colon ends a name unless it has a digit directly on each side" {
+  expect name_and_text(each("3:x", "3 :x", "3: x")) == ("3", "x")
+  expect name_and_text("3:-4") == ("3", "-4")
+  expect name_and_text("3:") == ("3", "")
+  expect name_and_text(":4") == ("", "4")
+  expect name_and_text("3\t4") == ("3", "4")
+  expect name_and_text("1:2 b3:4") == ("1:2 b3", "4")
+}
