@@ -1,9 +1,6 @@
 # Notes
 
 ## Open questions
-- SPEC.md gives no format for the answers. They're taken one to a line, with an optional name
-  before a colon or a tab. Should any of these be read another way, or be unreadable?
-  - The ratios `3:4` and `1:4` are both the answer 4, from students named 3 and 1.
 - Should an unreadable answer's capitals be spoken? They aren't, since it may be a sentence. So
   `A = R - r` and `A = r - R` may sound alike, which is an exception to rule 7.
 
@@ -23,6 +20,7 @@
   answer can't run over two lines. A form feed beside LF or CR LF doesn't count as another line.
 - Blank lines are skipped, but a name with nothing after it is a blank, unreadable answer. So is
   a name with only a tab after it, even if the name looks like a formula.
+- The digits that make a list's number or a ratio are 0 to 9, as in a formula.
 - A list may be indented, by spaces or tabs. Any space will do after its `.` or `)`, but a tab there
   ends a name as usual, so the name is then `3.` with its point.
 - A tab in the model is only a space. In an unreadable answer it's spoken as "tab", or shown as a

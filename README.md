@@ -52,6 +52,10 @@ A line can't always say what it means, so these rules have limits:
   because "it has more than one column". That's so even if the tab was only meant as a space. Tabs
   before or after an answer are ignored. The first column is always the name, even if it looks like a
   formula, and only a tab marks a further one.
+- **Ratios.** A colon with a digit directly on each side doesn't end a name, unless a letter of any
+  alphabet comes earlier in the line. So `3:4` is unreadable, as is `17:4` from student 17, and
+  `10:32` before a tab is a name. Any other ratio needs a name before it: `3 : 4`, `x:4` and `2x + 1:4`
+  are each read as a name and the answer 4, just as `17: 4` and `S1:4` are.
 
 An answer can have numbers of any length, decimals, single letters, pi, brackets of any shape,
 `+ - * /`, and whole powers written as `x^2`, `x**2` or `x²`. The signs `− × · ÷ π` work too.

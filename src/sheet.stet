@@ -22,13 +22,31 @@ pub fn read(text: Str) -> List<Answer> {
 
 // Returns the line's name, which may be empty, and what follows it.
 fn cut_name(line: Str) -> (Str, Str) {
-  (name, rest) = if line.find_in(separators) is some(at) {
+  (name, rest) = if name_end(line) is some(at) {
     (tokens.trim(line[..at]), line[at + 1..])
   } else {
     ("", line)
   }
 
   if name.is_empty() and cut_list_number(line) is some(parts) { parts } else { (name, rest) }
+}
+
+// Finds the first colon or tab that isn't in a ratio. `3:4` is one, but the letter makes `S1:4` a
+// name and an answer.
+fn name_end(line: Str) -> Size? {
+  var start: Size = 0  // There's no letter before this.
+  loop {
+    at = start + try line[start..].find_in(separators)
+    if not is_colon_between_digits(line, at) or line[start..at].chars.any(unicode.is_letter) {
+      return at
+    }
+
+    start = at + 1
+  }
+}
+
+fn is_colon_between_digits(line: Str, at: Size) -> Bool {
+  (line.get(at - 1), line[at], line.get(at + 1)) is (some('0'..='9'), ':', some('0'..='9'))
 }
 
 // Cuts `3. x` or `3) x` into "3" and " x". Without the space, `3.x` is a product.
