@@ -329,3 +329,35 @@ test "a numbered line keeps any other name, and may hold a ratio" with scenarios
     expect run_command("--as-typed", input: input) == CommandResult { stdout: expected }
   })
 }
+
+test "a capital that stands alone in an unreadable answer is spoken" with scenarios {
+  input = "Ana: sqrt(R) - r\nBen: sqrt(r) - R\nCy: 2R @ AB\nDi: I'm not sure, Sir\n"
+  expected = """
+    4 answers: 0 groups, 4 unreadable.
+
+    Unreadable: 1 answer.
+    Reason: it uses a function.
+    sqrt open bracket capital R close bracket minus r
+    From Ana.
+
+    Unreadable: 1 answer.
+    Reason: it uses a function.
+    sqrt open bracket r close bracket minus capital R
+    From Ben.
+
+    Unreadable: 1 answer.
+    Reason: it has an unknown symbol.
+    2 capital R at sign AB
+    From Cy.
+
+    Unreadable: 1 answer.
+    Reason: it has an unknown symbol.
+    I'm not sure comma Sir
+    From Di.
+
+    """
+
+  with_tool(() => {
+    expect run_command("", input: input) == CommandResult { stdout: expected }
+  })
+}
