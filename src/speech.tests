@@ -185,3 +185,36 @@ test "each letter is spoken by its own name" {
     expect formula(letter.upper_ascii()) == "capital {letter.upper_ascii()}"
   }
 }
+
+// None of these makes a word with a letter beside it.
+fn neighbors() -> List<Text> {
+  keys = List.filled_by(95, i => Char(u8(' ' + i))).filter(char => not unicode.is_letter(char))
+  keys.map(char => "{char}") + ["", "\t", "\u{a0}", "π", "√", "−", "’", "½", "²", "ⁿ", "₁", "ₙ"]
+}
+
+// A screen reader says R and r alike, and doesn't say spaces.
+fn sound(text: Str) -> Text { unreadable(text).lower_ascii().replace(" ", "") }
+
+test "a capital that's in no word is heard as one, whatever is beside it" {
+  all = neighbors()
+  before = all[each(0..all.size)]
+  for after in all {
+    typed = "{before}Z{after}"
+    expect (typed, sound(typed)) == (typed, sound("{before}z{after}").replace("z", "capitalz"))
+    expect unreadable(typed).words().has("capital")
+  }
+}
+
+test "each letter from A to Z is called a capital, even if it's raised, and no other is" {
+  for letter in "ABCDEFGHIJKLMNOPQRSTUVWXYZ".char_list() {
+    expect unreadable("2{letter}!") == "2 capital {letter} exclamation mark"
+  }
+
+  expect unreadable("2ᴺ") == "2 to the power capital N"
+  expect unreadable("a z É Ω Ю") == "a z É Ω Ю"
+}
+
+test "a capital in a longer word is left to the screen reader" {
+  word = each("AB", "xY", "Sir", "I'm", "I’M", "O'Neil", "Sí", "éA", "E\u{301}", "e\u{301}A", "Aя")
+  expect unreadable("2{word} {word}") == "2{word} {word}"
+}
