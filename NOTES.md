@@ -1,8 +1,7 @@
 # Notes
 
 ## Open questions
-- Should an unreadable answer's capitals be spoken? They aren't, since it may be a sentence. So
-  `A = R - r` and `A = r - R` may sound alike, which is an exception to rule 7.
+None.
 
 ## Rules that must always hold
 1. Polynomial answers that are algebraically equal land in the same group.
@@ -28,8 +27,10 @@
 - An answer with no name goes by its line number, and a name that's used twice gets its line too.
 - A group is shown by its shortest answer. Groups of one size are in the order of their first lines.
 - Unreadable answers that were typed exactly alike are listed together, the commonest first.
-- In an unreadable answer, punctuation, superscripts and the shapes of brackets are spoken. Its words,
-  capitals and rarer symbols are left to the screen reader.
+- In an unreadable answer, punctuation, superscripts and the shapes of brackets are spoken, and so is
+  a capital that's in no longer word. Its words and rarer symbols are left to the screen reader.
+- A letter of any alphabet, an accent, or an apostrophe between two letters from a to z, makes a
+  longer word. But π, a superscript or a subscript doesn't, so `πR` is "pi capital R".
 - Letters side by side are multiplied, so `no idea` is a product and `f(x)` is f times x. But `pi` and
   `Pi` are pi, and these names make an answer unreadable, in either case: abs, cbrt, ceil, cos, cot,
   csc, exp, floor, ln, log, mod, root, sec, sin, sqrt and tan.

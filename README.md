@@ -66,6 +66,10 @@ always mean pi, so write `P*i` for a product.
 Groups go by value and not by form, so `2(x - 3)` and `2x - 6` are one group even if you asked for
 factors.
 
+In an unreadable answer, "capital" is spoken before each letter from A to Z that isn't part of a
+longer word, so `2R` is "2 capital R". But `AB`, `Sir` and `I'm` are left to the screen reader, so
+`sqrt(Rr)` and `sqrt(rr)` may sound alike.
+
 ## How it works
 
 Each answer is evaluated at four seeded points, each modulo its own prime near 2^62. The four values
@@ -123,8 +127,8 @@ For all answers, the proofs start from the formula that the parser gives:
 - Which mistakes are filed, and how they're described.
 - The report, which is compared with a plain version on generated classes.
 - Speech: that a spoken formula, written down again, is the one that was typed, and that an
-  unreadable answer's punctuation and exponents can be heard. It hasn't been tried with a real
-  screen reader.
+  unreadable answer's punctuation, exponents, tabs and lone capitals can be heard. It hasn't been
+  tried with a real screen reader.
 
 ## What's checked at run time
 

@@ -86,14 +86,16 @@ pub fn unreadable(text: Str) -> Text {
   text.split('\t').map(column_words).join(" tab ").words().list().join(" ")
 }
 
-// The text may be a sentence, so its words are left alone and only its symbols are named.
+// The text may be a sentence, so its words are left alone. Only its symbols are named, and the
+// capitals that are in no word.
 fn column_words(text: Str) -> Text {
   chars = with_superscripts_lowered(text.replace("**", "^")).char_list()
   var spoken = ""
   for at, char in chars {
-    (before, after) = (chars.get(at - 1) else ' ', chars.get(at + 1) else ' ')
-    if not is_inside_word(before, char, after) and symbol_words(char) is some(name) {
+    if not is_inner_punctuation(chars, at) and symbol_words(char) is some(name) {
       spoken.add(" {name} ")
+    } else if is_lone_capital(chars, at) {
+      spoken.add(" capital {char}")
     } else {
       spoken.push_char(char)
     }
@@ -135,6 +137,24 @@ fn needs_brackets(exponent: Str) -> Bool {
 fn would_run_on(rest: Str) -> Bool {
   (next, _) = rest.decode_char(0) else return false
   next.is_digit() or unicode.is_letter(next) or tokens.trim(rest).starts_with("^")
+}
+
+fn is_lone_capital(chars: [Char], at: Int) -> Bool {
+  chars[at] is 'A'..='Z' and not extends_word(chars, at - 1) and not extends_word(chars, at + 1)
+}
+
+// Says whether chars[at] makes a longer word of a letter beside it. An accent does, but `πR` and
+// `Sₙ` aren't words.
+fn extends_word(chars: [Char], at: Int) -> Bool {
+  char = chars.get(at) else return false
+  if char is 'π' | 'ᵢ'..='ᵪ' | 'ₐ'..='ₜ' | 'ⱼ' { return false }
+  unicode.is_letter(char)
+    or unicode.category(char) is :nonspacing_mark
+    or is_inner_punctuation(chars, at)
+}
+
+fn is_inner_punctuation(chars: [Char], at: Int) -> Bool {
+  is_inside_word(chars.get(at - 1) else ' ', chars[at], chars.get(at + 1) else ' ')
 }
 
 // A screen reader makes sense of "2.5" and "don't" by itself.

@@ -18,7 +18,7 @@ test formula {
 }
 
 test unreadable {
-  "I don't know?" => "I don't know question mark"
+  "I don't know?" => "capital I don't know question mark"
   "y=sqrt(x**2)"  => "y equals sqrt open bracket x to the power 2 close bracket"
   "[0, 1)"        => "open square bracket 0 comma 1 close bracket"
   "(0, 1]"        => "open bracket 0 comma 1 close square bracket"
@@ -175,7 +175,9 @@ test "every Latin letter that Unicode has as a superscript is spoken as a power"
     is_subscript = code is 0x1d62..=0x1d6a | 0x2090..=0x209c | 0x2c7c
     if is_subscript or unicode.category(char) != :modifier_letter { continue }
     letter = unicode.nfkc("{char}")
-    if letter.is_ascii() { expect unreadable("2{char}") == "2 to the power {letter}" }
+    if letter.is_ascii() {
+      expect unreadable("2{char}") == "2 to the power {formula(letter)}"
+    }
   }
 }
 
