@@ -361,3 +361,13 @@ test "a capital that stands alone in an unreadable answer is spoken" with scenar
     expect run_command("", input: input) == CommandResult { stdout: expected }
   })
 }
+
+test "a spreadsheet's \"Unicode text\" is read" with scenarios {
+  ascii = "Ana\tx + 1\r\nBen\t1 + x\r\n"
+  saved = concat([[u8(0xff), 0xfe], ascii.bytes.flat_map(byte => [byte, 0])])
+  with_tool(() => {
+    write_file("saved", saved)
+    expect run_command("saved").stdout
+      == "2 answers: 1 group.\n\nGroup 1: 2 answers.\nx plus 1\nFrom Ana, Ben.\n"
+  })
+}
