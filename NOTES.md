@@ -13,6 +13,7 @@ None.
 6. A right answer is never called a mistake.
 7. What I hear means what the student typed.
 8. Text from two columns is never joined into one readable answer, even if it would be a polynomial.
+9. The same text gives the same report, whether it's saved as UTF-8 or as UTF-16 with a byte order mark.
 
 ## Other rules
 - A line ends at any of Unicode's line breaks, including the soft break of a word processor. So an
@@ -49,4 +50,6 @@ None.
 - Decimals are exact, so `0.333` isn't `1/3`.
 - Fractions that agree wherever both have a value share a group, as `x/x` and `1` do.
 - If several likely mistakes lead to one answer, only one is named, and a flipped sign comes first.
-- Control characters, and bytes that aren't UTF-8, are shown as a replacement character.
+- Control characters, bytes that aren't UTF-8, and in UTF-16 half of a surrogate pair or an odd last
+  byte, are each shown as a replacement character. An odd byte after the last line's ending is a line
+  of its own, and so an unreadable answer.

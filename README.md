@@ -40,7 +40,8 @@ couldn't be written.
 
 ## Writing answers
 
-Save the file as UTF-8. Put one answer on each line, with an optional name before a colon or a tab.
+Save the file as UTF-8, or as UTF-16 with a byte order mark, which a spreadsheet calls "Unicode text".
+Put one answer on each line, with an optional name before a colon or a tab.
 
 A line can't always say what it means, so these rules have limits:
 
@@ -114,7 +115,9 @@ For all answers, the proofs start from the formula that the parser gives:
 
 ## What's only tested
 
-- Splitting the input into lines, names and answers, and that the options take effect.
+- Splitting the input into lines, names and answers, and that the options take effect. That includes
+  list numbers, ratios, and dropping the tabs around an answer but keeping those inside it.
+- That UTF-8 and UTF-16 give the same report, and that damage spoils only its own answer or name.
 - Parsing what isn't such a polynomial, which is compared with exact fractions on generated formulas.
   That covers other divisors and negative powers. Arithmetic in an exponent has examples.
 - That the parser refuses what it should, which is tried on every function name, every character and

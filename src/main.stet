@@ -2,6 +2,7 @@
 import cli
 import io
 import system
+import ./encoding
 import ./model { Model }
 import ./report
 import ./review
@@ -35,8 +36,7 @@ fn main() -> u8 {
     return io.report(bad_input_code, "grouper: {e}")
   }
 
-  // A byte that isn't UTF-8 spoils only the answer or the name that it's in.
-  text = input.utf8_lossy()
+  text = encoding.decode(input)
   answers = sheet.read(text)
   style: report.Style = if options.as_typed { :as_typed } else { :spoken }
   findings = review.review(answers, model_answer, options.seed)
