@@ -83,8 +83,13 @@ with the square of the model's length, and a model with 5,000 terms took 3.5 s.
 
 ## What's proved
 
-These hold for any run that finishes. They start once the lines have been split into names and
-answers, and end before the report is worded.
+These hold for any run that finishes.
+
+The input's bytes are read back as exactly the text that was saved, whether that was as UTF-8 or as
+UTF-16 with a byte order mark, in either byte order.
+
+The other proofs start once the lines have been split into names and answers, and end before the
+report is worded.
 
 For polynomials with no tab inside them, the proofs start from the text that was typed:
 
@@ -117,7 +122,8 @@ For all answers, the proofs start from the formula that the parser gives:
 
 - Splitting the input into lines, names and answers, and that the options take effect. That includes
   list numbers, ratios, and dropping the tabs around an answer but keeping those inside it.
-- That UTF-8 and UTF-16 give the same report, and that damage spoils only its own answer or name.
+- That the whole report is the same for UTF-8 and UTF-16, and that damaged bytes spoil only their own
+  answer or name.
 - Parsing what isn't such a polynomial, which is compared with exact fractions on generated formulas.
   That covers other divisors and negative powers. Arithmetic in an exponent has examples.
 - That the parser refuses what it should, which is tried on every function name, every character and
