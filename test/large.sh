@@ -32,3 +32,22 @@ expect_line '4 answers: 1 group.'
 # A model with a thousand terms, and an answer that leaves one out.
 echo '999x' | "$PROGRAM" --model "$(repeat 'x+' 999)x" > out
 expect_line 'Likely mistake: left out x.'
+
+# A ratio with a million parts, and a row with a million columns.
+{
+  repeat '1:' 1000000; echo 1
+  repeat 'A\t' 1000000; echo
+} > in
+"$PROGRAM" in > out
+expect_line '2 answers: 0 groups, 2 unreadable.'
+expect_line 'Reason: it has more than one column.'
+expect_line 'From line 1.'
+
+# A numbered list of 200,000 lines, in UTF-16. Each ~ stands for a zero byte.
+{
+  printf '\377\376'
+  awk 'BEGIN { for (i = 1; i <= 200000; i++) printf "%d. x + 1\r\n", i }' |
+    od -An -v -tu1 | awk '{ for (i = 1; i <= NF; i++) printf "%c~", $i }' | tr '~' '\000'
+} > in
+"$PROGRAM" --model 'x + 1' < in > out
+expect_line 'Matched by 200,000 answers.'
