@@ -4,7 +4,8 @@
 None.
 
 ## Rules that must always hold
-1. Polynomial answers that are algebraically equal land in the same group.
+1. Polynomial answers that are algebraically equal land in the same group. With `--solve`, it's
+   readable answers whose solutions are the same polynomials, whatever their order, repeats or spelling.
 2. Every answer appears once, in a group or among the unreadable ones.
 3. Nobody's answer is lost to bad luck: a chance division by zero means new test points for everyone.
 4. Answers share a group only if they agree at every test point, and what can't be worked out
@@ -14,6 +15,9 @@ None.
 7. What I hear means what the student typed.
 8. Text from two columns is never joined into one readable answer, even if it would be a polynomial.
 9. The same text gives the same report, whether it's saved as UTF-8 or as UTF-16 with a byte order mark.
+10. With `--solve`, answers share a group, or match the model, only if each solution of either agrees
+    with one of the other at every test point. A missing or extra solution is never overlooked.
+11. Without `--solve`, lists of solutions play no part: they change no report, and cost no time.
 
 ## Other rules
 - A line ends at any of Unicode's line breaks, including the soft break of a word processor. So an
@@ -39,7 +43,7 @@ None.
   about answers as they're read this way.
 - `f(x + h)`, `lg x`, `1e-3` and `+-3` are polynomials, so `1e-3` is grouped with `e - 3`.
 - `1/2x` is half of x, and `x` isn't `X`.
-- An equation is unreadable, so `y = 2x + 1` doesn't count as `2x + 1`.
+- Without `--solve`, an equation is unreadable, so `y = 2x + 1` doesn't count as `2x + 1`.
 - A number straight after a value, as in `x2` or `1 1/2`, is unreadable, since its meaning is unclear.
 - `-x^2` is the negative of a square, `x^2^3` is `x^8`, and anything to the power 0 is 1, even 0.
 - In speech, "then" ends the superscript that was just spoken, so `x²^3` is "x squared then cubed".
@@ -53,3 +57,14 @@ None.
 - Control characters, bytes that aren't UTF-8, and in UTF-16 half of a surrogate pair or an odd last
   byte, are each shown as a replacement character. An odd byte after the last line's ending is a line
   of its own, and so an unreadable answer.
+
+With `--solve x`:
+- The letter is one of a to z or A to Z. `pi` has neither p nor i in it, so `p = 2pi` is a solution.
+- `or` or `and` is a whole word unless a letter from a to z, in either case, is directly beside it. So
+  `2or-3` is two solutions, and `2 orb` is one product.
+- A separator is inside brackets if more have been opened than closed before it, so `(2, 3` is "not a
+  plain solution". So is the set `{2, 3}`.
+- The digits that make a comma unclear are 0 to 9, so `y²,3` and `2,.5` are each two solutions.
+- `+/-` and `+-` have a keyboard's hyphen and no space inside. So `+ -3`, `+−3` and `(+-3)` are just -3.
+- Any spaces will do between the words of an empty list. Other wordings, such as `x = none` and
+  `no real solution`, are products of letters.
