@@ -1,9 +1,9 @@
 // Sorts answers into groups by their keys.
+import ./group_key { GroupKey }
 import ./key_table { KeyTable }
-import ./sampling { Key }
 
 pub data Group {
-  key: Key,
+  key: GroupKey,
   landmark: Size?,           // This is the position of the first landmark that has the key.
   members: List<Size> = [],  // These are positions in the list of answers, in order.
 }
@@ -12,7 +12,7 @@ pub spec fn appearances(groups: [Group], position: Int) -> Int {
   groups.sum(group => group.members.count(member => member == position))
 }
 
-pub spec fn has_own_members(group: Group, answers: [Key?]) -> Bool {
+pub spec fn has_own_members(group: Group, answers: [GroupKey?]) -> Bool {
   every member in group.members { member < answers.size and answers[member] == group.key }
 }
 
@@ -20,7 +20,7 @@ pub spec fn has_own_members(group: Group, answers: [Key?]) -> Bool {
 // aren't members of it. An answer with no key joins no group.
 //
 // The largest group comes first, and groups of one size are in the order of their first members.
-pub fn group(landmarks: [Key], answers: [Key?]) -> List<Group> {
+pub fn group(landmarks: [GroupKey], answers: [GroupKey?]) -> List<Group> {
   // An answer with a key is in the groups exactly once, and one without a key isn't in any.
   claim every position, answer in answers {
     appearances(result, position) == Int(answer is not none)
@@ -28,7 +28,7 @@ pub fn group(landmarks: [Key], answers: [Key?]) -> List<Group> {
 
   // Each member has its group's key, and no other group has that key.
   claim every group in result { has_own_members(group, answers) }
-  claim every key: Key { result.count(group => group.key == key) <= 1 }
+  claim every key: GroupKey { result.count(group => group.key == key) <= 1 }
 
   claim every group in result { group.landmark == landmarks.find(group.key) }
   claim every group in result { group.members.size > 0 }
@@ -64,7 +64,7 @@ pub fn group(landmarks: [Key], answers: [Key?]) -> List<Group> {
     groups[number].members.push(position)
   }
 
-  prove every key: Key { groups.count(group => group.key == key) <= 1 } by {
+  prove every key: GroupKey { groups.count(group => group.key == key) <= 1 } by {
     counted_once(groups, key)
   }
 
@@ -73,7 +73,7 @@ pub fn group(landmarks: [Key], answers: [Key?]) -> List<Group> {
   groups
 }
 
-proof fn counted_once(groups: [Group], key: Key) {
+proof fn counted_once(groups: [Group], key: GroupKey) {
   require every i in 0..groups.size {
     every j in 0..i { groups[i].key != groups[j].key }
   }

@@ -1,7 +1,7 @@
 // With only a few keys, answers often share one.
 type Few = Int where 0 <= it < 5
 
-fn key_for(n: Few) -> Key { [7, 7, 7, n] }
+fn key_for(n: Few) -> GroupKey { :formula([7, 7, 7, n]) }
 
 test "agrees with comparing every pair" (landmarks: List<Few>, answers: List<Few?>) {
   var expected = List<Group>()

@@ -2,6 +2,7 @@
 //
 // It uses linear probing, and never grows. Spare slots follow the last one that a key can hash to,
 // so a search never has to wrap around.
+import ./group_key { GroupKey }
 import ./sampling { Key }
 
 const empty = -1
@@ -10,7 +11,7 @@ const empty = -1
 pub type KeyTable {
   home_count: Size,
   slots: List<Int>,
-  pub readonly keys: List<Key>,
+  pub readonly keys: List<GroupKey>,
   places: ProofOnly<List<Int>> = proof_only([]),  // keys[i] is filed in slot places[i].
 }
   // No key is filed twice.
@@ -35,7 +36,7 @@ pub fn KeyTable.new(capacity: Size) -> KeyTable {
 }
 
 // Returns the key's position in `keys`, after adding it if it's new.
-pub fn KeyTable.file(edit self, key: Key) -> Size {
+pub fn KeyTable.file(edit self, key: GroupKey) -> Size {
   claim result < @keys.size and @keys[result] == key
   claim @keys == if result < (old @keys).size { old @keys } else { old @keys + [key] }
 
@@ -55,13 +56,20 @@ pub fn KeyTable.file(edit self, key: Key) -> Size {
   @keys.size - 1
 }
 
-// A key needs mixing, since an answer such as 7 has the same small value at every point. The factor
-// is 2^64 over the golden ratio.
-fn home_slot(key: Key, home_count: Size) -> Size {
+fn home_slot(key: GroupKey, home_count: Size) -> Size {
   var hash: u64 = 0
-  for value in key {
-    hash = (hash.rotate_left(32) ^ u64(value)) *% 0x9e37_79b9_7f4a_7c15
+  match key {
+    :formula(own) => mix(edit hash, own)
+    :solutions(set) => for solution in set.keys { mix(edit hash, solution) }
   }
 
   Int(hash.mul_high(u64(home_count)))
+}
+
+// A key needs mixing, since an answer such as 7 has the same small value at every point. The factor
+// is 2^64 over the golden ratio.
+fn mix(edit hash: u64, key: Key) {
+  for value in key {
+    hash = (hash.rotate_left(32) ^ u64(value)) *% 0x9e37_79b9_7f4a_7c15
+  }
 }

@@ -1,7 +1,10 @@
-test "numbers keys as a plain list does" (values: List<(u8, Bool)>) {
-  var table = KeyTable.new(values.size), model = List<Key>()
-  for (first, last) in values {
-    key: Key = [first % 16, 0, 0, Int(last)]
+import ./key_set { KeySet }
+
+test "numbers keys as a plain list does" (values: List<(u8, Bool, Bool)>) {
+  var table = KeyTable.new(values.size), model = List<GroupKey>()
+  for (first, last, is_list) in values {
+    own: Key = [first % 16, 0, 0, Int(last)]
+    key: GroupKey = if is_list { :solutions(KeySet.of([own, [0; 4]])) } else { :formula(own) }
     if not model.has(key) { model.push(key) }
     expect model.find(key) == table.file(key)
     expect table.keys == model
@@ -13,7 +16,7 @@ test "there's room even if every key hashes to the last slot" {
   var table = KeyTable.new(capacity), value = 0
   while table.keys.size < capacity {
     value += 1
-    key: Key = [value; 4]
+    key: GroupKey = :formula([value; 4])
     if home_slot(key, table.home_count) == table.home_count - 1 { _ = table.file(key) }
   }
 

@@ -1,17 +1,18 @@
 // The teacher's model answer, and the keys that it and its likely mistakes are filed under.
 import ./formula { Formula }
+import ./group_key { GroupKey }
 import ./mistakes { Mistake }
 import ./parser
 import ./polynomial { Polynomial }
 import ./problem { Problem }
-import ./sampling { Key, Sample }
+import ./sampling { Sample }
 
 pub type Model { pub readonly text: Str, pub readonly formula: Formula }
 
 pub type Verdict = correct | mistake(Mistake)
 
 // An answer whose key is keys[i] gets verdicts[i]. If several match, the first applies.
-pub data Landmarks { keys: List<Key> = [], verdicts: List<Verdict> = [] }
+pub data Landmarks { keys: List<GroupKey> = [], verdicts: List<Verdict> = [] }
 
 pub fn read(text: Str) -> Model {
   claim every p: Polynomial {
@@ -27,16 +28,17 @@ pub fn read(text: Str) -> Model {
 pub fn Model.landmarks(self, sample: Sample) -> Landmarks {
   claim if succeeds {
     result.keys.size == result.verdicts.size > 0
-      and sample.is_key(result.keys[0], @formula.steps)
+      and result.keys[0] is :formula(key)
+      and sample.is_key(key, @formula.steps)
       and every i, verdict in result.verdicts { (verdict == :correct) == (i == 0) }
   }
 
   own_key = sample.key(@formula.steps) else panic("the model has a value")
-  var landmarks = Landmarks { keys: [own_key], verdicts: [:correct] }
+  var landmarks = Landmarks { keys: [:formula(own_key)], verdicts: [:correct] }
   for mistake in mistakes.likely(@formula) {
     // If the mistake always divides by zero, so does any answer that makes it.
     key = sample.key(mistake.steps(@formula)) else continue
-    landmarks.keys.push(key)
+    landmarks.keys.push(:formula(key))
     landmarks.verdicts.push(:mistake(mistake))
   }
 

@@ -1,12 +1,13 @@
 // Decides where each answer goes: into a group, or among the unreadable ones.
 import random
 import ./exact
+import ./group_key { GroupKey }
 import ./grouping { Group }
 import ./model { Landmarks, Model, Verdict }
 import ./parser
 import ./polynomial { Polynomial }
 import ./problem { Problem }
-import ./sampling { ChanceZero, Key, Sample }
+import ./sampling { ChanceZero, Sample }
 import ./sheet { Answer }
 
 pub data Unreadable { position: Size, problem: Problem }
@@ -21,13 +22,13 @@ pub data Review {
 
 pub fn Review.verdict(self, group: Group) -> Verdict? { @landmarks.verdicts[try group.landmark] }
 
-pub spec fn has_key(text: Str, key: Key, sample: Sample) -> Bool {
-  parser.parse(text) returns formula and sample.is_key(key, formula.steps)
+pub spec fn has_key(text: Str, key: GroupKey, sample: Sample) -> Bool {
+  parser.parse(text) returns formula and key is :formula(own) and sample.is_key(own, formula.steps)
 }
 
-pub spec fn has_own_value(text: Str, key: Key, sample: Sample) -> Bool {
+pub spec fn has_own_value(text: Str, key: GroupKey, sample: Sample) -> Bool {
   every p: Polynomial {
-    if p.is_typed_as(text) { sample.is_value(key, p) }
+    if p.is_typed_as(text) { key is :formula(own) and sample.is_value(own, p) }
   }
 }
 
@@ -65,7 +66,7 @@ pub fn review(answers: [Answer], model: Model?, seed: Int) -> Review {
   }
 
   // No two groups have the same values.
-  claim every key: Key { result.groups.count(group => group.key == key) <= 1 }
+  claim every key: GroupKey { result.groups.count(group => group.key == key) <= 1 }
 
   // An answer isn't set aside for a division by zero at the class's points alone. If it has several
   // columns, that's the reason given.
@@ -90,7 +91,8 @@ pub fn review(answers: [Answer], model: Model?, seed: Int) -> Review {
   // The group with the model's values is marked correct, and no other is.
   claim if model is some(given) {
     result.landmarks.keys.size > 0
-      and result.sample.is_key(result.landmarks.keys[0], given.formula.steps)
+      and result.landmarks.keys[0] is :formula(own)
+      and result.sample.is_key(own, given.formula.steps)
       and every group in result.groups {
         (result.verdict(group) == :correct) == (group.key == result.landmarks.keys[0])
       }
@@ -132,13 +134,8 @@ pub proof fn equal_polynomials_share_a_group(
     prove polynomial.is_polynomial(answers[a].text) and polynomial.is_polynomial(answers[b].text)
     some(i) = found.groups.find_where(group => group.members.has(a)) else return
     some(j) = found.groups.find_where(group => group.members.has(b)) else return
-    sampling.equal_polynomials_share_a_key(
-      found.sample,
-      p,
-      found.groups[i].key,
-      q,
-      found.groups[j].key,
-    )
+    (:formula(first), :formula(second)) = (found.groups[i].key, found.groups[j].key) else return
+    sampling.equal_polynomials_share_a_key(found.sample, p, first, q, second)
     prove i == j
   }
 }
@@ -161,13 +158,8 @@ pub proof fn a_right_polynomial_is_marked_correct(
   if model.read(model_text) returns given and review(answers, given, seed) returns found {
     prove polynomial.is_polynomial(answers[a].text)
     some(i) = found.groups.find_where(group => group.members.has(a)) else return
-    sampling.equal_polynomials_share_a_key(
-      found.sample,
-      p,
-      found.groups[i].key,
-      wanted,
-      found.landmarks.keys[0],
-    )
+    (:formula(own), :formula(right)) = (found.groups[i].key, found.landmarks.keys[0]) else return
+    sampling.equal_polynomials_share_a_key(found.sample, p, own, wanted, right)
   }
 }
 
@@ -189,7 +181,7 @@ pub proof fn equal_answers_share_a_group(
 
   claim i == j
 
-  (first, second) = (found.groups[i].key, found.groups[j].key)
+  (:formula(first), :formula(second)) = (found.groups[i].key, found.groups[j].key) else return
   sampling.equal_formulas_share_a_key(
     found.sample,
     parser.parse(answers[a].text).steps,
@@ -213,18 +205,19 @@ pub proof fn a_right_answer_is_marked_correct(
 
   claim found.verdict(group) == :correct
 
+  (:formula(own), :formula(right)) = (group.key, found.landmarks.keys[0]) else return
   sampling.equal_formulas_share_a_key(
     found.sample,
     parser.parse(answers[member].text).steps,
-    group.key,
+    own,
     model.formula.steps,
-    found.landmarks.keys[0],
+    right,
   )
 }
 
 fn review_at(answers: [Answer], model: Model?, sample: Sample) -> Review {
   landmarks = if model is some(given) { given.landmarks(sample) } else { Landmarks {} }
-  var keys = List<Key?>(), unreadable = List<Unreadable>()
+  var keys = List<GroupKey?>(), unreadable = List<Unreadable>()
   for position, answer in answers {
     invariant keys.size == position
 
@@ -247,7 +240,7 @@ fn review_at(answers: [Answer], model: Model?, sample: Sample) -> Review {
       }
     }
 
-    key: Key? = key_of(answer.text, sample) catch Problem(problem) {
+    key: GroupKey? = key_of(answer.text, sample) catch Problem(problem) {
       unreadable.push(Unreadable { position, problem })
       none
     }
@@ -259,7 +252,7 @@ fn review_at(answers: [Answer], model: Model?, sample: Sample) -> Review {
   Review { sample, landmarks, groups, unreadable }
 }
 
-fn key_of(text: Str, sample: Sample) -> Key {
+fn key_of(text: Str, sample: Sample) -> GroupKey {
   claim if succeeds {
     has_key(text, result, sample) and has_own_value(text, result, sample) and is_one_column(text)
   }
@@ -269,5 +262,5 @@ fn key_of(text: Str, sample: Sample) -> Key {
 
   // This isn't left to the parser, since a model has no columns and may have tabs for spaces.
   if text.has('\t') { fail Problem.columns }
-  sample.key(parser.parse(text).steps) else fail Problem.divides_by_zero
+  :formula(sample.key(parser.parse(text).steps) else fail Problem.divides_by_zero)
 }
