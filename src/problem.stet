@@ -11,4 +11,6 @@ pub table Problem  | reason: Str {
   bad_exponent     | "an exponent is not a plain whole number"
   huge_exponent    | "an exponent is too large"
   divides_by_zero  | "it always divides by zero"
+  unclear_comma    | "a comma between digits is unclear"
+  not_plain        | "it is not a plain solution"
 }

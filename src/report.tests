@@ -75,6 +75,8 @@ test "joining files that begin with a byte order mark adds no answer and hides n
     == "2 answers: 1 group.\n\nGroup 1: 2 answers.\nx\nFrom Ana on line 1, Ana on line 3.\n"
 }
 
+// The last two problems are only found in a list of solutions, so here the parser gives its
+// reasons.
 table problem_case(problem: Problem) -> (Str, Str) {
   :blank            => ("", "it is blank")
   :columns          => ("2\tx", "it has more than one column")
@@ -87,6 +89,8 @@ table problem_case(problem: Problem) -> (Str, Str) {
   :bad_exponent     => ("2^n", "an exponent is not a plain whole number")
   :huge_exponent    => ("x^9^9^9", "an exponent is too large")
   :divides_by_zero  => ("1/(x - x)", "it always divides by zero")
+  :unclear_comma    => ("2,5", "it has an unknown symbol")
+  :not_plain        => ("2x = 6", "it has an equals sign")
 }
 
 test "each kind of unreadable answer is given its reason" {

@@ -1,0 +1,103 @@
+// Splits an answer to "solve for x" into its solutions.
+import unicode
+import ./problem { Problem }
+import ./tokens { Letter }
+
+pub type Separator = comma | semicolon | word_or | word_and | comma_or | comma_and
+
+pub type Form =
+  | alone          // 3
+  | after_equals   // = 3
+  | after_letter   // x = 3
+  | before_letter  // 3 = x
+
+// The separator is the one after the solution, so the last solution has none.
+pub data Solution { form: Form, formula: Str, separator: Separator? }
+
+// Returns none unless the text is just one letter, small or capital.
+pub fn letter_named(text: Str) -> Letter? {
+  [byte] = text.bytes else return none
+  match byte {
+    'a'..='z' => byte - 'a'
+    'A'..='Z' => tokens.first_capital + byte - 'A'
+    else => none
+  }
+}
+
+// Returns the text of each solution's formula, for the parser to read.
+pub fn formulas(text: Str, unknown: Letter) -> List<Text> {
+  split(text, unknown).map(solution => copy solution.formula)
+}
+
+pub fn split(text: Str, unknown: Letter) -> List<Solution> {
+  if tokens.trim(text).is_empty() { fail Problem.blank }
+
+  var solutions = List<Solution>(), start: Size = 0, at: Size = 0, open_brackets = 0
+  while at < text.size {
+    if separator_at(text, at) is some((separator, end)) {
+      if is_comma_between_digits(text, at) { fail Problem.unclear_comma }
+      if open_brackets > 0 { fail Problem.not_plain }
+      solutions.push(read_solution(text[start..at], unknown, separator))
+      (start, at) = (end, end)
+    } else {
+      if text[at] is '(' | '[' | '{' { open_brackets += 1 }
+      if text[at] is ')' | ']' | '}' { open_brackets -= 1 }
+      at += 1
+    }
+  }
+
+  solutions.push(read_solution(text[start..], unknown, none))
+  solutions
+}
+
+// Returns the separator that begins at this byte, and where it ends.
+fn separator_at(text: Str, at: Size) -> (Separator, Size)? {
+  match text[at] {
+    ';' => (:semicolon, at + 1)
+    ',' => {
+      (spaces, _) = unicode.split_prefix_where(text[at + 1..], tokens.is_space)
+      next = at + 1 + spaces.size
+      if word_end(text, next, "or") is some(end) { return (:comma_or, end) }
+      if word_end(text, next, "and") is some(end) { return (:comma_and, end) }
+      (:comma, at + 1)
+    }
+    else => {
+      if word_end(text, at, "or") is some(end) { return (:word_or, end) }
+      (:word_and, try word_end(text, at, "and"))
+    }
+  }
+}
+
+// Returns none unless the word begins at `start`, in any case, with no letter on either side.
+fn word_end(text: [u8], start: Size, word: Str) -> Size? {
+  if not text[start..].starts_with_no_case_ascii(word) { return none }
+  end = start + word.size
+  if has_letter_at(text, start - 1) or has_letter_at(text, end) { none } else { end }
+}
+
+fn has_letter_at(text: [u8], at: Int) -> Bool { text.get(at) is some(byte) and byte.is_letter() }
+
+// `2,5` may be two solutions, or two and a half.
+fn is_comma_between_digits(text: Str, at: Size) -> Bool {
+  (text.get(at - 1), text[at], text.get(at + 1)) is (some('0'..='9'), ',', some('0'..='9'))
+}
+
+fn read_solution(place: Str, unknown: Letter, separator: Separator?) -> Solution {
+  (form, formula) = cut_formula(place, unknown) else fail Problem.not_plain
+  if formula.is_empty() { fail Problem.missing_operand }
+
+  // This goes by tokens, since `pi` has no p in it.
+  if tokens.split(formula).any(token => token.kind == :letter(unknown)) { fail Problem.not_plain }
+  Solution { form, formula, separator }
+}
+
+// Returns none if there's an equals sign that no form allows.
+fn cut_formula(place: Str, unknown: Letter) -> (Form, Str)? {
+  match place.split('=').map(side => tokens.trim(side)) {
+    [formula] => (:alone, formula)
+    ["", formula] => (:after_equals, formula)
+    [name, formula] if letter_named(name) == unknown => (:after_letter, formula)
+    [formula, name] if letter_named(name) == unknown => (:before_letter, formula)
+    else => none
+  }
+}

@@ -1,0 +1,57 @@
+const x: Letter = 23
+
+fn for_x(text: Str) -> List<Text> { formulas(text, x) }
+
+test for_x {
+  "3"                       => ["3"]
+  "x=1;= 2; 3 = x"          => ["1", "2", "3"]
+  "x = -2 OR x = -3"        => ["-2", "-3"]
+  "0, -2, aNd -3,or 4"      => ["0", "-2", "-3", "4"]
+  "-3,-2"                   => ["-3", "-2"]
+  "2,.5 ,y²,3"              => ["2", ".5", "y²", "3"]
+  "2or-3and(4)orπ"          => ["2", "-3", "(4)", "π"]
+  "2 orb + nor + band"      => ["2 orb + nor + band"]
+  "(1) or [2] or \{3}; 4"   => ["(1)", "[2]", "\{3}", "4"]
+  "x\u{a0}=1,\u{200b} or 2" => ["1", "2"]
+}
+
+test "a comma between digits is unclear" {
+  expect for_x(each("2,5", "x = 1,000", "1, 2 or 0.9,9")) fails :unclear_comma
+}
+
+test "any other equals sign is not plain" {
+  place = each("2x = 6", "X = 3", "3 = y", "x = 6/2 = 3", "x == 3", "x = 3 = x", "= 3 = x", "3 =")
+  expect for_x(each(place, "1 or {place}", "{place}; 1")) fails :not_plain
+}
+
+test "a formula that has the unknown is not plain" {
+  expect for_x(each("x", "x = x", "x = 2x - 3", "0x = x", "1, x^0")) fails :not_plain
+}
+
+test "the letters of pi or of a function aren't the unknown" {
+  name = each("p", "P", "i")
+  unknown = letter_named(name) else panic("it's a letter")
+  expect formulas("{name} = pi + Pi", unknown) == ["pi + Pi"]
+  expect for_x("x = exp(2)") fails :function
+}
+
+test "a separator inside brackets is not plain" {
+  expect for_x(each("(2 or -3)", "x = \{2, 3}", "[2; 3]", "((1) and 2)", "(2, 3")) fails :not_plain
+}
+
+test "an empty place has something missing, unless it's the whole answer" {
+  text =
+    each("x = 2 or", "and 2", "2,", "2,, 3", "2; or 3", "2 or, 3", "2 or and 3", "x =", "=", ";")
+  expect for_x(text) fails :missing_operand
+  expect for_x(each("", " \u{a0}")) fails :blank
+}
+
+test "a letter is named as the tokenizer numbers it, and nothing else names one" {
+  for byte in u8(0)..128 {
+    text = "{Char(byte)}"
+    expect (letter_named(text) is not none) == byte.is_letter()
+    if letter_named(text) is some(letter) { expect tokens.split(text)[0].kind == :letter(letter) }
+  }
+
+  expect ["", "xy", "x ", "pi", "π", "é"].all(text => letter_named(text) is none)
+}
