@@ -1,5 +1,62 @@
 // What the answers in one group have in common: a formula's key, or those of a list of solutions.
 import ./key_set { KeySet }
-import ./sampling { Key }
+import ./parser
+import ./polynomial { Polynomial }
+import ./problem { Problem }
+import ./sampling { Key, Sample }
+import ./solutions
+import ./tokens { Letter }
 
 pub type GroupKey = formula(Key) | solutions(KeySet)
+
+// Says whether the key has the values of the formula that the parser reads, and for a polynomial,
+// those that a textbook gives it.
+pub spec fn is_formula_key(key: Key, text: Str, sample: Sample) -> Bool {
+  parser.parse(text) returns formula and sample.is_key(key, formula.steps) and every p: Polynomial {
+    if p.is_typed_as(text) { sample.is_value(key, p) }
+  }
+}
+
+pub spec fn has_key(text: Str, unknown: Letter?, key: GroupKey, sample: Sample) -> Bool {
+  match key {
+    :formula(own) => unknown is none and is_formula_key(own, text, sample)
+    :solutions(_) => unknown is not none
+  }
+}
+
+pub spec fn is_unreadable_formula(text: Str) -> Bool {
+  if parser.parse(text) returns formula { not sampling.has_any_value(formula.steps) } else { true }
+}
+
+pub spec fn is_unreadable(text: Str, unknown: Letter?) -> Bool {
+  letter = unknown else return is_unreadable_formula(text)
+  if solutions.formulas(text, letter) returns formulas {
+    any formula in formulas { is_unreadable_formula(formula) }
+  } else {
+    true
+  }
+}
+
+pub spec fn has_only_polynomials(text: Str, unknown: Letter?) -> Bool {
+  letter = unknown else return polynomial.is_polynomial(text)
+  solutions.formulas(text, letter) returns formulas
+    and every formula in formulas { polynomial.is_polynomial(formula) }
+}
+
+// The text is a list of solutions if there's an unknown to solve for, and otherwise one formula.
+pub fn of(text: Str, unknown: Letter?, sample: Sample) -> GroupKey {
+  claim if succeeds { has_key(text, unknown, result, sample) }
+  claim if fails Problem(_) { is_unreadable(text, unknown) }
+  claim if has_only_polynomials(text, unknown) { succeeds }
+
+  letter = unknown else return :formula(formula_key(text, sample))
+  :solutions(KeySet.of(solutions.formulas(text, letter).map(typed => formula_key(typed, sample))))
+}
+
+fn formula_key(text: Str, sample: Sample) -> Key {
+  claim if succeeds { is_formula_key(result, text, sample) }
+  claim if fails Problem(_) { is_unreadable_formula(text) }
+  claim if polynomial.is_polynomial(text) { succeeds }
+
+  sample.key(parser.parse(text).steps) else fail Problem.divides_by_zero
+}

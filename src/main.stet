@@ -7,27 +7,36 @@ import ./model { Model }
 import ./report
 import ./review
 import ./sheet
+import ./solutions
+import ./tokens { Letter }
 
 // Groups algebra answers that are probably equivalent, largest group first.
 // Give one answer on each line, with an optional name and a colon before it.
 data Options {
   file: cli.FileOrDash?,  // the answers, or else standard input
   model: cli.AnyText?,    // the right answer, so that groups can be marked
+  solve: OneLetter?,      // read each answer as a list of solutions for this letter
   as_typed: Bool,         // show formulas in symbols, and not in words
   seed: Int = 1,          // chooses the test points
 }
 
-Options is cli.Cli { file as "FILE", model as "-m --model FORMULA" }
+Options is cli.Cli {
+  file as "FILE", model as "-m --model FORMULA", solve as "--solve LETTER"
+}
+
+type OneLetter = Text
+  where solutions.letter_named(it) is not none, "must be one letter, small or capital"
 
 const bad_input_code: u8 = 2
 const lost_output_code: u8 = 3
 
-fn read_model(text: Str?) -> Model? { model.read(try text) }
+fn read_model(text: Str?, unknown: Letter?) -> Model? { model.read(try text, unknown) }
 
 fn main() -> u8 {
   options = cli.read<Options>("grouper") catch e { return cli.report(e) }
+  unknown = if options.solve is some(name) { solutions.letter_named(name) } else { none }
   model_text = options.model?.text()
-  model_answer = read_model(model_text) catch problem {
+  model_answer = read_model(model_text, unknown) catch problem {
     reason = system.unquoted_line(problem.reason)
     return io.report(bad_input_code, "grouper: the model answer is unreadable: {reason}")
   }
@@ -39,7 +48,7 @@ fn main() -> u8 {
   text = encoding.decode(input)
   answers = sheet.read(text)
   style: report.Style = if options.as_typed { :as_typed } else { :spoken }
-  findings = review.review(answers, model_answer, options.seed)
+  findings = review.review(answers, model_answer, options.seed, unknown)
   output = report.write(answers, model_answer, findings, style)
   io.with_stdout(add => add(output)) catch e {
     return io.report(lost_output_code, "grouper: the report is incomplete: {e}")

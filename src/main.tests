@@ -426,3 +426,90 @@ test "an odd last byte is a replacement character" with scenarios {
     expect run_command("", input: saved) == run_command("", input: "{text}\u{fffd}")
   })
 }
+
+test "lists with the same solutions share a group, and match the model" with scenarios {
+  input = "x = 3 or x = 2\n4/2; 3 = x, 2\n4"
+  with_tool(() => {
+    expect run_command("--solve x --model 'x = 2, 3'", input: input).stdout == """
+      3 answers: 2 groups.
+      Model: x equals 2 comma 3
+      Matched by 2 answers.
+
+      Group 1: 2 answers.
+      Matches the model.
+      4 divided by 2 semicolon 3 equals x comma 2
+      From lines 1, 2.
+
+      Group 2: 1 answer.
+      Differs from the model.
+      4
+      From line 3.
+
+      """
+  })
+}
+
+test "--solve takes just one letter" with scenarios {
+  value = each("xy", "''", "3", "pi", "π", "é", "' x'", "-x", "")
+  with_tool(() => {
+    refusal = run_command("--solve {value}", input: "x = 3\n")
+    expect refusal.exit_code == 2 and refusal.stdout == ""
+    expect refusal.stderr.lines()[0].contains("--solve")
+  })
+}
+
+test "a model that isn't a readable list of solutions is refused" with scenarios {
+  (text, reason) = each(
+    ("2x = 6", "it is not a plain solution"),
+    ("x = 1 or 1/0", "it always divides by zero"),
+    (" ", "it is blank"),
+  )
+
+  with_tool(() => {
+    expect run_command("--solve x --model '{text}'", input: "x = 3\n") == CommandResult {
+      exit_code: 2,
+      stderr: "grouper: the model answer is unreadable: {reason}\n",
+    }
+  })
+}
+
+test "without --solve, nothing is read as a list of solutions" with scenarios {
+  input = """
+    Ana: +-3
+    Ben: x = -3
+    Cy: ±3
+    Di: 2,5
+
+    """
+
+  expected = """
+    4 answers: 1 group, 3 unreadable.
+    Model: -3
+    Matched by 1 answer.
+
+    Group 1: 1 answer.
+    Matches the model.
+    +-3
+    From Ana.
+
+    Unreadable: 1 answer.
+    Reason: it has an equals sign.
+    x = -3
+    From Ben.
+
+    Unreadable: 1 answer.
+    Reason: it has an unknown symbol.
+    ±3
+    From Cy.
+
+    Unreadable: 1 answer.
+    Reason: it has an unknown symbol.
+    2,5
+    From Di.
+
+    """
+
+  with_tool(() => {
+    expect run_command("--as-typed --model=-3", input: input) == CommandResult { stdout: expected }
+  })
+}

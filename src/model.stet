@@ -1,44 +1,61 @@
 // The teacher's model answer, and the keys that it and its likely mistakes are filed under.
 import ./formula { Formula }
 import ./group_key { GroupKey }
+import ./key_set { KeySet }
 import ./mistakes { Mistake }
 import ./parser
 import ./polynomial { Polynomial }
 import ./problem { Problem }
 import ./sampling { Sample }
+import ./solutions
+import ./tokens { Letter }
 
-pub type Model { pub readonly text: Str, pub readonly formula: Formula }
+// A list of solutions has a formula for each, and any other model has just one.
+pub type Model { pub readonly text: Str, pub readonly formulas: List<TypedFormula> }
+
+pub data TypedFormula { text: Text, formula: Formula }
 
 pub type Verdict = correct | mistake(Mistake)
 
 // An answer whose key is keys[i] gets verdicts[i]. If several match, the first applies.
 pub data Landmarks { keys: List<GroupKey> = [], verdicts: List<Verdict> = [] }
 
-pub fn read(text: Str) -> Model {
+pub fn read(text: Str, unknown: Letter? = none) -> Model {
+  claim if succeeds { result.text == text }
   claim every p: Polynomial {
-    if p.is_typed_as(text) { succeeds and p.is_computed_by(result.formula.steps) }
+    if unknown is none and p.is_typed_as(text) {
+      succeeds and result.formulas is [only] and p.is_computed_by(only.formula.steps)
+    }
   }
 
+  letter = unknown else return Model { text, formulas: [read_formula(text)] }
+  Model { text, formulas: solutions.formulas(text, letter).map(typed => read_formula(typed)) }
+}
+
+fn read_formula(text: Str) -> TypedFormula {
   formula = parser.parse(text)
   if not sampling.has_any_value(formula.steps) { fail Problem.divides_by_zero }
-  Model { text, formula }
+  TypedFormula { text, formula }
 }
 
 // The model comes first, since a slip may make no difference, as flipping the sign of 0 doesn't.
-pub fn Model.landmarks(self, sample: Sample) -> Landmarks {
+pub fn Model.landmarks(self, unknown: Letter?, sample: Sample) -> Landmarks {
   claim if succeeds {
     result.keys.size == result.verdicts.size > 0
-      and result.keys[0] is :formula(key)
-      and sample.is_key(key, @formula.steps)
+      and group_key.has_key(@text, unknown, result.keys[0], sample)
       and every i, verdict in result.verdicts { (verdict == :correct) == (i == 0) }
   }
 
-  own_key = sample.key(@formula.steps) else panic("the model has a value")
-  var landmarks = Landmarks { keys: [:formula(own_key)], verdicts: [:correct] }
-  for mistake in mistakes.likely(@formula) {
+  own_key = group_key.of(@text, unknown, sample) catch Problem(_) {
+    panic("the model has been read before, with the same unknown")
+  }
+
+  var landmarks = Landmarks { keys: [own_key], verdicts: [:correct] }
+  [only] = @formulas else return landmarks
+  for mistake in mistakes.likely(only.formula) {
     // If the mistake always divides by zero, so does any answer that makes it.
-    key = sample.key(mistake.steps(@formula)) else continue
-    landmarks.keys.push(:formula(key))
+    key = sample.key(mistake.steps(only.formula)) else continue
+    landmarks.keys.push(if unknown is none { :formula(key) } else { :solutions(KeySet.of([key])) })
     landmarks.verdicts.push(:mistake(mistake))
   }
 
@@ -46,4 +63,7 @@ pub fn Model.landmarks(self, sample: Sample) -> Landmarks {
 }
 
 // Returns the text of the part that a mistake was made in.
-pub fn Model.text_of(self, mistake: Mistake) -> Str { @formula.parts[mistake.at].span.of(@text) }
+pub fn Model.text_of(self, mistake: Mistake) -> Str {
+  [only] = @formulas else panic("mistakes are only made in a model of one formula")
+  only.formula.parts[mistake.at].span.of(only.text)
+}

@@ -8,14 +8,21 @@ import ./model { Model, Verdict }
 import ./review { Review, Unreadable }
 import ./sheet { Answer }
 import ./speech
+import ./tokens { Letter }
 
 // Words suit a screen reader, and the typed symbols take less room under a magnifier.
 pub type Style = spoken | as_typed
 
-type Report { answers: [Answer], style: Style, name_counts: Map<Str, Int>, text: Text = "" }
+type Report {
+  answers: [Answer],
+  unknown: Letter?,
+  style: Style,
+  name_counts: Map<Str, Int>,
+  text: Text = "",
+}
 
 pub fn write(answers: [Answer], model: Model?, review: Review, style: Style) -> Text {
-  var report = Report { answers, style, name_counts: Map() }
+  var report = Report { answers, unknown: review.unknown, style, name_counts: Map() }
   for answer in answers { report.name_counts.increment(answer.name) }
 
   report.add_totals(review)
@@ -44,7 +51,7 @@ fn Report.add_totals(edit self, review: Review) {
 
 fn Report.add_model(edit self, model: Model, review: Review) {
   matching = review.groups.first_where(group => review.verdict(group) == :correct)
-  @add_line("Model: {@formula(model.text)}")
+  @add_line("Model: {@answer(model.text)}")
   @add_line("Matched by {answer_count(matching?.members.size else 0)}.")
 }
 
@@ -64,7 +71,7 @@ fn Report.add_members(edit self, group: Group) {
   shortest = group.members.min_by(position => @answers[position].text.char_count())
     else panic("a group has a member")
 
-  @add_line(@formula(@answers[shortest].text))
+  @add_line(@answer(@answers[shortest].text))
   @add_authors(group.members)
 }
 
@@ -82,6 +89,11 @@ fn Report.add_unreadable(edit self, unreadable: [Unreadable]) {
 
     @add_authors(batch.map(entry => entry.position))
   }
+}
+
+fn Report.answer(self, text: Str) -> Text {
+  unknown = @unknown else return @formula(text)
+  if @style == :spoken { speech.solution_list(text, unknown) } else { text }
 }
 
 fn Report.formula(self, text: Str) -> Text {

@@ -4,10 +4,12 @@ import ./mistakes { Slip }
 import ./review
 import ./sheet
 
-fn report_for(input: Str, style: Style, model_text: Str? = none) -> Text {
+const x: Letter = 23
+
+fn report_for(input: Str, style: Style, model_text: Str? = none, unknown: Letter? = none) -> Text {
   answers = sheet.read(input)
-  given: Model? = if model_text is some(text) { model.read(text) } else { none }
-  write(answers, given, review.review(answers, given, 1), style)
+  given: Model? = if model_text is some(text) { model.read(text, unknown) } else { none }
+  write(answers, given, review.review(answers, given, 1, unknown), style)
 }
 
 // Gives a model, an answer with the slip in it, and what the teacher should be told. A new slip
@@ -75,8 +77,6 @@ test "joining files that begin with a byte order mark adds no answer and hides n
     == "2 answers: 1 group.\n\nGroup 1: 2 answers.\nx\nFrom Ana on line 1, Ana on line 3.\n"
 }
 
-// The last two problems are only found in a list of solutions, so here the parser gives its
-// reasons.
 table problem_case(problem: Problem) -> (Str, Str) {
   :blank            => ("", "it is blank")
   :columns          => ("2\tx", "it has more than one column")
@@ -89,13 +89,15 @@ table problem_case(problem: Problem) -> (Str, Str) {
   :bad_exponent     => ("2^n", "an exponent is not a plain whole number")
   :huge_exponent    => ("x^9^9^9", "an exponent is too large")
   :divides_by_zero  => ("1/(x - x)", "it always divides by zero")
-  :unclear_comma    => ("2,5", "it has an unknown symbol")
-  :not_plain        => ("2x = 6", "it has an equals sign")
+  :unclear_comma    => ("2,5", "a comma between digits is unclear")
+  :not_plain        => ("2x = 6", "it is not a plain solution")
 }
 
 test "each kind of unreadable answer is given its reason" {
-  (answer, reason) = problem_case(each(Problem.all))
-  expect report_for("Ana: {answer}", :as_typed) == """
+  problem = each(Problem.all)
+  (answer, reason) = problem_case(problem)
+  unknown: Letter? = if problem is :unclear_comma | :not_plain { x } else { none }
+  expect report_for("Ana: {answer}", :as_typed, none, unknown) == """
     1 answer: 0 groups, 1 unreadable.
 
     Unreadable: 1 answer.

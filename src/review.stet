@@ -1,7 +1,7 @@
 // Decides where each answer goes: into a group, or among the unreadable ones.
 import random
 import ./exact
-import ./group_key { GroupKey }
+import ./group_key { GroupKey, has_key, has_only_polynomials }
 import ./grouping { Group }
 import ./model { Landmarks, Model, Verdict }
 import ./parser
@@ -9,11 +9,13 @@ import ./polynomial { Polynomial }
 import ./problem { Problem }
 import ./sampling { ChanceZero, Sample }
 import ./sheet { Answer }
+import ./tokens { Letter }
 
 pub data Unreadable { position: Size, problem: Problem }
 
 // Every key in the groups was worked out at the one sample.
 pub data Review {
+  unknown: Letter?,  // If there is one, the answers were read as lists of solutions for it.
   sample: Sample,
   landmarks: Landmarks,
   groups: List<Group>,
@@ -22,28 +24,14 @@ pub data Review {
 
 pub fn Review.verdict(self, group: Group) -> Verdict? { @landmarks.verdicts[try group.landmark] }
 
-pub spec fn has_key(text: Str, key: GroupKey, sample: Sample) -> Bool {
-  parser.parse(text) returns formula and key is :formula(own) and sample.is_key(own, formula.steps)
-}
-
-pub spec fn has_own_value(text: Str, key: GroupKey, sample: Sample) -> Bool {
-  every p: Polynomial {
-    if p.is_typed_as(text) { key is :formula(own) and sample.is_value(own, p) }
-  }
-}
-
 // An answer comes without the tabs around it, so any that's left has text on both sides.
 pub spec fn is_one_column(text: Str) -> Bool { not text.has('\t') }
 
-pub spec fn is_unreadable(text: Str) -> Bool {
-  if parser.parse(text) returns formula { not sampling.has_any_value(formula.steps) } else { true }
+pub spec fn has_cause(text: Str, unknown: Letter?, problem: Problem) -> Bool {
+  if is_one_column(text) { group_key.is_unreadable(text, unknown) } else { problem == :columns }
 }
 
-pub spec fn has_cause(text: Str, problem: Problem) -> Bool {
-  if is_one_column(text) { is_unreadable(text) } else { problem == :columns }
-}
-
-pub fn review(answers: [Answer], model: Model?, seed: Int) -> Review {
+pub fn review(answers: [Answer], model: Model?, seed: Int, unknown: Letter? = none) -> Review {
   // Every answer appears once, in a group or among the unreadable ones.
   claim every position in 0..answers.size {
     grouping.appearances(result.groups, position)
@@ -51,10 +39,11 @@ pub fn review(answers: [Answer], model: Model?, seed: Int) -> Review {
       == 1
   }
 
-  // Everyone in a group has the group's values, and all the groups use the same points.
+  // Everyone in a group has the group's values, and all the groups use the same points. For a
+  // polynomial, they're the values that a textbook gives it.
   claim every group in result.groups {
     every member in group.members {
-      member < answers.size and has_key(answers[member].text, group.key, result.sample)
+      member < answers.size and has_key(answers[member].text, unknown, group.key, result.sample)
     }
   }
 
@@ -71,19 +60,13 @@ pub fn review(answers: [Answer], model: Model?, seed: Int) -> Review {
   // An answer isn't set aside for a division by zero at the class's points alone. If it has several
   // columns, that's the reason given.
   claim every entry in result.unreadable {
-    entry.position < answers.size and has_cause(answers[entry.position].text, entry.problem)
+    entry.position < answers.size
+      and has_cause(answers[entry.position].text, unknown, entry.problem)
   }
 
-  // A well-formed polynomial in one column is always in a group, which has the values that a
-  // textbook gives it.
-  claim every group in result.groups {
-    every member in group.members {
-      member < answers.size and has_own_value(answers[member].text, group.key, result.sample)
-    }
-  }
-
+  // A well-formed polynomial in one column is always in a group, and so is a list of them.
   claim every position, answer in answers {
-    if polynomial.is_polynomial(answer.text) and is_one_column(answer.text) {
+    if has_only_polynomials(answer.text, unknown) and is_one_column(answer.text) {
       any group in result.groups { group.members.has(position) }
     }
   }
@@ -91,8 +74,7 @@ pub fn review(answers: [Answer], model: Model?, seed: Int) -> Review {
   // The group with the model's values is marked correct, and no other is.
   claim if model is some(given) {
     result.landmarks.keys.size > 0
-      and result.landmarks.keys[0] is :formula(own)
-      and result.sample.is_key(own, given.formula.steps)
+      and has_key(given.text, unknown, result.landmarks.keys[0], result.sample)
       and every group in result.groups {
         (result.verdict(group) == :correct) == (group.key == result.landmarks.keys[0])
       }
@@ -107,7 +89,9 @@ pub fn review(answers: [Answer], model: Model?, seed: Int) -> Review {
   // This needs no limit. A formula that asks for new points has a value somewhere, so it has one at
   // nearly every point.
   loop {
-    return review_at(answers, model, Sample.draw(edit rng)) catch ChanceZero(_) { continue }
+    return review_at(answers, model, unknown, Sample.draw(edit rng)) catch ChanceZero(_) {
+      continue
+    }
   }
 }
 
@@ -201,7 +185,7 @@ pub proof fn a_right_answer_is_marked_correct(
   found = review(answers, model, seed)
 
   require found.groups.has(group), group.members.has(member)
-  require exact.are_equal(parser.parse(answers[member].text).steps, model.formula.steps)
+  require exact.are_equal(parser.parse(answers[member].text).steps, parser.parse(model.text).steps)
 
   claim found.verdict(group) == :correct
 
@@ -210,13 +194,13 @@ pub proof fn a_right_answer_is_marked_correct(
     found.sample,
     parser.parse(answers[member].text).steps,
     own,
-    model.formula.steps,
+    parser.parse(model.text).steps,
     right,
   )
 }
 
-fn review_at(answers: [Answer], model: Model?, sample: Sample) -> Review {
-  landmarks = if model is some(given) { given.landmarks(sample) } else { Landmarks {} }
+fn review_at(answers: [Answer], model: Model?, unknown: Letter?, sample: Sample) -> Review {
+  landmarks = if model is some(given) { given.landmarks(unknown, sample) } else { Landmarks {} }
   var keys = List<GroupKey?>(), unreadable = List<Unreadable>()
   for position, answer in answers {
     invariant keys.size == position
@@ -224,9 +208,7 @@ fn review_at(answers: [Answer], model: Model?, sample: Sample) -> Review {
     // Every key so far was worked out at this one sample.
     invariant every i, found in keys {
       if found is some(key) {
-        has_key(answers[i].text, key, sample)
-          and has_own_value(answers[i].text, key, sample)
-          and is_one_column(answers[i].text)
+        has_key(answers[i].text, unknown, key, sample) and is_one_column(answers[i].text)
       }
     }
 
@@ -235,12 +217,12 @@ fn review_at(answers: [Answer], model: Model?, sample: Sample) -> Review {
     }
 
     invariant every i, found in keys {
-      if polynomial.is_polynomial(answers[i].text) and is_one_column(answers[i].text) {
+      if has_only_polynomials(answers[i].text, unknown) and is_one_column(answers[i].text) {
         found is not none
       }
     }
 
-    key: GroupKey? = key_of(answer.text, sample) catch Problem(problem) {
+    key: GroupKey? = key_of(answer.text, unknown, sample) catch Problem(problem) {
       unreadable.push(Unreadable { position, problem })
       none
     }
@@ -249,18 +231,18 @@ fn review_at(answers: [Answer], model: Model?, sample: Sample) -> Review {
   }
 
   groups = grouping.group(landmarks.keys, keys)
-  Review { sample, landmarks, groups, unreadable }
+  Review { unknown, sample, landmarks, groups, unreadable }
 }
 
-fn key_of(text: Str, sample: Sample) -> GroupKey {
+fn key_of(text: Str, unknown: Letter?, sample: Sample) -> GroupKey {
   claim if succeeds {
-    has_key(text, result, sample) and has_own_value(text, result, sample) and is_one_column(text)
+    has_key(text, unknown, result, sample) and is_one_column(text)
   }
 
-  claim if fails Problem(problem) { has_cause(text, problem) }
-  claim if polynomial.is_polynomial(text) and is_one_column(text) { succeeds }
+  claim if fails Problem(problem) { has_cause(text, unknown, problem) }
+  claim if has_only_polynomials(text, unknown) and is_one_column(text) { succeeds }
 
   // This isn't left to the parser, since a model has no columns and may have tabs for spaces.
   if text.has('\t') { fail Problem.columns }
-  :formula(sample.key(parser.parse(text).steps) else fail Problem.divides_by_zero)
+  group_key.of(text, unknown, sample)
 }

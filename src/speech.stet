@@ -1,6 +1,7 @@
 // Puts formulas into words. Screen readers skip most punctuation unless they're told not to, and
 // then `(x - 1)^2` is heard as "x 1 2".
 import unicode
+import ./solutions { Separator, Solution }
 import ./tokens { Kind, Letter, Token }
 
 // Speaks a readable formula, or a part of one, in the order that it was typed. Every bracket is
@@ -79,6 +80,37 @@ fn letter_words(letter: Letter) -> Text {
   if letter == tokens.pi { return "pi" }
   if letter < tokens.first_capital { return "{Char(u8('a' + letter))}" }
   "capital {Char(u8('A' + letter - tokens.first_capital))}"
+}
+
+// Speaks a readable list of solutions, in the order that it was typed.
+pub fn solution_list(text: Str, unknown: Letter) -> Text {
+  all = solutions.split(text, unknown) catch _ { panic("the list has been read before") }
+  var words = List<Text>()
+  for solution in all {
+    words.push(solution_words(solution, unknown))
+    if solution.separator is some(separator) { words.push(separator_words(separator)) }
+  }
+
+  words.join(" ")
+}
+
+fn solution_words(solution: Solution, unknown: Letter) -> Text {
+  value = formula(solution.formula)
+  match solution.form {
+    :alone => value
+    :after_equals => "equals {value}"
+    :after_letter => "{letter_words(unknown)} equals {value}"
+    :before_letter => "{value} equals {letter_words(unknown)}"
+  }
+}
+
+table separator_words(separator: Separator) -> Str {
+  :comma     => "comma"
+  :semicolon => "semicolon"
+  :word_or   => "or"
+  :word_and  => "and"
+  :comma_or  => "comma or"
+  :comma_and => "comma and"
 }
 
 // Speaks an unreadable answer a column at a time, so that no exponent runs on into the next.

@@ -220,3 +220,12 @@ test "a capital in a longer word is left to the screen reader" {
   word = each("AB", "xY", "Sir", "I'm", "I’M", "O'Neil", "Sí", "éA", "E\u{301}", "e\u{301}A", "Aя")
   expect unreadable("2{word} {word}") == "2{word} {word}"
 }
+
+fn for_capital_r(text: Str) -> Text { solution_list(text, 43) }
+
+test for_capital_r {
+  "R=1;2=R"          => "capital R equals 1 semicolon 2 equals capital R"
+  "= 2r², 1/2y"      => "equals 2 r squared comma 1 divided by 2 times y"
+  "1 OR 2 And .5"    => "1 or 2 and 0.5"
+  "1, or 2,AND -3.0" => "1 comma or 2 comma and minus 3.0"
+}
