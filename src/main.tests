@@ -513,3 +513,94 @@ test "without --solve, nothing is read as a list of solutions" with scenarios {
     expect run_command("--as-typed --model=-3", input: input) == CommandResult { stdout: expected }
   })
 }
+
+test "each list that can't be read is given its reason" with scenarios {
+  input = """
+    Ana: x = 2,5
+    Ben: 2x = 6
+    Cy: X = 3
+    Di: x = 6/2 = 3
+    Eve: x = 2x - 3
+    Fay: x = ±1 ± 2
+    Gus: (2 or -3)
+    Hal: x = 2 or
+    Ida: x = 3 or x = sqrt(2)
+    Jo: x = 3 or x = 1/(2 ± 2)
+    Kit: x = 2\tx = 3
+    Lu:\u{20}
+    Mo: x = 2, 5
+
+    """
+
+  expected = """
+    13 answers: 1 group, 12 unreadable.
+
+    Group 1: 1 answer.
+    x = 2, 5
+    From Mo.
+
+    Unreadable: 1 answer.
+    Reason: a comma between digits is unclear.
+    x = 2,5
+    From Ana.
+
+    Unreadable: 1 answer.
+    Reason: it is not a plain solution.
+    2x = 6
+    From Ben.
+
+    Unreadable: 1 answer.
+    Reason: it is not a plain solution.
+    X = 3
+    From Cy.
+
+    Unreadable: 1 answer.
+    Reason: it is not a plain solution.
+    x = 6/2 = 3
+    From Di.
+
+    Unreadable: 1 answer.
+    Reason: it is not a plain solution.
+    x = 2x - 3
+    From Eve.
+
+    Unreadable: 1 answer.
+    Reason: it is not a plain solution.
+    x = ±1 ± 2
+    From Fay.
+
+    Unreadable: 1 answer.
+    Reason: it is not a plain solution.
+    (2 or -3)
+    From Gus.
+
+    Unreadable: 1 answer.
+    Reason: a number or a letter is missing.
+    x = 2 or
+    From Hal.
+
+    Unreadable: 1 answer.
+    Reason: it uses a function.
+    x = 3 or x = sqrt(2)
+    From Ida.
+
+    Unreadable: 1 answer.
+    Reason: it always divides by zero.
+    x = 3 or x = 1/(2 ± 2)
+    From Jo.
+
+    Unreadable: 1 answer.
+    Reason: it has more than one column.
+    x = 2 x = 3
+    From Kit.
+
+    Unreadable: 1 answer.
+    Reason: it is blank.
+    From Lu.
+
+    """
+
+  with_tool(() => {
+    expect run_command("--solve x --as-typed", input: input) == CommandResult { stdout: expected }
+  })
+}

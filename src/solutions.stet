@@ -1,7 +1,7 @@
 // Splits an answer to "solve for x" into its solutions.
 import unicode
 import ./problem { Problem }
-import ./tokens { Letter }
+import ./tokens { Letter, Span }
 
 pub type Separator = comma | semicolon | word_or | word_and | comma_or | comma_and
 
@@ -11,8 +11,13 @@ pub type Form =
   | after_letter   // x = 3
   | before_letter  // 3 = x
 
-// The separator is the one after the solution, so the last solution has none.
-pub data Solution { form: Form, formula: Str, separator: Separator? }
+// A solution as it was typed. With a plus-or-minus, it stands for two.
+pub data Solution {
+  form: Form,
+  formula: Str,
+  plus_or_minus: Span?,   // This is its place in the formula.
+  separator: Separator?,  // This comes after the solution, so the last has none.
+}
 
 // Returns none unless the text is just one letter, small or capital.
 pub fn letter_named(text: Str) -> Letter? {
@@ -26,7 +31,19 @@ pub fn letter_named(text: Str) -> Letter? {
 
 // Returns the text of each solution's formula, for the parser to read.
 pub fn formulas(text: Str, unknown: Letter) -> List<Text> {
-  split(text, unknown).map(solution => copy solution.formula)
+  var all = List<Text>()
+  for solution in split(text, unknown) {
+    all.push(solution.with_sign("+"))
+    if solution.plus_or_minus is not none { all.push(solution.with_sign("-")) }
+  }
+
+  all
+}
+
+// Returns the formula, with the sign in place of any plus-or-minus.
+pub fn Solution.with_sign(self, sign: Str) -> Text {
+  span = @plus_or_minus else return @formula
+  "{@formula[..span.start]}{sign}{@formula[span.end..]}"
 }
 
 pub fn split(text: Str, unknown: Letter) -> List<Solution> {
@@ -86,9 +103,28 @@ fn read_solution(place: Str, unknown: Letter, separator: Separator?) -> Solution
   (form, formula) = cut_formula(place, unknown) else fail Problem.not_plain
   if formula.is_empty() { fail Problem.missing_operand }
 
-  // This goes by tokens, since `pi` has no p in it.
-  if tokens.split(formula).any(token => token.kind == :letter(unknown)) { fail Problem.not_plain }
-  Solution { form, formula, separator }
+  signs = plus_or_minus_signs(formula)
+  solution = Solution { form, formula, plus_or_minus: signs.first(), separator }
+  if signs.size > 1 or has_unknown(solution.with_sign("+"), unknown) { fail Problem.not_plain }
+  solution
+}
+
+// This goes by tokens, since `pi` has no p in it.
+fn has_unknown(formula: Str, unknown: Letter) -> Bool {
+  tokens.split(formula).any(token => token.kind == :letter(unknown))
+}
+
+// `+-` only counts at the start, since `1+-4` is a sum.
+fn plus_or_minus_signs(formula: [u8]) -> List<Span> {
+  var signs = List<Span>()
+  if formula.starts_with("+-") { signs.push(Span { start: 0, end: 2 }) }
+  for start in 0..formula.size {
+    for sign in ["±", "+/-"] {
+      if formula[start..].starts_with(sign) { signs.push(Span { start, end: start + sign.size }) }
+    }
+  }
+
+  signs
 }
 
 // Returns none if there's an equals sign that no form allows.

@@ -55,3 +55,20 @@ test "a letter is named as the tokenizer numbers it, and nothing else names one"
 
   expect ["", "xy", "x ", "pi", "π", "é"].all(text => letter_named(text) is none)
 }
+
+test "a plus-or-minus makes two solutions, with a plus there and with a minus" {
+  sign = each("±", "+/-")
+  expect for_x("x = {sign}3 + 1") == ["+3 + 1", "-3 + 1"]
+  expect for_x("(π {sign} 1)/2 = x or 2^{sign}1") == ["(π + 1)/2", "(π - 1)/2", "2^+1", "2^-1"]
+  expect for_x("+{sign}3; {sign}-3") == ["++3", "+-3", "+-3", "--3"]
+}
+
+test "so does +-, but only at the start of a formula" {
+  expect for_x("+-1, x = +- 2 or +-3+-4 = x") == ["+1", "-1", "+ 2", "- 2", "+3+-4", "-3+-4"]
+  text = each("1+-4", "(+-3)", "+ -3", "+−3", "-+3")
+  expect for_x(text) == [text]
+}
+
+test "a second plus-or-minus is not plain" {
+  expect for_x("x = {each("±", "+/-", "+-")}{each("1 ", "")}{each("±", "+/-")}2") fails :not_plain
+}

@@ -6,7 +6,9 @@ import ./tokens { Kind, Letter, Token }
 
 // Speaks a readable formula, or a part of one, in the order that it was typed. Every bracket is
 // spoken, so the words follow the same order of operations as the symbols.
-pub fn formula(text: Str) -> Text {
+//
+// The sign that begins at byte `plus_or_minus_at`, if that's given, stands for a plus-or-minus.
+pub fn formula(text: Str, plus_or_minus_at: Size? = none) -> Text {
   all = tokens.split(text) catch _ { panic("the formula has been read before") }
   var words = List<Text>(), at = 0
   while at < all.size {
@@ -14,6 +16,9 @@ pub fn formula(text: Str) -> Text {
     if named_power(text, all[at..]) is some(name) {
       words.push(name)
       at += 2
+    } else if all[at].span.start == plus_or_minus_at {
+      words.push("plus or minus")
+      at += 1
     } else {
       words.push(token_words(all[at].kind, all[at].span.of(text)))
       at += 1
@@ -95,7 +100,7 @@ pub fn solution_list(text: Str, unknown: Letter) -> Text {
 }
 
 fn solution_words(solution: Solution, unknown: Letter) -> Text {
-  value = formula(solution.formula)
+  value = formula(solution.with_sign("+"), solution.plus_or_minus?.start)
   match solution.form {
     :alone => value
     :after_equals => "equals {value}"

@@ -229,3 +229,9 @@ test for_capital_r {
   "1 OR 2 And .5"    => "1 or 2 and 0.5"
   "1, or 2,AND -3.0" => "1 comma or 2 comma and minus 3.0"
 }
+
+test "each spelling of a plus-or-minus is spoken alike, and as any other sign would be" {
+  expect for_capital_r(each("±3", "+/-3", "+-3")) == "plus or minus 3"
+  expect for_capital_r("π+1/±2y") == "pi plus 1 divided by plus or minus 2 times y"
+  expect for_capital_r("+-1+-4") == "plus or minus 1 plus minus 4"
+}
