@@ -604,3 +604,42 @@ test "each list that can't be read is given its reason" with scenarios {
     expect run_command("--solve x --as-typed", input: input) == CommandResult { stdout: expected }
   })
 }
+
+test "answers that say there's no solution share a group, which is shown as typed" with scenarios {
+  input = """
+    No real solutions
+    n = 0
+    None
+    no solutions
+    0 = n
+    n = 1 or n = -1
+
+    """
+
+  expected = """
+    6 answers: 3 groups.
+    Model: no solution
+    Matched by 3 answers.
+
+    Group 1: 3 answers.
+    Matches the model.
+    None
+    From lines 1, 3, 4.
+
+    Group 2: 2 answers.
+    Differs from the model.
+    n equals 0
+    From lines 2, 5.
+
+    Group 3: 1 answer.
+    Differs from the model.
+    n equals 1 or n equals minus 1
+    From line 6.
+
+    """
+
+  with_tool(() => {
+    expect run_command("--solve n --model 'no solution'", input: input)
+      == CommandResult { stdout: expected }
+  })
+}

@@ -48,6 +48,7 @@ pub fn Solution.with_sign(self, sign: Str) -> Text {
 
 pub fn split(text: Str, unknown: Letter) -> List<Solution> {
   if tokens.trim(text).is_empty() { fail Problem.blank }
+  if is_empty_list(text) { return [] }
 
   var solutions = List<Solution>(), start: Size = 0, at: Size = 0, open_brackets = 0
   while at < text.size {
@@ -65,6 +66,11 @@ pub fn split(text: Str, unknown: Letter) -> List<Solution> {
 
   solutions.push(read_solution(text[start..], unknown, none))
   solutions
+}
+
+fn is_empty_list(text: Str) -> Bool {
+  words = unicode.split_where(text, tokens.is_space).filter(word => not word.is_empty())
+  words.join(" ").lower_ascii() is "none" | "no solution" | "no solutions" | "no real solutions"
 }
 
 // Returns the separator that begins at this byte, and where it ends.

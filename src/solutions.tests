@@ -72,3 +72,12 @@ test "so does +-, but only at the start of a formula" {
 test "a second plus-or-minus is not plain" {
   expect for_x("x = {each("±", "+/-", "+-")}{each("1 ", "")}{each("±", "+/-")}2") fails :not_plain
 }
+
+test "four whole answers are the empty list, in any case and with any spaces" {
+  expect for_x(each("NONE", "No solution", " no\u{a0}solutions ", "no  Real\tsolutions")) == []
+}
+
+test "as part of an answer, their words are only letters" {
+  expect for_x("x = none") == ["none"]
+  expect for_x("2 or no solution") == ["2", "no solution"]
+}

@@ -90,6 +90,8 @@ fn letter_words(letter: Letter) -> Text {
 // Speaks a readable list of solutions, in the order that it was typed.
 pub fn solution_list(text: Str, unknown: Letter) -> Text {
   all = solutions.split(text, unknown) catch _ { panic("the list has been read before") }
+  if all.is_empty() { return text }
+
   var words = List<Text>()
   for solution in all {
     words.push(solution_words(solution, unknown))
