@@ -8,3 +8,7 @@ pub fn KeySet.of(take keys: List<Key>) -> KeySet {
   keys.dedup()
   KeySet { keys }
 }
+
+pub fn KeySet.has(self, key: Key) -> Bool {
+  @keys.get(@keys.partition_point(own => own < key)) == key
+}

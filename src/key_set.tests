@@ -10,3 +10,7 @@ test "two sets are equal just when they have the same keys" (a: [(Bit, Bit)], b:
   expect (set_of(a) == set_of(b)) == are_same
   expect set_of(a + b) == set_of(b + a + b)
 }
+
+test "a set has just the keys that it was made of" (pairs: [(Bit, Bit)], sought: (Bit, Bit)) {
+  expect set_of(pairs).has(set_of([sought]).keys[0]) == pairs.has(sought)
+}

@@ -643,3 +643,170 @@ test "answers that say there's no solution share a group, which is shown as type
       == CommandResult { stdout: expected }
   })
 }
+
+test "the answers to a quadratic are marked" with scenarios {
+  input = """
+    Ana: x = -2 or x = -3
+    Ben: x=-3, x=-4/2, x=-3
+    Cy: -3,-2
+    Di: x = (-5 ± 1)/2
+    Eve: x = 2 and x = 3
+    Fay: -2 = x
+    Gus: x = 0, -2, and -3
+    Hal: x = -1 OR x = -4
+    Ida: x = -1 or x = -6
+    Jo: (x+2)(x+3) = 0
+    Kit: x = 3; 2
+
+    """
+
+  expected = """
+    11 answers: 6 groups, 1 unreadable.
+    Model: x equals minus 2 or x equals minus 3
+    Matched by 4 answers.
+
+    Group 1: 4 answers.
+    Matches the model.
+    minus 3 comma minus 2
+    From Ana, Ben, Cy, Di.
+
+    Group 2: 2 answers.
+    Likely mistake: flipped the sign of the whole answer.
+    x equals 3 semicolon 2
+    From Eve, Kit.
+
+    Group 3: 1 answer.
+    Partly right: 1 of 2 solutions.
+    minus 2 equals x
+    From Fay.
+
+    Group 4: 1 answer.
+    Partly right: 2 of 2 solutions, and 1 extra.
+    x equals 0 comma minus 2 comma and minus 3
+    From Gus.
+
+    Group 5: 1 answer.
+    Differs from the model.
+    x equals minus 1 or x equals minus 4
+    From Hal.
+
+    Group 6: 1 answer.
+    Differs from the model.
+    x equals minus 1 or x equals minus 6
+    From Ida.
+
+    Unreadable: 1 answer.
+    Reason: it is not a plain solution.
+    open bracket x plus 2 close bracket open bracket x plus 3 close bracket equals 0
+    From Jo.
+
+    """
+
+  with_tool(() => {
+    write_file("class.txt", input)
+    expect run_command("class.txt --solve x --model 'x = -2 or x = -3'")
+      == CommandResult { stdout: expected }
+  })
+}
+
+test "a plus-or-minus is marked as two solutions, however it's spelled" with scenarios {
+  input = """
+    1. R = ±3
+    2. +-3
+    3. 3 or -3
+    4. R = 1+-4
+    5. R = 3 or R = 3.0
+    6. R = (1 +/- 5)/2
+    7. R = ±0
+    8. 0
+
+    """
+
+  expected = """
+    8 answers: 5 groups.
+    Model: capital R equals plus or minus 3
+    Matched by 3 answers.
+
+    Group 1: 3 answers.
+    Matches the model.
+    plus or minus 3
+    From 1, 2, 3.
+
+    Group 2: 2 answers.
+    Differs from the model.
+    0
+    From 7, 8.
+
+    Group 3: 1 answer.
+    Partly right: 1 of 2 solutions.
+    capital R equals 1 plus minus 4
+    From 4.
+
+    Group 4: 1 answer.
+    Partly right: 1 of 2 solutions.
+    capital R equals 3 or capital R equals 3.0
+    From 5.
+
+    Group 5: 1 answer.
+    Partly right: 1 of 2 solutions, and 1 extra.
+    capital R equals open bracket 1 plus or minus 5 close bracket divided by 2
+    From 6.
+
+    """
+
+  with_tool(() => {
+    expect run_command("--solve R --model 'R = +/-3'", input: input)
+      == CommandResult { stdout: expected }
+  })
+}
+
+test "a solution may have other letters, and a likely mistake" with scenarios {
+  input = """
+    Ana: y = 1 + 2x
+    Ben: 2(x + 0.5) = y
+    Cy: = 2x+1
+    Di: y = 2x - 1
+    Eve: 2x - 1 or y = -1 + 2x
+    Fay: y = ±(2x + 1)
+    Gus: y = 2x or y = 1
+    Hal: y - 1 = 2x
+
+    """
+
+  expected = """
+    8 answers: 4 groups, 1 unreadable.
+    Model: y equals 2 x plus 1
+    Matched by 3 answers.
+
+    Group 1: 3 answers.
+    Matches the model.
+    equals 2 x plus 1
+    From Ana, Ben, Cy.
+
+    Group 2: 2 answers.
+    Likely mistake: flipped the sign of 1.
+    y equals 2 x minus 1
+    From Di, Eve.
+
+    Group 3: 1 answer.
+    Partly right: 1 of 1 solution, and 1 extra.
+    y equals plus or minus open bracket 2 x plus 1 close bracket
+    From Fay.
+
+    Group 4: 1 answer.
+    Differs from the model.
+    y equals 2 x or y equals 1
+    From Gus.
+
+    Unreadable: 1 answer.
+    Reason: it is not a plain solution.
+    y minus 1 equals 2x
+    From Hal.
+
+    """
+
+  with_tool(() => {
+    expect run_command("--solve y --model 'y = 2x + 1'", input: input)
+      == CommandResult { stdout: expected }
+  })
+}

@@ -15,7 +15,14 @@ pub type Model { pub readonly text: Str, pub readonly formulas: List<TypedFormul
 
 pub data TypedFormula { text: Text, formula: Formula }
 
-pub type Verdict = correct | mistake(Mistake)
+pub type Verdict =
+  | correct
+  | negated  // The solutions are exactly the negatives of the model's.
+  | mistake(Mistake)
+  | partly_right(Overlap)
+
+// An answer has `shared` of the model's `wanted` solutions, and `extra` others.
+pub data Overlap { shared: Size, wanted: Size, extra: Size }
 
 // An answer whose key is keys[i] gets verdicts[i]. If several match, the first applies.
 pub data Landmarks { keys: List<GroupKey> = [], verdicts: List<Verdict> = [] }
@@ -51,6 +58,11 @@ pub fn Model.landmarks(self, unknown: Letter?, sample: Sample) -> Landmarks {
   }
 
   var landmarks = Landmarks { keys: [own_key], verdicts: [:correct] }
+  if own_key is :solutions(own) {
+    landmarks.keys.push(:solutions(KeySet.of(own.keys.map(key => sample.negated(key)))))
+    landmarks.verdicts.push(:negated)
+  }
+
   [only] = @formulas else return landmarks
   for mistake in mistakes.likely(only.formula) {
     // If the mistake always divides by zero, so does any answer that makes it.
@@ -60,6 +72,15 @@ pub fn Model.landmarks(self, unknown: Letter?, sample: Sample) -> Landmarks {
   }
 
   landmarks
+}
+
+// Returns none unless the key shares a solution with the model.
+pub fn Landmarks.overlap(self, key: GroupKey) -> Overlap? {
+  :solutions(given) = key else return none
+  some(:solutions(wanted)) = @keys.first() else return none
+  shared = given.keys.count(solution => wanted.has(solution))
+  if shared == 0 { return none }
+  Overlap { shared, wanted: wanted.keys.size, extra: given.keys.size - shared }
 }
 
 // Returns the text of the part that a mistake was made in.

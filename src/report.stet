@@ -4,6 +4,7 @@
 // they're easy to skip.
 import printf
 import ./grouping { Group }
+import ./mistakes { Slip }
 import ./model { Model, Verdict }
 import ./review { Review, Unreadable }
 import ./sheet { Answer }
@@ -59,9 +60,15 @@ fn Report.add_verdict(edit self, model: Model, verdict: Verdict?) {
   match verdict {
     none => @add_line("Differs from the model.")
     some(:correct) => @add_line("Matches the model.")
+    some(:negated) => @add_line("Likely mistake: {Slip.whole_sign.description}.")
     some(:mistake(mistake)) => {
       part = if mistake.slip == :whole_sign { "" } else { " {@formula(model.text_of(mistake))}" }
       @add_line("Likely mistake: {mistake.slip.description}{part}.")
+    }
+    some(:partly_right(overlap)) => {
+      wanted = overlap.wanted.with_noun("solution", "solutions")
+      extra = if overlap.extra == 0 { "" } else { ", and {overlap.extra.with_commas()} extra" }
+      @add_line("Partly right: {overlap.shared.with_commas()} of {wanted}{extra}.")
     }
   }
 }

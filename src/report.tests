@@ -213,3 +213,24 @@ test "a row is read just as its one filled cell would be, and is unreadable if i
     }
   }
 }
+
+fn mark_for_x(model_text: Str, answer: Str) -> Text {
+  report_for(answer, :as_typed, model_text, x).lines()[5]
+}
+
+test mark_for_x {
+  "±3", "-3, 3"          => "Matches the model."
+  "0", "±0"              => "Matches the model."
+  "x\t=\t1\tor 2", "2;1" => "Matches the model."
+  "2", "-2, -2"          => "Likely mistake: flipped the sign of the whole answer."
+  "0, 2", "-2, 0"        => "Likely mistake: flipped the sign of the whole answer."
+  "1, 2", "-1"           => "Differs from the model."
+  "x = 2/3", "1.5, 3/2"  => "Likely mistake: inverted the fraction 2/3."
+  "π + 1 = x", "1"       => "Likely mistake: left out π."
+  "2/3", "3/2, 1"        => "Differs from the model."
+  "2/3, 2/3", "3/2"      => "Differs from the model."
+  "2/3 ± 0", "3/2"       => "Differs from the model."
+  "1, 2, 2", "1, 1"      => "Partly right: 1 of 2 solutions."
+  "1, 1", "±1, 3, 3"     => "Partly right: 1 of 1 solution, and 2 extra."
+  "0", "none"            => "Differs from the model."
+}

@@ -22,7 +22,10 @@ pub data Review {
   unreadable: List<Unreadable>,
 }
 
-pub fn Review.verdict(self, group: Group) -> Verdict? { @landmarks.verdicts[try group.landmark] }
+pub fn Review.verdict(self, group: Group) -> Verdict? {
+  if group.landmark is some(landmark) { return @landmarks.verdicts[landmark] }
+  :partly_right(try @landmarks.overlap(group.key))
+}
 
 // An answer comes without the tabs around it, so any that's left has text on both sides.
 pub spec fn is_one_column(text: Str) -> Bool { not text.has('\t') }

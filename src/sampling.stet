@@ -106,6 +106,13 @@ pub fn Sample.key(self, steps: [Step]) -> Key? {
   key
 }
 
+// Returns the key of a formula's negative, given the formula's own.
+pub fn Sample.negated(self, key: Key) -> Key {
+  var negative = key
+  for i, point in @points { negative[i] = point.prime.negate(key[i]) }
+  negative
+}
+
 pub fn has_any_value(steps: [Step]) -> Bool {
   claim if exact.never_divides_by_zero(steps) { result }
 
