@@ -234,3 +234,118 @@ test mark_for_x {
   "1, 1", "±1, 3, 3"     => "Partly right: 1 of 1 solution, and 2 extra."
   "0", "none"            => "Differs from the model."
 }
+
+// These are a formula, its solutions and how it's spoken. They overlap, so lists often do too.
+table Root | text: Str   | values: (Int, Int) | spoken: Str {
+  zero     | "y - y"     | (0, 0)             | "y minus y"
+  one      | "1"         | (1, 1)             | "1"
+  two      | "4/2"       | (2, 2)             | "4 divided by 2"
+  less_one | "1+-2"      | (-1, -1)           | "1 plus minus 2"
+  less_two | "−2.0"      | (-2, -2)           | "minus 2.0"
+  ones     | "+-1"       | (1, -1)            | "plus or minus 1"
+  twos     | "±2"        | (2, -2)            | "plus or minus 2"
+  evens    | "(1 +/- 1)" | (2, 0)             | "open bracket 1 plus or minus 1 close bracket"
+}
+
+// The formula goes in place of the underscore.
+table Frame | text: Str | spoken: Str {
+  alone     | "_"       | "_"
+  equals    | "=_"      | "equals _"
+  named     | "x = _"   | "x equals _"
+  reversed  | "_=x"     | "_ equals x"
+}
+
+table Link  | text: Str | spoken: Str {
+  comma     | ", "      | " comma "
+  semicolon | ";"       | " semicolon "
+  word_or   | " Or "    | " or "
+  word_and  | " and "   | " and "
+  comma_or  | ",or "    | " comma or "
+  comma_and | " , AND " | " comma and "
+}
+
+// The first place's link isn't used.
+data Place { link: Link, frame: Frame, root: Root }
+type Places = List<Place> where it.size <= 4
+
+fn typed_and_spoken(places: Places) -> (Text, Text) {
+  if places.is_empty() { return ("No solutions", "No solutions") }
+  var typed = "", spoken = ""
+  for i, place in places {
+    if i > 0 {
+      typed.add(place.link.text)
+      spoken.add(place.link.spoken)
+    }
+
+    typed.add(place.frame.text.replace("_", place.root.text))
+    spoken.add(place.frame.spoken.replace("_", place.root.spoken))
+  }
+
+  (typed, spoken)
+}
+
+fn plain_solutions(places: Places) -> Set<Int> {
+  Set.of(places.flat_map(place => [place.root.values.0, place.root.values.1]))
+}
+
+// This leaves out the likely mistakes that only a model of one formula has.
+fn plain_mark(wanted: Set<Int>, given: Set<Int>) -> Text {
+  if given == wanted { return "Matches the model." }
+  if given == Set.of(wanted.map(value => -value)) {
+    return "Likely mistake: flipped the sign of the whole answer."
+  }
+
+  (shared, extra) = (given.intersection(wanted).size, given.difference(wanted).size)
+  if shared == 0 { return "Differs from the model." }
+  "Partly right: {shared} of {counted(wanted.size, "solution")}"
+    + if extra == 0 { "." } else { ", and {extra} extra." }
+}
+
+test "lists are grouped, marked and spoken as a plain version says" (
+  wanted: Places,
+  class: [Places],
+) {
+  (model_text, model_words) = typed_and_spoken(wanted)
+  answers = class.map(typed_and_spoken)
+  positions = List.filled_by(class.size, i => i)
+  input = positions.map(i => "S{i}: {answers[i].0}").join("\n")
+  report = report_for(input, :spoken, model_text, x)
+  expect report.lines()[1] == "Model: {model_words}"
+
+  is_one_formula = wanted is [only] and only.root.values.0 == only.root.values.1
+  for places in class {
+    given = plain_solutions(places)
+    members = positions.filter(i => plain_solutions(class[i]) == given)
+    shortest = members.min_by(i => answers[i].0.char_count()) else panic("it's a member itself")
+    block = "\n{answers[shortest].1}\nFrom {members.map(i => "S{i}").join(", ")}.\n"
+    expect report.contains(block)
+
+    mark = plain_mark(plain_solutions(wanted), given)
+    may_be_a_slip = is_one_formula and given.size == 1 and mark == "Differs from the model."
+    if not may_be_a_slip { expect report.contains("\n{mark}{block}") }
+  }
+}
+
+const list_pieces = [
+  "x", "=", "2", "y", "±", "+", "-", "/", "^", ",", ";", "or", "(", ")", "π", " ",
+]
+
+test "any short run of pieces is either unreadable, or can be spoken and matches itself" {
+  first = list_pieces[each(0..list_pieces.size)]
+  var texts: List<Text> = [first]
+  for _ in 0..3 {
+    texts = texts.flat_map(start => list_pieces.map(piece => "{start}{piece}"))
+  }
+
+  var unreadable = List<Text>()
+  for text in texts {
+    report = report_for("A: {text}", :spoken, text, x) catch Problem(_) {
+      unreadable.push("A: {text}")
+      continue
+    }
+
+    expect (text, report.lines()[2]) == (text, "Matched by 1 answer.")
+  }
+
+  expect report_for(unreadable.join("\n"), :spoken, none, x).contains(" answers: 0 groups, ")
+}

@@ -141,3 +141,52 @@ test "a raised exponent means what it would after a caret, or else it's unreadab
   exponents.retain(exponent => exponent.bytes.any(byte => byte.is_digit()))
   expect exponents.filter(exponent => not is_never_misread(exponent)) == []
 }
+
+const z: Letter = 25
+
+fn review_of_lists(lines: [Text], model_text: Str = "none", seed: Int = 1) -> Review {
+  review(sheet.read(lines.join("\n")), model.read(model_text, z), seed, z)
+}
+
+test "a chance zero in any solution, or in the model's, brings new points for everyone" {
+  first = review_of([]).sample
+  trap = "1 or {trap_for(first)}"
+  (answer, model_text) = each((trap, "1, 2a"), ("1, 2a", trap))
+  found = review_of_lists(["2a; 1", answer], model_text)
+  expect found.sample != first
+  expect found.members() == [[0, 1]] and found.verdict(found.groups[0]) == :correct
+}
+
+test "solutions that agree at three of the four points aren't taken for repeats" {
+  points = review_of([]).sample.points
+  spared = points[each(0..4)]
+  factors = points.filter(point => point != spared).map(point => "(a - {point.letters[0]})")
+  expect review_of_lists(["0", "0 or {factors.join("")}"]).members() == [[0], [1]]
+}
+
+test "lists with the same sum or the same product are kept apart" {
+  expect review_of_lists(["none", "0", "±1", "0, ±1", "2, 3", "1, 4", "1, 6", "5", "6"]).groups.size
+    == 9
+}
+
+test "order, repeats and spelling don't count, but each solution does" (
+  a: Tree,
+  b: Tree,
+  seed: u32,
+) {
+  (p, q) = ("({a.typed()})", "({b.typed()})")
+  lines = [
+    "z = {p} ± {q}",
+    "{p} - {q} or {q} + {p} = z",
+    "+-{q} + {p}; {p} + {q}",
+    "{p} + {q}",
+    "{p} ± {q}, {p}",
+  ]
+  found = review_of_lists(lines, seed: seed)
+  if a.value(far) is not none and b.value(far) is some(offset) {
+    expect found.members()
+      == if offset.top.is_zero() { [[0, 1, 2, 3, 4]] } else { [[0, 1, 2], [3], [4]] }
+  } else {
+    expect found.unreadable.size == 5
+  }
+}
