@@ -59,6 +59,8 @@ pub fn parse(text: Str) -> Formula {
   if has_superscripts_in_a_row(all_tokens) { fail Problem.bad_exponent }
 
   var parser = Parser { text }
+  parser.formula.steps.reserve(all_tokens.size)
+  parser.formula.parts.reserve(all_tokens.size)
   spec start = parser.state()
   spec typed = all_tokens.map(token => token.word(text))
   for at, token in all_tokens {

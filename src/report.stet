@@ -109,27 +109,29 @@ fn Report.formula(self, text: Str) -> Text {
 
 // Lists the names, and then the line numbers of the answers that have none.
 fn Report.add_authors(edit self, positions: [Size]) {
-  var authors = List<Text>(), lines = List<Text>()
+  var authors = "", lines = List<Int>()
   for position in positions {
     answer = @answers[position]
     if answer.name.is_empty() {
-      lines.push("{answer.line_number}")
+      lines.push(answer.line_number)
     } else if @name_counts.get(answer.name) == 1 {
-      authors.push(answer.name)
+      authors.add("{answer.name}, ")
     } else {
-      authors.push("{answer.name} on line {answer.line_number}")
+      authors.add("{answer.name} on line {answer.line_number}, ")
     }
   }
 
   if not lines.is_empty() {
-    authors.push("{if lines.size == 1 { "line" } else { "lines" }} {lines.join(", ")}")
+    authors.add(if lines.size == 1 { "line " } else { "lines " })
   }
 
-  @add_line("From {authors.join(", ")}.")
+  for number in lines { authors.add("{number}, ") }
+  @add_line("From {authors.trim_suffix(", ")}.")
 }
 
 // Students type the names and the answers, so nothing in them may control the terminal.
 fn Report.add_line(edit self, line: Str) {
-  @text.add(printf.replace_control_chars(line.replace("\t", " ")))
+  if line.has('\t') { return @add_line(line.replace("\t", " ")) }
+  @text.add(printf.replace_control_chars(line))
   @text.push('\n')
 }

@@ -205,6 +205,7 @@ pub proof fn a_right_answer_is_marked_correct(
 fn review_at(answers: [Answer], model: Model?, unknown: Letter?, sample: Sample) -> Review {
   landmarks = if model is some(given) { given.landmarks(unknown, sample) } else { Landmarks {} }
   var keys = List<GroupKey?>(), unreadable = List<Unreadable>()
+  keys.reserve(answers.size)
   for position, answer in answers {
     invariant keys.size == position
 
