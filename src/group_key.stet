@@ -20,7 +20,22 @@ pub spec fn is_formula_key(key: Key, text: Str, sample: Sample) -> Bool {
 pub spec fn has_key(text: Str, unknown: Letter?, key: GroupKey, sample: Sample) -> Bool {
   match key {
     :formula(own) => unknown is none and is_formula_key(own, text, sample)
-    :solutions(_) => unknown is not none
+    :solutions(set) => unknown is some(letter)
+      and solutions.formulas(text, letter) returns formulas
+      and are_keys_of(set.keys, formulas, sample)
+  }
+}
+
+// Says whether each formula has its key among the keys, and there are no others.
+pub spec fn are_keys_of(keys: [Key], formulas: [Text], sample: Sample) -> Bool {
+  opaque
+
+  has_all = every typed in formulas {
+    any key in keys { is_formula_key(key, typed, sample) }
+  }
+
+  has_all and every key in keys {
+    any typed in formulas { is_formula_key(key, typed, sample) }
   }
 }
 
@@ -38,6 +53,8 @@ pub spec fn is_unreadable(text: Str, unknown: Letter?) -> Bool {
 }
 
 pub spec fn has_only_polynomials(text: Str, unknown: Letter?) -> Bool {
+  opaque
+
   letter = unknown else return polynomial.is_polynomial(text)
   solutions.formulas(text, letter) returns formulas
     and every formula in formulas { polynomial.is_polynomial(formula) }

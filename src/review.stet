@@ -78,9 +78,12 @@ pub fn review(answers: [Answer], model: Model?, seed: Int, unknown: Letter? = no
   claim if model is some(given) {
     result.landmarks.keys.size > 0
       and has_key(given.text, unknown, result.landmarks.keys[0], result.sample)
-      and every group in result.groups {
-        (result.verdict(group) == :correct) == (group.key == result.landmarks.keys[0])
-      }
+  }
+
+  claim if model is not none {
+    result.landmarks.keys.size > 0 and every group in result.groups {
+      (result.verdict(group) == :correct) == (group.key == result.landmarks.keys[0])
+    }
   }
 
   claim every i in 1..result.groups.size {
