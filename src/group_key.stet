@@ -12,7 +12,13 @@ pub type GroupKey = formula(Key) | solutions(KeySet)
 // Says whether the key has the values of the formula that the parser reads, and for a polynomial,
 // those that a textbook gives it.
 pub spec fn is_formula_key(key: Key, text: Str, sample: Sample) -> Bool {
-  parser.parse(text) returns formula and sample.is_key(key, formula.steps) and every p: Polynomial {
+  parser.parse(text) returns formula
+    and sample.is_key(key, formula.steps)
+    and is_own_value(key, text, sample)
+}
+
+pub spec fn is_own_value(key: Key, text: Str, sample: Sample) -> Bool {
+  every p: Polynomial {
     if p.is_typed_as(text) { sample.is_value(key, p) }
   }
 }

@@ -29,6 +29,7 @@ pub data Landmarks { keys: List<GroupKey> = [], verdicts: List<Verdict> = [] }
 
 pub fn read(text: Str, unknown: Letter? = none) -> Model {
   claim if succeeds { result.text == text }
+  claim if group_key.has_only_polynomials(text, unknown) { succeeds }
   claim every p: Polynomial {
     if unknown is none and p.is_typed_as(text) {
       succeeds and result.formulas is [only] and p.is_computed_by(only.formula.steps)

@@ -1,14 +1,18 @@
 // Decides where each answer goes: into a group, or among the unreadable ones.
+part proofs/lists
+
 import random
 import ./exact
-import ./group_key { GroupKey, has_key, has_only_polynomials }
+import ./group_key { GroupKey, are_keys_of, has_key, has_only_polynomials, is_formula_key }
 import ./grouping { Group }
+import ./key_set { KeySet }
 import ./model { Landmarks, Model, Verdict }
 import ./parser
 import ./polynomial { Polynomial }
 import ./problem { Problem }
-import ./sampling { ChanceZero, Sample }
+import ./sampling { ChanceZero, Key, Sample }
 import ./sheet { Answer }
+import ./solutions
 import ./tokens { Letter }
 
 pub data Unreadable { position: Size, problem: Problem }

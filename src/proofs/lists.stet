@@ -1,0 +1,213 @@
+// States the rules for lists of solutions, in terms of the formulas that a list is split into.
+part of review
+
+// Says whether two formulas are algebraically equal, as a textbook reads them or as the parser
+// does.
+pub spec fn are_equal(a: Str, b: Str) -> Bool {
+  are_equal_polynomials(a, b) or are_equal_as_parsed(a, b)
+}
+
+pub spec fn are_equal_polynomials(a: Str, b: Str) -> Bool {
+  any p: Polynomial {
+    any q: Polynomial {
+      p.is_typed_as(a) and q.is_typed_as(b) and polynomial.are_equal(p, q)
+    }
+  }
+}
+
+pub spec fn are_equal_as_parsed(a: Str, b: Str) -> Bool {
+  parser.parse(a) returns f and parser.parse(b) returns g and exact.are_equal(f.steps, g.steps)
+}
+
+pub spec fn each_equals_one_of(these: [Text], those: [Text]) -> Bool {
+  every a in these {
+    any b in those { are_equal(a, b) }
+  }
+}
+
+// Says whether two formulas have the same value at every test point.
+pub spec fn agree(a: Str, b: Str, sample: Sample) -> Bool {
+  any key: Key {
+    is_formula_key(key, a, sample) and is_formula_key(key, b, sample)
+  }
+}
+
+pub spec fn each_agrees_with_one_of(
+  list: Str,
+  other: Str,
+  unknown: Letter,
+  sample: Sample,
+) -> Bool {
+  solutions.formulas(list, unknown) returns these
+    and solutions.formulas(other, unknown) returns those
+    and every a in these {
+      any b in those { agree(a, b, sample) }
+    }
+}
+
+// If groups i and j have members with the same solutions, they're the same group.
+pub proof fn equal_lists_share_a_group(
+  answers: [Answer],
+  model: Model?,
+  seed: Int,
+  unknown: Letter,
+  i: Size,
+  a: Size,
+  j: Size,
+  b: Size,
+) {
+  found = review(answers, model, seed, unknown)
+  first = solutions.formulas(answers[a].text, unknown)
+  second = solutions.formulas(answers[b].text, unknown)
+
+  require i < found.groups.size, found.groups[i].members.has(a)
+  require j < found.groups.size, found.groups[j].members.has(b)
+  require each_equals_one_of(first, second), each_equals_one_of(second, first)
+
+  claim i == j
+
+  (:solutions(own), :solutions(other)) = (found.groups[i].key, found.groups[j].key) else return
+  equal_lists_have_one_set(first, own, second, other, found.sample)
+}
+
+pub proof fn a_right_list_is_marked_correct(
+  answers: [Answer],
+  model: Model,
+  seed: Int,
+  unknown: Letter,
+  group: Group,
+  member: Size,
+) {
+  found = review(answers, model, seed, unknown)
+  given = solutions.formulas(answers[member].text, unknown)
+  wanted = solutions.formulas(model.text, unknown)
+
+  require found.groups.has(group), group.members.has(member)
+  require each_equals_one_of(given, wanted), each_equals_one_of(wanted, given)
+
+  claim found.verdict(group) == :correct
+
+  (:solutions(own), :solutions(right)) = (group.key, found.landmarks.keys[0]) else return
+  equal_lists_have_one_set(given, own, wanted, right, found.sample)
+}
+
+// This holds with a and b swapped too, so neither has a solution that the other lacks.
+pub proof fn a_group_overlooks_no_solution(
+  answers: [Answer],
+  model: Model?,
+  seed: Int,
+  unknown: Letter,
+  group: Group,
+  a: Size,
+  b: Size,
+) {
+  require a < answers.size, b < answers.size, group.members.has(a), group.members.has(b)
+
+  claim if review(answers, model, seed, unknown) returns found and found.groups.has(group) {
+    each_agrees_with_one_of(answers[a].text, answers[b].text, unknown, found.sample)
+  }
+
+  if review(answers, model, seed, unknown) returns found and found.groups.has(group) {
+    lists_with_one_key_agree(answers[a].text, answers[b].text, unknown, group.key, found.sample)
+  }
+}
+
+pub proof fn a_match_overlooks_no_solution(
+  answers: [Answer],
+  model: Model,
+  seed: Int,
+  unknown: Letter,
+  group: Group,
+  a: Size,
+) {
+  require a < answers.size, group.members.has(a)
+
+  claim if review(answers, model, seed, unknown) returns found and is_match(found, group) {
+    each_agrees_with_one_of(answers[a].text, model.text, unknown, found.sample)
+      and each_agrees_with_one_of(model.text, answers[a].text, unknown, found.sample)
+  }
+
+  if review(answers, model, seed, unknown) returns found and is_match(found, group) {
+    lists_with_one_key_agree(answers[a].text, model.text, unknown, group.key, found.sample)
+    lists_with_one_key_agree(model.text, answers[a].text, unknown, group.key, found.sample)
+  }
+}
+
+// By `review`'s claims, just such a group is marked correct.
+pub spec fn is_match(found: Review, group: Group) -> Bool {
+  found.groups.has(group) and found.landmarks.keys.first() == group.key
+}
+
+proof fn lists_with_one_key_agree(a: Str, b: Str, unknown: Letter, key: GroupKey, sample: Sample) {
+  require has_key(a, unknown, key, sample), has_key(b, unknown, key, sample)
+  claim each_agrees_with_one_of(a, b, unknown, sample)
+}
+
+proof fn equal_lists_have_one_set(
+  a: [Text],
+  a_set: KeySet,
+  b: [Text],
+  b_set: KeySet,
+  sample: Sample,
+) {
+  require are_keys_of(a_set.keys, a, sample), are_keys_of(b_set.keys, b, sample)
+  require each_equals_one_of(a, b), each_equals_one_of(b, a)
+  claim a_set == b_set
+
+  prove every key in a_set.keys { b_set.keys.has(key) } by {
+    key_is_shared(key, a, a_set, b, b_set, sample)
+  }
+
+  prove every key in b_set.keys { a_set.keys.has(key) } by {
+    key_is_shared(key, b, b_set, a, a_set, sample)
+  }
+
+  key_set.same_keys_make_one_set(a_set, b_set)
+}
+
+proof fn key_is_shared(
+  key: Key,
+  a: [Text],
+  a_set: KeySet,
+  b: [Text],
+  b_set: KeySet,
+  sample: Sample,
+) {
+  require are_keys_of(a_set.keys, a, sample), are_keys_of(b_set.keys, b, sample)
+  require each_equals_one_of(a, b), a_set.keys.has(key)
+  claim b_set.keys.has(key)
+
+  some(i) = a.find_where(typed => is_formula_key(key, typed, sample)) else return
+  some(j) = b.find_where(typed => are_equal(a[i], typed)) else return
+  some(k) = b_set.keys.find_where(other => is_formula_key(other, b[j], sample)) else return
+  equal_formulas_have_one_key(a[i], key, b[j], b_set.keys[k], sample)
+}
+
+proof fn equal_formulas_have_one_key(a: Str, a_key: Key, b: Str, b_key: Key, sample: Sample) {
+  require is_formula_key(a_key, a, sample), is_formula_key(b_key, b, sample), are_equal(a, b)
+  claim a_key == b_key
+
+  if are_equal_polynomials(a, b) {
+    equal_polynomials_have_one_key(a, a_key, b, b_key, sample)
+  } else if parser.parse(a) returns f and parser.parse(b) returns g {
+    sampling.equal_formulas_share_a_key(sample, f.steps, a_key, g.steps, b_key)
+    prove a_key == b_key
+  } else {
+    prove parser.parse(b) returns _
+    prove false
+  }
+}
+
+proof fn equal_polynomials_have_one_key(a: Str, a_key: Key, b: Str, b_key: Key, sample: Sample) {
+  require group_key.is_own_value(a_key, a, sample), group_key.is_own_value(b_key, b, sample)
+  require are_equal_polynomials(a, b)
+  claim a_key == b_key
+
+  prove every p: Polynomial {
+    every q: Polynomial {
+      if p.is_typed_as(a) and q.is_typed_as(b) and polynomial.are_equal(p, q) { a_key == b_key }
+    }
+  } by {
+    sampling.equal_polynomials_share_a_key(sample, p, a_key, q, b_key)
+  }
+}
