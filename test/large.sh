@@ -51,3 +51,18 @@ expect_line 'From line 1.'
 } > in
 "$PROGRAM" --model 'x + 1' < in > out
 expect_line 'Matched by 200,000 answers.'
+
+# 100,000 different pairs of solutions, each written in two ways.
+awk 'BEGIN {
+  for (i = 1; i <= 100000; i++) printf "x = %d +/- 1\nx = %d or x = %d\n", i, i - 1, i + 1
+}' > in
+"$PROGRAM" in --solve x --model '6, 8' > out
+expect_line '200,000 answers: 100,000 groups.'
+expect_line 'Matched by 2 answers.'
+test "$(grep -c '^Partly right: 1 of 2 solutions, and 1 extra' out)" = 2
+
+# An answer with a million solutions, and a model with 10,000.
+{ seq -s '; ' 1000000; repeat '=' 1000000; echo; repeat '+/-' 1000000; echo; } > in
+"$PROGRAM" in --solve x --model "$(seq -s '; ' 0 9999)" > out
+expect_line '3 answers: 1 group, 2 unreadable.'
+expect_line 'Partly right: 9,999 of 10,000 solutions, and 990,001 extra.'
