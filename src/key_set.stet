@@ -27,6 +27,4 @@ pub proof fn same_keys_make_one_set(a: KeySet, b: KeySet) {
   require every key in a.keys { b.keys.has(key) }
   require every key in b.keys { a.keys.has(key) }
   claim a == b
-
-  same_members_sorted(a.keys, b.keys, (x, y) => rank(x) < rank(y))
 }

@@ -42,6 +42,7 @@ pub fn KeyTable.file(edit self, key: GroupKey) -> Size {
 
   var slot = home_slot(key, @home_count)
   while @slots[slot] != empty {
+    // Each slot that the search has passed holds some other key.
     invariant every passed in home_slot(key, @home_count)..slot {
       0 <= @slots[passed] < @keys.size and @keys[@slots[passed]] != key
     }

@@ -129,7 +129,6 @@ pub proof fn a_match_overlooks_no_solution(
 
   if review(answers, model, seed, unknown) returns found and is_match(found, group) {
     lists_with_one_key_agree(answers[a].text, model.text, unknown, group.key, found.sample)
-    lists_with_one_key_agree(model.text, answers[a].text, unknown, group.key, found.sample)
   }
 }
 
