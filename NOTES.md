@@ -1,7 +1,8 @@
 # Notes
 
 ## Open questions
-None.
+- With `--solve`, should near misses of the ticket's spellings count? Today they don't, so `+−3` with a
+  typeset minus is just -3, and `no real solution` or `x = none` is a product of letters.
 
 ## Rules that must always hold
 1. Polynomial answers that are algebraically equal land in the same group. With `--solve`, it's
@@ -66,5 +67,4 @@ With `--solve x`:
   plain solution". So is the set `{2, 3}`.
 - The digits that make a comma unclear are 0 to 9, so `y²,3` and `2,.5` are each two solutions.
 - `+/-` and `+-` have a keyboard's hyphen and no space inside. So `+ -3`, `+−3` and `(+-3)` are just -3.
-- Any spaces will do between the words of an empty list. Other wordings, such as `x = none` and
-  `no real solution`, are products of letters.
+- Any spaces will do between the words of an empty list. Other wordings are products of letters.

@@ -32,6 +32,7 @@ With no file, it reads standard input. The options are:
 - `--model FORMULA` marks the group that matches it, and those that match a likely mistake in it: a
   flipped sign, a missing term, a power taken term by term, a factor that reaches only the first
   term, or an inverted fraction.
+- `--solve LETTER` reads each answer, and the model, as a list of solutions. See "Solving for x".
 - `--as-typed` shows formulas in symbols, which take less room under a magnifier.
 - `--seed N` chooses other test points.
 
@@ -60,9 +61,9 @@ A line can't always say what it means, so these rules have limits:
 
 An answer can have numbers of any length, decimals, single letters, pi, brackets of any shape,
 `+ - * /`, and whole powers written as `x^2`, `x**2` or `x²`. The signs `− × · ÷ π` work too.
-Equations, common functions such as `sqrt`, and powers such as `2^n` or `x⁵⁻²` are listed as
-unreadable, for you to judge. Other letters are multiplied, so `f(x)` is f times x. `pi` and `Pi`
-always mean pi, so write `P*i` for a product.
+Common functions such as `sqrt`, powers such as `2^n` or `x⁵⁻²`, and without `--solve` any equation,
+are listed as unreadable, for you to judge. Other letters are multiplied, so `f(x)` is f times x. `pi`
+and `Pi` always mean pi, so write `P*i` for a product.
 
 Groups go by value and not by form, so `2(x - 3)` and `2x - 6` are one group even if you asked for
 factors.
@@ -71,12 +72,66 @@ In an unreadable answer, "capital" is spoken before each letter from A to Z that
 longer word, so `2R` is "2 capital R". But `AB`, `Sir` and `I'm` are left to the screen reader, so
 `sqrt(Rr)` and `sqrt(rr)` may sound alike.
 
+## Solving for x
+
+quadratic.txt has five answers to `x² + 5x + 6 = 0`:
+
+    Ana: x = -2 or x = -3
+    Ben: x = (-5 ± 1)/2
+    Cy: -3, -2
+    Di: x = 2 and x = 3
+    Eve: -2 = x
+
+To mark them, run:
+
+    tmp/grouper quadratic.txt --solve x --model "x = -2 or x = -3"
+
+That prints:
+
+    5 answers: 3 groups.
+    Model: x equals minus 2 or x equals minus 3
+    Matched by 3 answers.
+
+    Group 1: 3 answers.
+    Matches the model.
+    minus 3 comma minus 2
+    From Ana, Ben, Cy.
+
+    Group 2: 1 answer.
+    Likely mistake: flipped the sign of the whole answer.
+    x equals 2 and x equals 3
+    From Di.
+
+    Group 3: 1 answer.
+    Partly right: 1 of 2 solutions.
+    minus 2 equals x
+    From Eve.
+
+Separate solutions by a comma, a semicolon, `or` or `and`, or a comma and then one of those words. A
+solution is written as `3`, `x = 3`, `= 3` or `3 = x`. It may have other letters, so `--solve y` marks
+`y = 2x + 1`. `±` or `+/-` makes two solutions. The whole answers `none`, `no solution`,
+`no solutions` and `no real solutions` are the empty list. The words may be in any case.
+
+Order and repeats don't count. Besides a flip of every sign, likely mistakes are only looked for if the
+model is one formula with no plus-or-minus, and the group has one solution.
+
+These rules have limits too:
+
+- **Commas.** A comma with a digit directly on each side is unclear, so `2,5` and `1,000` are
+  unreadable. Any other comma separates, so `2, 5` and `-3,-2` are each two solutions, even if the
+  student meant a decimal.
+- **`+-`** means plus or minus only at the start of a formula, as in `x = +-3`. Elsewhere it adds a
+  negative, so `1+-4` is just -3, and so is `(-5 +- 1)/2`. Write `+/-` or `±` there.
+- **Plain solutions.** An answer is unreadable if it has any other equals sign, as in `2x = 6`, if a
+  formula has x or a second plus-or-minus, or if a separator is inside brackets, as in `{2, 3}`.
+
 ## How it works
 
 Each answer is evaluated at four seeded points, each modulo its own prime near 2^62. The four values
 are its key in a flat hash table. If an answer divides by zero at one of them, but has a value
 elsewhere, everyone gets new points. Different answers could share a key by chance, but for school
 algebra the odds are far below one in a trillion. Someone who knows the seed could arrange it.
+With `--solve`, an answer's key is the set of its solutions' keys.
 
 On a four-core test machine, 200 answers took 4 ms, and a million took 1.5 s and 150 MB. Time grows
 with the square of the model's length, and a model with 5,000 terms took 3.5 s.
@@ -91,7 +146,7 @@ UTF-16 with a byte order mark, in either byte order.
 The other proofs start once the lines have been split into names and answers, and end before the
 report is worded.
 
-For polynomials with no tab inside them, the proofs start from the text that was typed:
+For polynomials with no tab inside them, and no `--solve`, the proofs start from the typed text:
 
 - A well-formed polynomial is always put in a group, and is never called unreadable.
 - Polynomials that are algebraically equal are in the same group.
@@ -105,7 +160,7 @@ zero, with a numerator of up to 18 digits. So `(x + 1)²/2` is covered, and `x^(
 `x/pi` aren't. Nor are letters that spell a function, such as `ln`. The proofs read `pi` and `Pi` as
 pi, so they don't make `P + Pi` equal to `P(1 + i)`.
 
-For all answers, the proofs start from the formula that the parser gives:
+For all answers without `--solve`, the proofs start from the formula that the parser gives:
 
 - Readable answers that are algebraically equal are in the same group.
 - Every answer appears once, in a group or among the unreadable ones.
@@ -118,10 +173,26 @@ For all answers, the proofs start from the formula that the parser gives:
   mistake. Only a group with the model's values is marked that way.
 - The largest group comes first.
 
+With `--solve`, the proofs start once a list has been split into formulas, which is only tested.
+Formulas count as equal if they're equal as well-formed polynomials, or as the parser reads them.
+
+- Readable lists with equal solutions are in the same group, whatever their order or repeats. A list
+  whose solutions equal the model's is marked as matching it.
+- Lists share a group, or match the model, only if each solution of either has the same value as one
+  of the other's at every test point.
+- A list of well-formed polynomials is accepted as the model, and as an answer if it has no tab.
+- An answer with no tab is unreadable only if it can't be split, or if one of its formulas would be
+  unreadable by itself.
+- As above, every answer appears once, one with a tab inside it is unreadable, and the largest group
+  comes first.
+
 ## What's only tested
 
 - Splitting the input into lines, names and answers, and that the options take effect. That includes
   list numbers, ratios, and dropping the tabs around an answer but keeping those inside it.
+- Splitting a list into its solutions, with each plus-or-minus, and refusing one that isn't plain.
+- That a list's signs are all flipped, the numbers in "Partly right", and how a list is spoken. These
+  are compared with a plain version on generated lists.
 - That the whole report is the same for UTF-8 and UTF-16, and that damaged bytes spoil only their own
   answer or name.
 - Parsing what isn't such a polynomial, which is compared with exact fractions on generated formulas.
