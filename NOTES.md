@@ -1,8 +1,9 @@
 # Notes
 
 ## Open questions
-- With `--solve`, should near misses of the ticket's spellings count? Today they don't, so `+−3` with a
-  typeset minus is just -3, and `no real solution` or `x = none` is a product of letters.
+- With `--phones`, should the first letter be forgiven when something comes before it, as in
+  `(X + 2)(x + 3)`, `-X` or `2X`? The ticket speaks of an answer's "first letter", but its rule is for "a
+  capital that begins an answer". Today only the answer's first character is forgiven.
 
 ## Rules that must always hold
 1. Polynomial answers that are algebraically equal land in the same group. With `--solve`, it's
@@ -19,6 +20,9 @@
 10. With `--solve`, answers share a group, or match the model, only if each solution of either agrees
     with one of the other at every test point. A missing or extra solution is never overlooked.
 11. Without `--solve`, lists of solutions play no part: they change no report, and cost no time.
+12. With `--phones`, a right answer still matches the model after a phone has made the letter that
+    begins it a capital, so long as the question has that letter only as a small one.
+13. Without `--phones`, no capital is forgiven, and the option costs no time.
 
 ## Other rules
 - A line ends at any of Unicode's line breaks, including the soft break of a word processor. So an
@@ -67,4 +71,14 @@ With `--solve x`:
   plain solution". So is the set `{2, 3}`.
 - The digits that make a comma unclear are 0 to 9, so `y²,3` and `2,.5` are each two solutions.
 - `+/-` and `+-` have a keyboard's hyphen and no space inside. So `+ -3`, `+−3` and `(+-3)` are just -3.
-- Any spaces will do between the words of an empty list. Other wordings are products of letters.
+- Any spaces will do between the words of an empty list, and `no real solution` is one. Other wordings,
+  such as `x = none`, are products of letters.
+
+With `--phones`:
+- The rules above are about an answer as it's read, with its capital forgiven. So for the model `x + 1`,
+  `X + 1` is grouped with `1 + x`, and not with `1 + X`. It's still shown and spoken as it was typed.
+- A letter is the question's if it's typed in a formula of the model, even if it cancels out. The words
+  `or` and `and` between solutions, and those of an empty list, have no letters.
+- Only A to Z are forgiven, so `Π` isn't read as `π`, and is still an unknown symbol.
+- A forgiven capital is never also tried as a capital. So with `--solve x`, `X + 1` is "not a plain
+  solution", as `x + 1` is.
