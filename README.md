@@ -110,7 +110,8 @@ That prints:
 Separate solutions by a comma, a semicolon, `or` or `and`, or a comma and then one of those words. A
 solution is written as `3`, `x = 3`, `= 3` or `3 = x`. It may have other letters, so `--solve y` marks
 `y = 2x + 1`. `±` or `+/-` makes two solutions. The whole answers `none`, `no solution`,
-`no solutions` and `no real solutions` are the empty list. The words may be in any case.
+`no solutions`, `no real solution` and `no real solutions` are the empty list. The words may be in any
+case.
 
 Order and repeats don't count. Besides a flip of every sign, likely mistakes are only looked for if the
 model is one formula with no plus-or-minus, and the group has one solution.

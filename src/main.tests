@@ -810,3 +810,41 @@ test "a solution may have other letters, and a likely mistake" with scenarios {
       == CommandResult { stdout: expected }
   })
 }
+
+test "\"no real solution\" is the empty list, but other near misses aren't" with scenarios {
+  input = """
+    Ana: No real solution
+    Ben: none
+    Cy: x = none
+    Di: x = +−3
+    Eve: -3
+
+    """
+
+  expected = """
+    5 answers: 3 groups.
+    Model: no real solution
+    Matched by 2 answers.
+
+    Group 1: 2 answers.
+    Matches the model.
+    none
+    From Ana, Ben.
+
+    Group 2: 2 answers.
+    Differs from the model.
+    -3
+    From Di, Eve.
+
+    Group 3: 1 answer.
+    Differs from the model.
+    x = none
+    From Cy.
+
+    """
+
+  with_tool(() => {
+    expect run_command("--as-typed --solve x --model 'no real solution'", input: input)
+      == CommandResult { stdout: expected }
+  })
+}

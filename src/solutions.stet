@@ -70,7 +70,8 @@ pub fn split(text: Str, unknown: Letter) -> List<Solution> {
 
 fn is_empty_list(text: Str) -> Bool {
   words = unicode.split_where(text, tokens.is_space).filter(word => not word.is_empty())
-  words.join(" ").lower_ascii() is "none" | "no solution" | "no solutions" | "no real solutions"
+  words.join(" ").lower_ascii() is "none" | "no solution" | "no solutions" | "no real solution"
+    | "no real solutions"
 }
 
 // Returns the separator that begins at this byte, and where it ends.

@@ -73,8 +73,9 @@ test "a second plus-or-minus is not plain" {
   expect for_x("x = {each("±", "+/-", "+-")}{each("1 ", "")}{each("±", "+/-")}2") fails :not_plain
 }
 
-test "four whole answers are the empty list, in any case and with any spaces" {
+test "five whole answers are the empty list, in any case and with any spaces" {
   expect for_x(each("NONE", "No solution", " no\u{a0}solutions ", "no  Real\tsolutions")) == []
+  expect for_x(each("no real solution", "No REAL\u{a0} solution")) == []
 }
 
 test "as part of an answer, their words are only letters" {
