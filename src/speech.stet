@@ -88,17 +88,34 @@ fn letter_words(letter: Letter) -> Text {
 }
 
 // Speaks a readable list of solutions, in the order that it was typed.
-pub fn solution_list(text: Str, unknown: Letter) -> Text {
-  all = solutions.split(text, unknown) catch _ { panic("the list has been read before") }
+//
+// If the list was read with its first capital made small, `forgiven` is the text that was read.
+pub fn solution_list(text: Str, unknown: Letter, forgiven: Str? = none) -> Text {
+  all = solutions.split(forgiven else text, unknown) catch _ {
+    panic("the list has been read before")
+  }
+
   if all.is_empty() { return text }
 
   var words = List<Text>()
-  for solution in all {
-    words.push(solution_words(solution, unknown))
+  for at, solution in all {
+    if at == 0 and forgiven is not none {
+      words.push(words_with_capital(solution, unknown, text))
+    } else {
+      words.push(solution_words(solution, unknown))
+    }
+
     if solution.separator is some(separator) { words.push(separator_words(separator)) }
   }
 
   words.join(" ")
+}
+
+// Speaks a list's first solution with the capital that begins `typed`. That's either the name
+// before its equals sign, or the start of its formula.
+fn words_with_capital(first: Solution, unknown: Letter, typed: Str) -> Text {
+  if first.form == :after_letter { return solution_words(first, tokens.first_capital + unknown) }
+  solution_words(Solution { ..first, formula: typed[..first.formula.size] }, unknown)
 }
 
 fn solution_words(solution: Solution, unknown: Letter) -> Text {
