@@ -1,5 +1,7 @@
 // Forgives the capital that a phone puts at the start of an answer.
 import ./model { Model }
+import ./review { Review }
+import ./sheet { Answer }
 import ./tokens { Letter }
 
 // These are the letters in the model's formulas, and the one to solve for.
@@ -28,4 +30,20 @@ pub fn Question.forgive(self, typed: Str) -> Text? {
   small: Letter = first - 'A'
   if not @letters.has(small) or @letters.has(tokens.first_capital + small) { return none }
   "{Char(first.lower_ascii())}{typed[1..]}"
+}
+
+// A review names answers by their positions, so the report can still show them as they were typed.
+pub fn Question.review(
+  self,
+  answers: [Answer],
+  model: Model?,
+  seed: Int,
+  unknown: Letter?,
+) -> Review {
+  forgiven = answers.map(answer => @forgive(answer.text))
+  as_read = List.filled_by(answers.size, i => {
+    Answer { ..answers[i], text: if forgiven[i] is some(text) { text } else { answers[i].text } }
+  })
+
+  review.review(as_read, model, seed, unknown)
 }
