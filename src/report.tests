@@ -349,3 +349,79 @@ test "any short run of pieces is either unreadable, or can be spoken and matches
 
   expect report_for(unreadable.join("\n"), :spoken, none, x).contains(" answers: 0 groups, ")
 }
+
+fn phones_report_for(input: Str, style: Style, model_text: Str, unknown: Letter?) -> Text {
+  answers = sheet.read(input)
+  given = model.read(model_text, unknown)
+  question = Question.of(given, unknown)
+  write(answers, given, question.review(answers, given, 1, unknown), style, question)
+}
+
+const phone_pieces = ["x", "X", "p", "i", "R", "2", "=", "±", "+", ",", "(", ")", " "]
+
+// Returns the runs of three pieces that may follow an answer's first character.
+fn short_endings() -> List<Text> {
+  var endings: List<Text> = [""]
+  for _ in 0..3 {
+    endings = endings.flat_map(start => phone_pieces.map(piece => "{start}{piece}"))
+  }
+
+  endings
+}
+
+test "with --phones, an answer is marked as if it were retyped, and is heard as it was typed" {
+  // Each question has x and p only as small letters, r in both ways, and no y.
+  (model_text, unknown): (Str, Letter?) = each(("x + p + 0rR", none), ("p + 2, rR", x))
+  (first, read_as) = each(("X", "x"), ("P", "p"), ("R", "R"), ("Y", "Y"), ("x", "x"), ("2", "2"))
+  for ending in short_endings() {
+    (typed, retyped) = ("{first}{ending}", "{read_as}{ending}")
+    plain = report_for("A: {retyped}", :spoken, model_text, unknown)
+    (mark, words) = (plain.lines()[5], plain.lines()[6])
+    heard = if mark.starts_with("Reason: ") {
+      speech.unreadable(typed)
+    } else if first == read_as or typed.starts_with("Pi") {
+      words
+    } else {
+      "capital {first}{words[1..]}"
+    }
+
+    expect (typed, phones_report_for("A: {typed}", :spoken, model_text, unknown))
+      == (typed, plain.replace("\n{words}\nFrom A.", "\n{heard}\nFrom A."))
+  }
+}
+
+test "a phone's capital never costs a right answer its mark" {
+  unknown: Letter? = each(none, x)
+  small = each("x", "p", "i", "a")
+  for ending in short_endings() {
+    (right, capital) = ("{small}{ending}", small.upper_ascii())
+    if ending.contains(capital) { continue }
+    class = "A: {right}\nB: {capital}{ending}\n3. {capital}{ending}\n {capital}{ending}"
+    report = phones_report_for(class, :spoken, right, unknown) catch Problem(_) { continue }
+    expect (right, report.lines()[2]) == (right, "Matched by 4 answers.")
+  }
+}
+
+test "with --phones, unreadable answers are listed together only if they were typed alike" {
+  report = phones_report_for("X +\nx +\nX +", :as_typed, "x", none)
+  expect report.contains("\nX +\nFrom lines 1, 3.\n") and report.contains("\nx +\nFrom line 2.\n")
+}
+
+test "with --phones, names and the model keep their capitals" {
+  expect phones_report_for("X: None\nN: N = 1", :spoken, "No solution", 13) == """
+    2 answers: 2 groups.
+    Model: No solution
+    Matched by 1 answer.
+
+    Group 1: 1 answer.
+    Matches the model.
+    None
+    From X.
+
+    Group 2: 1 answer.
+    Differs from the model.
+    capital N equals 1
+    From N.
+
+    """
+}
