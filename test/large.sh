@@ -66,3 +66,13 @@ test "$(grep -c '^Partly right: 1 of 2 solutions, and 1 extra' out)" = 2
 "$PROGRAM" in --solve x --model "$(seq -s '; ' 0 9999)" > out
 expect_line '3 answers: 1 group, 2 unreadable.'
 expect_line 'Partly right: 9,999 of 10,000 solutions, and 990,001 extra.'
+
+# 100,000 different answers from phones, each beside one that's typed plainly, and a very long one.
+{
+  awk 'BEGIN { for (i = 1; i <= 100000; i++) printf "X=a+%d\nx = %d + a\n", i, i }'
+  printf A; repeat '+a' 999999; echo ' - 999999a + 7 = x'
+} > in
+"$PROGRAM" in --phones --solve x --model 'x = a + 7' > out
+expect_line '200,001 answers: 100,000 groups.'
+expect_line 'Matched by 3 answers.'
+test "$(grep -c '^capital X equals a plus ' out)" = 100000
