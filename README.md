@@ -33,6 +33,7 @@ With no file, it reads standard input. The options are:
   flipped sign, a missing term, a power taken term by term, a factor that reaches only the first
   term, or an inverted fraction.
 - `--solve LETTER` reads each answer, and the model, as a list of solutions. See "Solving for x".
+- `--phones` forgives the capital that a phone puts first. See "Answers from phones".
 - `--as-typed` shows formulas in symbols, which take less room under a magnifier.
 - `--seed N` chooses other test points.
 
@@ -126,6 +127,37 @@ These rules have limits too:
 - **Plain solutions.** An answer is unreadable if it has any other equals sign, as in `2x = 6`, if a
   formula has x or a second plus-or-minus, or if a separator is inside brackets, as in `{2, 3}`.
 
+## Answers from phones
+
+A phone makes an answer's first letter a capital, and `X` isn't `x`. With `--phones`, a capital that
+begins an answer, after any name or list number, is read as the small letter, if the question has that
+small letter and not the capital. So this:
+
+    printf 'Ana: X^2 + 5x + 6\nBen: X^2 - 5x + 6\n' | tmp/grouper --phones --model "x^2 + 5x + 6"
+
+prints:
+
+    2 answers: 2 groups.
+    Model: x squared plus 5 x plus 6
+    Matched by 1 answer.
+
+    Group 1: 1 answer.
+    Matches the model.
+    capital X squared plus 5 x plus 6
+    From Ana.
+
+    Group 2: 1 answer.
+    Likely mistake: flipped the sign of 5 x.
+    capital X squared minus 5 x plus 6
+    From Ben.
+
+The question's letters are those in the model's formulas and the one given to `--solve`, so `--phones`
+needs one of those options. `pi` doesn't count as p or i. For the model `R - r`, an `R` stays a capital,
+and for the model `x + 1`, so does a `Y`. Answers are still shown and spoken as they were typed.
+
+Only an answer's first character is forgiven. So the capitals in `2X` and `(X + 2)` stay, and so does
+the second one in `X = 2 or X = 3`.
+
 ## How it works
 
 Each answer is evaluated at four seeded points, each modulo its own prime near 2^62. The four values
@@ -187,6 +219,15 @@ Formulas count as equal if they're equal as well-formed polynomials, or as the p
 - As above, every answer appears once, one with a tab inside it is unreadable, and the largest group
   comes first.
 
+With `--phones`, the proofs start from the letters that the parser finds in the model:
+
+- The groups, their marks and the unreadable answers are just what they'd be without `--phones`, if
+  each capital that the rule forgives had been typed small, and nothing else had changed. So the rules
+  above hold for the answers as they're read.
+- A right, well-formed polynomial with no tab is still marked as matching after a phone has made the
+  letter that begins it a capital, if the question has that letter only as a small one. So is a right,
+  readable list of solutions.
+
 ## What's only tested
 
 - Splitting the input into lines, names and answers, and that the options take effect. That includes
@@ -194,6 +235,8 @@ Formulas count as equal if they're equal as well-formed polynomials, or as the p
 - Splitting a list into its solutions, with each plus-or-minus, and refusing one that isn't plain.
 - That a list's signs are all flipped, the numbers in "Partly right", and how a list is spoken. These
   are compared with a plain version on generated lists.
+- With `--phones`, that the letters found in the model are the ones that were typed in its formulas,
+  and that a forgiven answer is shown and spoken as it was typed.
 - That the whole report is the same for UTF-8 and UTF-16, and that damaged bytes spoil only their own
   answer or name.
 - Parsing what isn't such a polynomial, which is compared with exact fractions on generated formulas.
