@@ -171,62 +171,65 @@ with the square of the model's length, and a model with 5,000 terms took 3.5 s.
 
 ## What's proved
 
-These hold for any run that finishes.
+These hold for any run that finishes, within three limits:
 
-The input's bytes are read back as exactly the text that was saved, whether that was as UTF-8 or as
-UTF-16 with a byte order mark, in either byte order.
+- Apart from the rule on encodings, they start once the lines have been split into names and answers,
+  and end before the report is worded. Both of those jobs are only tested.
+- "Equal" and "right" are about an answer as it's read, by the rules above, which may not be what the
+  student meant. `Pi` is pi, so `P + Pi` doesn't equal `P(1 + i)`.
+- Equal answers are proved to stay together. Different answers are only proved to be kept apart if they
+  differ at a test point, so a wrong answer has a tiny chance of matching.
 
-The other proofs start once the lines have been split into names and answers, and end before the
-report is worded.
+In every run:
 
-For polynomials with no tab inside them, and no `--solve`, the proofs start from the typed text:
+- The input is decoded to exactly the text that was saved, whether that was as UTF-8 or as UTF-16 with a
+  byte order mark, in either byte order.
+- Every answer appears once, in a group or among the unreadable ones.
+- An answer with a tab inside it is unreadable, because it has more than one column. The rules below are
+  about the other answers.
+- The largest group comes first.
 
-- A well-formed polynomial is always put in a group, and is never called unreadable.
+Without `--solve`, for well-formed polynomials, starting from the typed text:
+
+- A polynomial is always put in a group, and is never called unreadable.
 - Polynomials that are algebraically equal are in the same group.
 - A polynomial's group has the value that a textbook gives it, modulo the prime, at each test point.
 - A polynomial is accepted as the model, and one that equals it is marked as matching.
 
-"Well-formed" is defined apart from the parser, in src/spelling.stet and src/polynomial.stet. It
-allows every spelling above, with two limits. An exponent is a plain whole number of up to 18 digits,
-in brackets or not, on a number, a letter or a bracket. A divisor is a number or a fraction that isn't
-zero, with a numerator of up to 18 digits. So `(x + 1)²/2` is covered, and `x^(1 + 1)`, `x^2^3` and
-`x/pi` aren't. Nor are letters that spell a function, such as `ln`. The proofs read `pi` and `Pi` as
-pi, so they don't make `P + Pi` equal to `P(1 + i)`.
+A well-formed polynomial may use every spelling in "Writing answers", with two limits. An exponent is a
+plain whole number of up to 18 digits with no sign, in brackets or not, on a number, a letter or a
+bracket. A divisor is a number or a fraction that isn't zero, with a numerator of up to 18 digits. So
+`(x + 1)²/2` is covered, and `x^-1`, `x^(1 + 1)`, `x^2^3` and `x/pi` aren't. Nor are letters that spell a
+function, such as `ln`. The definition is apart from the parser, in src/spelling.stet and
+src/polynomial.stet.
 
-For all answers without `--solve`, the proofs start from the formula that the parser gives:
+Without `--solve`, for any other answer, it's only tested that the parser reads it rightly. From there:
 
 - Readable answers that are algebraically equal are in the same group.
-- Every answer appears once, in a group or among the unreadable ones.
+- A readable answer that equals the model is marked as matching, and so is never called a mistake.
 - Everyone in a group has the same exact value, modulo the prime, at each test point. All the groups
-  use the same points.
-- An answer with a tab inside it is never in a group, and its reason is that it has several columns.
-- Any other answer is unreadable only if the parser refuses it, or if it also fails a separate check
-  for a divisor that's always zero. A chance zero at the class's points is never enough.
-- A readable answer that equals the model is marked as matching it, and so is never called a
-  mistake. Only a group with the model's values is marked that way.
-- The largest group comes first.
+  use the same points, and a group matches the model only if it has the model's values there.
+- A chance division by zero at those points never makes an answer unreadable. Either the parser has to
+  refuse it, or a separate check has to find that it always divides by zero.
 
-With `--solve`, the proofs start once a list has been split into formulas, which is only tested.
-Formulas count as equal if they're equal as well-formed polynomials, or as the parser reads them.
+With `--solve`, it's only tested that a list is split into the right solutions, or rightly refused, as
+`2,3` and `2x = 6` are. For a list that has been split:
 
-- Readable lists with equal solutions are in the same group, whatever their order or repeats. A list
-  whose solutions equal the model's is marked as matching it.
+- Readable lists with equal solutions are in the same group, whatever their order or repeats. A readable
+  list whose solutions equal the model's is marked as matching. Solutions are equal in the same sense as
+  answers are above.
 - Lists share a group, or match the model, only if each solution of either has the same value as one
   of the other's at every test point.
-- A list of well-formed polynomials is accepted as the model, and as an answer if it has no tab.
-- An answer with no tab is unreadable only if it can't be split, or if one of its formulas would be
-  unreadable by itself.
-- As above, every answer appears once, one with a tab inside it is unreadable, and the largest group
-  comes first.
+- An answer is unreadable only if one of its solutions would be unreadable by itself. If they're all
+  well-formed polynomials, it's accepted, as an answer or as the model.
 
-With `--phones`, the proofs start from the letters that the parser finds in the model:
+With `--phones`, it's only tested that the model's letters are found rightly. From there:
 
-- The groups, their marks and the unreadable answers are just what they'd be without `--phones`, if
-  each capital that the rule forgives had been typed small, and nothing else had changed. So the rules
-  above hold for the answers as they're read.
-- A right, well-formed polynomial with no tab is still marked as matching after a phone has made the
-  letter that begins it a capital, if the question has that letter only as a small one. So is a right,
-  readable list of solutions.
+- The groups, their marks and the unreadable answers are just what they'd be without `--phones`, if each
+  forgiven capital had been typed small. The rules above apply after that change, so for the model
+  `x + 1`, `X + 1` equals `1 + x`, and not `1 + X`.
+- A right answer still matches after a phone has made its first character a capital, if the question has
+  that letter only as a small one. This covers well-formed polynomials and readable lists of solutions.
 
 ## What's only tested
 
