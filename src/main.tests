@@ -1097,3 +1097,137 @@ test "--phones is refused if there's no question" with scenarios {
     }
   })
 }
+
+test "with --phones, a capital is forgiven wherever it stands" with scenarios {
+  input = """
+    Ana: X^2 + 5X + 6
+    Ben: 6 + 5X + X^2
+    Cy: (X + 2)(x + 3)
+    Di: X + X
+    Eve: 2X
+    Fay: X - X
+    Gus: 0
+    Hal: 1/(X - x)
+    Ida: 2Y
+    Jo: 2y
+
+    """
+
+  expected = """
+    10 answers: 5 groups, 1 unreadable.
+    Model: open bracket x plus 2 close bracket times open bracket x plus 3 close bracket
+    Matched by 3 answers.
+
+    Group 1: 3 answers.
+    Matches the model.
+    capital X squared plus 5 capital X plus 6
+    From Ana, Ben, Cy.
+
+    Group 2: 2 answers.
+    Differs from the model.
+    2 capital X
+    From Di, Eve.
+
+    Group 3: 2 answers.
+    Differs from the model.
+    0
+    From Fay, Gus.
+
+    Group 4: 1 answer.
+    Differs from the model.
+    2 capital Y
+    From Ida.
+
+    Group 5: 1 answer.
+    Differs from the model.
+    2 y
+    From Jo.
+
+    Unreadable: 1 answer.
+    Reason: it always divides by zero.
+    1 divided by open bracket capital X minus x close bracket
+    From Hal.
+
+    """
+
+  with_tool(() => {
+    expect run_command("--phones --model '(x+2)(x+3)'", input: input)
+      == CommandResult { stdout: expected }
+  })
+}
+
+test "with --phones, each solution may name the unknown by its capital" with scenarios {
+  input = """
+    Ana: X = -2 or X = -3
+    Ben: x = -3 and X = -2
+    Cy: -2 = X
+    Di: x = 2X
+
+    """
+
+  expected = """
+    4 answers: 2 groups, 1 unreadable.
+    Model: minus 2 comma minus 3
+    Matched by 2 answers.
+
+    Group 1: 2 answers.
+    Matches the model.
+    capital X equals minus 2 or capital X equals minus 3
+    From Ana, Ben.
+
+    Group 2: 1 answer.
+    Partly right: 1 of 2 solutions.
+    minus 2 equals capital X
+    From Cy.
+
+    Unreadable: 1 answer.
+    Reason: it is not a plain solution.
+    x equals 2 capital X
+    From Di.
+
+    """
+
+  with_tool(() => {
+    expect run_command("--phones --solve x --model '-2, -3'", input: input)
+      == CommandResult { stdout: expected }
+  })
+}
+
+test "a forgiven capital never makes pi" with scenarios {
+  input = """
+    Ana: PI + R - r
+    Ben: R - r + I*P
+    Cy: pI - r + R
+    Di: Pi + R - r
+    Eve: R - r + pi
+    Fay: PI + r - R
+
+    """
+
+  expected = """
+    6 answers: 3 groups.
+    Model: p*i + R - r
+    Matched by 3 answers.
+
+    Group 1: 3 answers.
+    Matches the model.
+    PI + R - r
+    From Ana, Ben, Cy.
+
+    Group 2: 2 answers.
+    Differs from the model.
+    Pi + R - r
+    From Di, Eve.
+
+    Group 3: 1 answer.
+    Differs from the model.
+    PI + r - R
+    From Fay.
+
+    """
+
+  with_tool(() => {
+    expect run_command("--phones --as-typed --model 'p*i + R - r'", input: input)
+      == CommandResult { stdout: expected }
+  })
+}
