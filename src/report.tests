@@ -1,6 +1,7 @@
 import ./model
 import ./problem { Problem }
 import ./mistakes { Slip }
+import ./plain { Tree }
 import ./review
 import ./sheet
 
@@ -375,8 +376,8 @@ test "with --phones, an answer is marked as if it were retyped, and is heard as 
   (first, read_as) = each(("X", "x"), ("P", "p"), ("R", "R"), ("Y", "Y"), ("x", "x"), ("2", "2"))
   for ending in short_endings() {
     (typed, retyped) = ("{first}{ending}", "{read_as}{ending}")
-    plain = report_for("A: {retyped}", :spoken, model_text, unknown)
-    (mark, words) = (plain.lines()[5], plain.lines()[6])
+    usual = report_for("A: {retyped}", :spoken, model_text, unknown)
+    (mark, words) = (usual.lines()[5], usual.lines()[6])
     heard = if mark.starts_with("Reason: ") {
       speech.unreadable(typed)
     } else if first == read_as or typed.starts_with("Pi") {
@@ -386,7 +387,7 @@ test "with --phones, an answer is marked as if it were retyped, and is heard as 
     }
 
     expect (typed, phones_report_for("A: {typed}", :spoken, model_text, unknown))
-      == (typed, plain.replace("\n{words}\nFrom A.", "\n{heard}\nFrom A."))
+      == (typed, usual.replace("\n{words}\nFrom A.", "\n{heard}\nFrom A."))
   }
 }
 
@@ -400,6 +401,14 @@ test "a phone's capital never costs a right answer its mark" {
     report = phones_report_for(class, :spoken, right, unknown) catch Problem(_) { continue }
     expect (right, report.lines()[2]) == (right, "Matched by 4 answers.")
   }
+}
+
+test "with --phones, readable answers that are equal as typed share a group" (a: Tree, b: Tree) {
+  unknown: Letter? = each(none, 25)
+  (p, q) = ("{a.typed()}", "{b.typed()}")
+  class = ["{p} + {q}", "{q} + {p}", "X - X + {q} + {p}", "({p}) + ({q})", "PI + {p} + {q} - I*P"]
+  totals = phones_report_for(class.join("\n"), :spoken, "x + p*i", unknown).lines()[0]
+  expect totals is "5 answers: 1 group." | "5 answers: 0 groups, 5 unreadable."
 }
 
 test "with --phones, unreadable answers are listed together only if they were typed alike" {

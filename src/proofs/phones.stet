@@ -1,6 +1,28 @@
 // States the rules for `--phones`, in terms of what a student meant to type.
 part of phones
 
+// The first rule of SPEC.md holds with `--phones` too, of polynomials as they were typed.
+pub proof fn polynomials_equal_as_typed_share_a_group(
+  answers: [Answer],
+  model: Model?,
+  seed: Int,
+  a: Size,
+  p: Polynomial,
+  b: Size,
+  q: Polynomial,
+) {
+  require a < answers.size, p.is_typed_as(answers[a].text), review.is_one_column(answers[a].text)
+  require b < answers.size, q.is_typed_as(answers[b].text), review.is_one_column(answers[b].text)
+  require polynomial.are_equal(p, q)
+
+  claim if Question.of(model, none) returns question
+      and question.review(answers, model, seed, none) returns found {
+    any group in found.groups { group.members.has(a) and group.members.has(b) }
+  }
+
+  review.equal_polynomials_share_a_group(answers, model, seed, a, p, b, q)
+}
+
 // Says whether a phone made `typed` of `meant`, which begins with a letter that the question has
 // only as a small one.
 pub spec fn is_phone_slip(typed: [u8], meant: [u8], model: Model?, unknown: Letter?) -> Bool {
