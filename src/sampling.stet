@@ -1,6 +1,7 @@
 // Draws the test points, and turns a formula into a key: its value at each of them.
 import random
 import sha256
+import ./capitals { Forgiven }
 import ./evaluation { Point }
 import ./exact
 import ./formula { SmallNumber, Step }
@@ -13,22 +14,27 @@ pub const point_count = 4
 
 pub type Key = [Residue; point_count]
 
-pub data Sample { points: [Point; point_count] }
+pub type Sample { pub readonly points: [Point; point_count], pub readonly forgiven: Forgiven }
+  claim every point in @points { @forgiven.is_tied(point.letters) }
 
 // A formula that has values elsewhere divided by zero at one of a sample's points. Keys from
 // different samples can't be compared, so everyone has to start again with a new one.
 pub data ChanceZero {}
 
-pub fn Sample.draw(edit rng: random.Rng) -> Sample {
-  var points = [draw_point(edit rng); point_count]
-  for edit point in points[1..] { point = draw_point(edit rng) }
-  Sample { points }
+pub fn Sample.draw(edit rng: random.Rng, forgiven: Forgiven = Forgiven {}) -> Sample {
+  claim result.forgiven == forgiven
+
+  var points = [draw_point(edit rng, forgiven); point_count]
+  for edit point in points[1..] { point = draw_point(edit rng, forgiven) }
+  Sample { points, forgiven }
 }
 
-fn draw_point(edit rng: random.Rng) -> Point {
+fn draw_point(edit rng: random.Rng, forgiven: Forgiven) -> Point {
+  claim forgiven.is_tied(result.letters)
+
   var letters: [SmallNumber; letter_count] = [0; letter_count]
   for edit letter in letters { letter = rng.below(formula.small_number_limit) }
-  Point { prime: primes.draw(edit rng), letters }
+  Point { prime: primes.draw(edit rng), letters: forgiven.tie(letters) }
 }
 
 // Says whether the key is the formula's exact value at each point, modulo that point's prime.
@@ -90,7 +96,7 @@ pub proof fn equal_polynomials_share_a_key(
 // Returns none for a formula that always divides by zero, such as `1/(x - x)`.
 pub fn Sample.key(self, steps: [Step]) -> Key? {
   claim if succeeds and result is some(key) { @is_key(key, steps) }
-  claim if succeeds and result is none { not has_any_value(steps) }
+  claim if succeeds and result is none { not has_any_value(steps, @forgiven) }
   claim (succeeds and result is not none) == every point in @points {
     not exact.divides_by_zero(steps, point.letters, point.prime.value())
   }
@@ -98,7 +104,7 @@ pub fn Sample.key(self, steps: [Step]) -> Key? {
   var key: Key = [0; point_count]
   for i, point in @points {
     key[i] = evaluation.value_at(steps, point) else {
-      if has_any_value(steps) { fail ChanceZero {} }
+      if has_any_value(steps, @forgiven) { fail ChanceZero {} }
       return none
     }
   }
@@ -113,16 +119,16 @@ pub fn Sample.negated(self, key: Key) -> Key {
   negative
 }
 
-pub fn has_any_value(steps: [Step]) -> Bool {
+pub fn has_any_value(steps: [Step], forgiven: Forgiven = Forgiven {}) -> Bool {
   claim if exact.never_divides_by_zero(steps) { result }
 
-  own_sample(steps).points.any(point => evaluation.value_at(steps, point) is not none)
+  own_sample(steps, forgiven).points.any(point => evaluation.value_at(steps, point) is not none)
 }
 
 // These points are seeded by the formula itself. So even someone who knows the class's seed can't
 // write a divisor that's zero at these points and nowhere else.
-fn own_sample(steps: [Step]) -> Sample {
+fn own_sample(steps: [Step], forgiven: Forgiven) -> Sample {
   digest = sha256.sha256("{steps}")
   var rng = random.new(digest.load_le64(0))
-  Sample.draw(edit rng)
+  Sample.draw(edit rng, forgiven)
 }

@@ -1,8 +1,8 @@
 import ./parser
 
-fn sample_for(seed: Int) -> Sample {
+fn sample_for(seed: Int, forgiven: Forgiven = Forgiven {}) -> Sample {
   var rng = random.new(seed)
-  Sample.draw(edit rng)
+  Sample.draw(edit rng, forgiven)
 }
 
 fn Sample.key_of(self, text: Str) -> Key? { @key(parser.parse(text).steps) }
@@ -93,8 +93,24 @@ test "so does one that's zero at all of them" {
 test "a divisor can't be aimed at the points that check it, since writing it moves them" {
   var text = "1/a"
   for _ in 0..3 {
-    points = own_sample(parser.parse(text).steps).points
+    points = own_sample(parser.parse(text).steps, Forgiven {}).points
     text = "1/({points.map(point => "(a - {point.letters[0]})").join("")})"
     expect has_any_value(parser.parse(text).steps)
   }
+}
+
+test "a forgiven capital has its small letter's values, and no other letter's change" (
+  seed: u32,
+  forgiven: Forgiven,
+) {
+  (sample, usual) = (sample_for(seed, forgiven), sample_for(seed))
+  for i, char in "abcdefghijklmnopqrstuvwxyz".char_list() {
+    (small, capital) = ("{char}", "{char}".upper_ascii())
+    expect sample.key_of("{small} + pi") == usual.key_of("{small} + pi")
+    expect sample.key_of(capital) == usual.key_of(if forgiven.flags[i] { small } else { capital })
+  }
+}
+
+test "a divisor that's zero once its capital is forgiven doesn't ask for new points" {
+  expect sample_for(1, Forgiven { flags: [true; 26] }).key_of("1/(X - x)") is none
 }
