@@ -1,13 +1,12 @@
 # Notes
 
 ## Open questions
-- With `--phones`, should the first letter be forgiven when something comes before it, as in
-  `(X + 2)(x + 3)`, `-X` or `2X`? The ticket speaks of an answer's "first letter", but its rule is for "a
-  capital that begins an answer". Today only the answer's first character is forgiven.
+None.
 
 ## Rules that must always hold
 1. Polynomial answers that are algebraically equal land in the same group. With `--solve`, it's
    readable answers whose solutions are the same polynomials, whatever their order, repeats or spelling.
+   Readable answers that are equal as typed share a group, with or without `--phones`.
 2. Every answer appears once, in a group or among the unreadable ones.
 3. Nobody's answer is lost to bad luck: a chance division by zero means new test points for everyone.
 4. Answers share a group only if they agree at every test point, and what can't be worked out
@@ -20,8 +19,8 @@
 10. With `--solve`, answers share a group, or match the model, only if each solution of either agrees
     with one of the other at every test point. A missing or extra solution is never overlooked.
 11. Without `--solve`, lists of solutions play no part: they change no report, and cost no time.
-12. With `--phones`, a right answer still matches the model after a phone has made the letter that
-    begins it a capital, so long as the question has that letter only as a small one.
+12. With `--phones`, a right answer still matches the model after a phone has made capitals of any of
+    its letters that the question has only as small ones. The p and i of `pi` aren't letters.
 13. Without `--phones`, no capital is forgiven, and the option costs no time.
 
 ## Other rules
@@ -75,8 +74,7 @@ With `--solve x`:
   such as `x = none`, are products of letters.
 
 With `--phones`:
-- The rules above are about an answer as it's read, with its capital forgiven. So for the model `x + 1`,
-  `X + 1` is grouped with `1 + x`, and not with `1 + X`. It's still shown and spoken as it was typed.
+- A divisor is worked out with its capitals forgiven, so `1/(X - x)` "always divides by zero".
 - A letter is the question's if it's typed in a formula of the model, even if it cancels out. The words
   `or` and `and` between solutions, and those of an empty list, have no letters.
 - Only A to Z are forgiven, so `Π` isn't read as `π`, and is still an unknown symbol.

@@ -33,7 +33,8 @@ With no file, it reads standard input. The options are:
   flipped sign, a missing term, a power taken term by term, a factor that reaches only the first
   term, or an inverted fraction.
 - `--solve LETTER` reads each answer, and the model, as a list of solutions. See "Solving for x".
-- `--phones` forgives the capital that a phone puts first. See "Answers from phones".
+- `--phones` forgives a capital that the question has only as a small letter. See "Answers from
+  phones".
 - `--as-typed` shows formulas in symbols, which take less room under a magnifier.
 - `--seed N` chooses other test points.
 
@@ -129,9 +130,9 @@ These rules have limits too:
 
 ## Answers from phones
 
-A phone makes an answer's first letter a capital, and `X` isn't `x`. With `--phones`, a capital that
-begins an answer, after any name or list number, is read as the small letter, if the question has that
-small letter and not the capital. So this:
+A phone makes an answer's first letter a capital, and `X` isn't `x`. With `--phones`, a capital is read
+as the small letter wherever it stands in an answer, if the question has that small letter and not the
+capital. So this:
 
     printf 'Ana: X^2 + 5x + 6\nBen: X^2 - 5x + 6\n' | tmp/grouper --phones --model "x^2 + 5x + 6"
 
@@ -155,8 +156,8 @@ The question's letters are those in the model's formulas and the one given to `-
 needs one of those options. `pi` doesn't count as p or i. For the model `R - r`, an `R` stays a capital,
 and for the model `x + 1`, so does a `Y`. Answers are still shown and spoken as they were typed.
 
-Only an answer's first character is forgiven. So the capitals in `2X` and `(X + 2)` stay, and so does
-the second one in `X = 2 or X = 3`.
+So `2X`, `(X + 2)(x + 3)` and `X = 2 or X = 3` are all forgiven. Forgiving never makes pi: if p and i
+are both forgiven, `PI` and `pI` are p times i. `Pi` is still pi.
 
 ## How it works
 
@@ -164,7 +165,8 @@ Each answer is evaluated at four seeded points, each modulo its own prime near 2
 are its key in a flat hash table. If an answer divides by zero at one of them, but has a value
 elsewhere, everyone gets new points. Different answers could share a key by chance, but for school
 algebra the odds are far below one in a trillion. Someone who knows the seed could arrange it.
-With `--solve`, an answer's key is the set of its solutions' keys.
+With `--solve`, an answer's key is the set of its solutions' keys. With `--phones`, a forgiven capital
+has the same value as its small letter at each point.
 
 On a four-core test machine, 200 answers took 4 ms, and a million took 1.5 s and 150 MB. Time grows
 with the square of the model's length, and a model with 5,000 terms took 3.5 s.
@@ -223,13 +225,18 @@ With `--solve`, it's only tested that a list is split into the right solutions, 
 - An answer is unreadable only if one of its solutions would be unreadable by itself. If they're all
   well-formed polynomials, it's accepted, as an answer or as the model.
 
+With `--phones` and without `--solve`, starting from the typed text:
+
+- Well-formed polynomials that are equal as they were typed are in the same group.
+
 With `--phones`, it's only tested that the model's letters are found rightly. From there:
 
-- The groups, their marks and the unreadable answers are just what they'd be without `--phones`, if each
-  forgiven capital had been typed small. The rules above apply after that change, so for the model
-  `x + 1`, `X + 1` equals `1 + x`, and not `1 + X`.
-- A right answer still matches after a phone has made its first character a capital, if the question has
-  that letter only as a small one. This covers well-formed polynomials and readable lists of solutions.
+- A capital is forgiven just when the question has its letter only as a small one, and it then has that
+  letter's value at every test point.
+- All the rules above still hold. Answers count as equal in them if they're equal as typed, or once
+  their forgiven capitals are read as small letters.
+- Without `--solve`, a right polynomial still matches if any of its letters are typed as forgiven
+  capitals. The p and i of `pi` or `Pi` don't count as letters.
 
 ## What's only tested
 
@@ -239,7 +246,8 @@ With `--phones`, it's only tested that the model's letters are found rightly. Fr
 - That a list's signs are all flipped, the numbers in "Partly right", and how a list is spoken. These
   are compared with a plain version on generated lists.
 - With `--phones`, that the letters found in the model are the ones that were typed in its formulas,
-  and that a forgiven answer is shown and spoken as it was typed.
+  that a list is split as if its forgiven capitals were small, and that a forgiven answer is shown and
+  spoken as it was typed.
 - That the whole report is the same for UTF-8 and UTF-16, and that damaged bytes spoil only their own
   answer or name.
 - Parsing what isn't such a polynomial, which is compared with exact fractions on generated formulas.

@@ -1,4 +1,5 @@
 // What a formula means, in exact fractions with no modulus. This is for claims, and never runs.
+import ./capitals { Forgiven }
 import ./congruence { congruent }
 import ./formula { SmallNumber, Step }
 import ./tokens { letter_count }
@@ -9,9 +10,12 @@ pub spec data Ratio { top: Int, bottom: Int }
 
 pub spec fn value(steps: [Step], letters: Letters) -> Ratio { operand(stack(steps, letters), 0) }
 
-// Says whether two formulas have the same value for all values of their letters.
-pub spec fn are_equal(a: [Step], b: [Step]) -> Bool {
-  every letters: Letters { is_same(value(a, letters), value(b, letters)) }
+// Says whether two formulas have the same value for all values of their letters, with any forgiven
+// capital read as its small letter.
+pub spec fn are_equal(a: [Step], b: [Step], forgiven: Forgiven) -> Bool {
+  every letters: Letters {
+    if forgiven.is_tied(letters) { is_same(value(a, letters), value(b, letters)) }
+  }
 }
 
 pub spec fn is_same(a: Ratio, b: Ratio) -> Bool { a.top * b.bottom == b.top * a.bottom }

@@ -2,9 +2,10 @@
 import cli
 import io
 import system
+import ./capitals { Forgiven }
 import ./encoding
 import ./model { Model }
-import ./phones { Question }
+import ./phones
 import ./report
 import ./review
 import ./sheet
@@ -17,7 +18,7 @@ data Options {
   file: cli.FileOrDash?,  // the answers, or else standard input
   model: cli.AnyText?,    // the right answer, so that groups can be marked
   solve: OneLetter?,      // read each answer as a list of solutions for this letter
-  phones: Bool,           // forgive the capital that a phone puts first in an answer
+  phones: Bool,           // forgive a capital that the question has only as a small letter
   as_typed: Bool,         // show formulas in symbols, and not in words
   seed: Int = 1,          // chooses the test points
 } where not phones or model is not none or solve is not none, "--phones needs --model or --solve"
@@ -50,13 +51,9 @@ fn main() -> u8 {
   text = encoding.decode(input)
   answers = sheet.read(text)
   style: report.Style = if options.as_typed { :as_typed } else { :spoken }
-  question: Question? = if options.phones { Question.of(model_answer, unknown) } else { none }
-  findings = match question {
-    some(asked) => asked.review(answers, model_answer, options.seed, unknown)
-    none => review.review(answers, model_answer, options.seed, unknown)
-  }
-
-  output = report.write(answers, model_answer, findings, style, question)
+  forgiven = if options.phones { phones.forgiven_by(model_answer, unknown) } else { Forgiven {} }
+  findings = review.review(answers, model_answer, options.seed, unknown, forgiven)
+  output = report.write(answers, model_answer, findings, style)
   io.with_stdout(add => add(output)) catch e {
     return io.report(lost_output_code, "grouper: the report is incomplete: {e}")
   }

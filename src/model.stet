@@ -1,4 +1,5 @@
 // The teacher's model answer, and the keys that it and its likely mistakes are filed under.
+import ./capitals { Forgiven }
 import ./formula { Formula }
 import ./group_key { GroupKey }
 import ./key_set { KeySet }
@@ -29,7 +30,7 @@ pub data Landmarks { keys: List<GroupKey> = [], verdicts: List<Verdict> = [] }
 
 pub fn read(text: Str, unknown: Letter? = none) -> Model {
   claim if succeeds { result.text == text }
-  claim if group_key.has_only_polynomials(text, unknown) { succeeds }
+  claim if group_key.has_only_polynomials(text, unknown, Forgiven {}) { succeeds }
   claim every p: Polynomial {
     if unknown is none and p.is_typed_as(text) {
       succeeds and result.formulas is [only] and p.is_computed_by(only.formula.steps)
@@ -55,7 +56,7 @@ pub fn Model.landmarks(self, unknown: Letter?, sample: Sample) -> Landmarks {
   }
 
   own_key = group_key.of(@text, unknown, sample) catch Problem(_) {
-    panic("the model has been read before, with the same unknown")
+    panic("the model has been read before, with the same unknown, and has no forgiven capital")
   }
 
   var landmarks = Landmarks { keys: [own_key], verdicts: [:correct] }

@@ -1,20 +1,22 @@
 import ./solutions
 
-fn question_for(model_text: Str?, name: Str = "") -> Question {
+// An empty name means that there's no letter to solve for.
+fn forgiven_for(model_text: Str?, name: Str = "") -> Forgiven {
   unknown = solutions.letter_named(name)
   given: Model? = if model_text is some(text) { model.read(text, unknown) } else { none }
-  Question.of(given, unknown)
+  forgiven_by(given, unknown)
 }
 
-const capitals = "ABCDEFGHIJKLMNOPQRSTUVWXYZ"
+const alphabet = "ABCDEFGHIJKLMNOPQRSTUVWXYZ"
 
-// An empty name means that there's no letter to solve for.
 fn forgiven_capitals(model_text: Str?, name: Str) -> Text {
-  question = question_for(model_text, name)
-  capitals.char_list()
-    .map(char => "{char}")
-    .filter(typed => question.forgive(typed) is not none)
-    .join("")
+  forgiven = forgiven_for(model_text, name)
+  var found = ""
+  for i, capital in alphabet.char_list() {
+    if forgiven.read(26 + i) != 26 + i { found.push_char(capital) }
+  }
+
+  found
 }
 
 test forgiven_capitals {
@@ -36,14 +38,10 @@ test forgiven_capitals {
   "no real solutions", "x" => "X"
 }
 
-test "each capital is read as its own small letter, and the rest is left as it was" {
-  capital = "{Char(capitals[each(0..26)])}"
-  small = capital.lower_ascii()
-  rest = each("", "²", " + {capital}", "{capital}!", "\t= π")
-  expect question_for(small).forgive("{capital}{rest}") == "{small}{rest}"
-}
-
-test "only a capital from A to Z that begins the answer is forgiven" {
-  question = question_for("a + x + z + π")
-  expect question.forgive(each("", "x", "2X", "-X", "(X)", "xX", "Π", "É", "@", "[")) is none
+test "each capital is read as its own small letter, and any other letter as itself" {
+  small = each(0..26)
+  forgiven = forgiven_for("{Char(alphabet[small])} + π".lower_ascii())
+  for letter in 0..53 {
+    expect forgiven.read(letter) == if letter == 26 + small { small } else { letter }
+  }
 }

@@ -2,6 +2,7 @@
 // claims, and never runs. It uses neither the parser nor the evaluator.
 part proofs/examples
 
+import ./capitals { Forgiven }
 import ./exact { Letters, Ratio }
 import ./formula { Step, small_number_limit }
 import ./spelling { Word }
@@ -29,6 +30,14 @@ pub spec fn is_polynomial(text: [u8]) -> Bool {
 
 pub spec fn are_equal(a: Polynomial, b: Polynomial) -> Bool {
   every letters: Letters { exact.is_same(a.value(letters), b.value(letters)) }
+}
+
+// Says the same with each forgiven capital read as its small letter, so it follows from
+// `are_equal`.
+pub spec fn are_equal_as_read(a: Polynomial, b: Polynomial, forgiven: Forgiven) -> Bool {
+  every letters: Letters {
+    if forgiven.is_tied(letters) { exact.is_same(a.value(letters), b.value(letters)) }
+  }
 }
 
 pub spec fn Polynomial.is_computed_by(self, steps: [Step]) -> Bool {

@@ -3,10 +3,10 @@
 // There are no columns or rules, each fact has its own line, and the names come last so that
 // they're easy to skip.
 import printf
+import ./capitals { Forgiven }
 import ./grouping { Group }
 import ./mistakes { Slip }
 import ./model { Model, Verdict }
-import ./phones { Question }
 import ./review { Review, Unreadable }
 import ./sheet { Answer }
 import ./speech
@@ -18,20 +18,15 @@ pub type Style = spoken | as_typed
 type Report {
   answers: [Answer],
   unknown: Letter?,
-  question: Question?,  // If there is one, it forgave capitals in the answers.
+  forgiven: Forgiven,
   style: Style,
   name_counts: Map<Str, Int>,
   text: Text = "",
 }
 
-pub fn write(
-  answers: [Answer],
-  model: Model?,
-  review: Review,
-  style: Style,
-  question: Question? = none,
-) -> Text {
-  var report = Report { answers, unknown: review.unknown, question, style, name_counts: Map() }
+pub fn write(answers: [Answer], model: Model?, review: Review, style: Style) -> Text {
+  (unknown, forgiven) = (review.unknown, review.sample.forgiven)
+  var report = Report { answers, unknown, forgiven, style, name_counts: Map() }
   for answer in answers { report.name_counts.increment(answer.name) }
 
   report.add_totals(review)
@@ -86,8 +81,7 @@ fn Report.add_members(edit self, group: Group) {
   shortest = group.members.min_by(position => @answers[position].text.char_count())
     else panic("a group has a member")
 
-  text = @answers[shortest].text
-  @add_line(@answer(text, @question?.forgive(text)))
+  @add_line(@answer(@answers[shortest].text))
   @add_authors(group.members)
 }
 
@@ -107,9 +101,9 @@ fn Report.add_unreadable(edit self, unreadable: [Unreadable]) {
   }
 }
 
-fn Report.answer(self, text: Str, forgiven: Str? = none) -> Text {
+fn Report.answer(self, text: Str) -> Text {
   unknown = @unknown else return @formula(text)
-  if @style == :spoken { speech.solution_list(text, unknown, forgiven) } else { text }
+  if @style == :spoken { speech.solution_list(text, unknown, @forgiven) } else { text }
 }
 
 fn Report.formula(self, text: Str) -> Text {

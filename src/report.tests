@@ -1,6 +1,7 @@
 import ./model
 import ./problem { Problem }
 import ./mistakes { Slip }
+import ./phones
 import ./plain { Tree }
 import ./review
 import ./sheet
@@ -354,11 +355,11 @@ test "any short run of pieces is either unreadable, or can be spoken and matches
 fn phones_report_for(input: Str, style: Style, model_text: Str, unknown: Letter?) -> Text {
   answers = sheet.read(input)
   given = model.read(model_text, unknown)
-  question = Question.of(given, unknown)
-  write(answers, given, question.review(answers, given, 1, unknown), style, question)
+  forgiven = phones.forgiven_by(given, unknown)
+  write(answers, given, review.review(answers, given, 1, unknown, forgiven), style)
 }
 
-const phone_pieces = ["x", "X", "p", "i", "R", "2", "=", "±", "+", ",", "(", ")", " "]
+const phone_pieces = ["x", "X", "p", "i", "I", "R", "2", "=", "±", "+", ",", "(", ")", " "]
 
 // Returns the runs of three pieces that may follow an answer's first character.
 fn short_endings() -> List<Text> {
@@ -370,25 +371,46 @@ fn short_endings() -> List<Text> {
   endings
 }
 
+// Makes each X, P and I small. A space keeps an i that was a capital from making pi.
+fn retyped(typed: Str) -> Text {
+  typed
+    .replace("X", "x")
+    .replace("PI", "p i")
+    .replace("pI", "p i")
+    .replace("P", "p")
+    .replace("I", "i")
+}
+
 test "with --phones, an answer is marked as if it were retyped, and is heard as it was typed" {
-  // Each question has x and p only as small letters, r in both ways, and no y.
-  (model_text, unknown): (Str, Letter?) = each(("x + p + 0rR", none), ("p + 2, rR", x))
-  (first, read_as) = each(("X", "x"), ("P", "p"), ("R", "R"), ("Y", "Y"), ("x", "x"), ("2", "2"))
+  // Each question has x, p and i only as small letters, r in both ways, and no y.
+  (model_text, unknown): (Str, Letter?) = each(("x + p + 0irR", none), ("p + 2, irR", x))
+  first = each("X", "P", "R", "Y", "x", "2")
   for ending in short_endings() {
-    (typed, retyped) = ("{first}{ending}", "{read_as}{ending}")
-    usual = report_for("A: {retyped}", :spoken, model_text, unknown)
+    typed = "{first}{ending}"
+    usual = report_for("A: {retyped(typed)}", :spoken, model_text, unknown)
     (mark, words) = (usual.lines()[5], usual.lines()[6])
     heard = if mark.starts_with("Reason: ") {
       speech.unreadable(typed)
-    } else if first == read_as or typed.starts_with("Pi") {
-      words
     } else {
-      "capital {first}{words[1..]}"
+      with_capitals(words, typed)
     }
 
     expect (typed, phones_report_for("A: {typed}", :spoken, model_text, unknown))
       == (typed, usual.replace("\n{words}\nFrom A.", "\n{heard}\nFrom A."))
   }
+}
+
+// Says "capital" before each x, p and i that was typed as one.
+fn with_capitals(spoken: Str, typed: Str) -> Text {
+  letters = typed.replace("Pi", "").replace("pi", "").char_list()
+  var left = letters.filter(char => char.lower_ascii() is 'x' | 'p' | 'i').reversed()
+  var words = List<Text>()
+  for word in spoken.words() {
+    is_capital = word is "x" | "p" | "i" and left.pop() is some('A'..='Z')
+    words.push(if is_capital { "capital {word.upper_ascii()}" } else { word })
+  }
+
+  words.join(" ")
 }
 
 test "a phone's capital never costs a right answer its mark" {
@@ -398,8 +420,9 @@ test "a phone's capital never costs a right answer its mark" {
     (right, capital) = ("{small}{ending}", small.upper_ascii())
     if ending.contains(capital) { continue }
     class = "A: {right}\nB: {capital}{ending}\n3. {capital}{ending}\n {capital}{ending}"
+      + "\n{right.replace("pi", "π").replace(small, capital).replace("Pi", "P i")}"
     report = phones_report_for(class, :spoken, right, unknown) catch Problem(_) { continue }
-    expect (right, report.lines()[2]) == (right, "Matched by 4 answers.")
+    expect (right, report.lines()[2]) == (right, "Matched by 5 answers.")
   }
 }
 

@@ -2,6 +2,7 @@
 part proofs/lists
 
 import random
+import ./capitals { Forgiven }
 import ./exact
 import ./group_key { GroupKey, are_keys_of, has_key, has_only_polynomials, is_formula_key }
 import ./grouping { Group }
@@ -34,11 +35,24 @@ pub fn Review.verdict(self, group: Group) -> Verdict? {
 // An answer comes without the tabs around it, so any that's left has text on both sides.
 pub spec fn is_one_column(text: Str) -> Bool { not text.has('\t') }
 
-pub spec fn has_cause(text: Str, unknown: Letter?, problem: Problem) -> Bool {
-  if is_one_column(text) { group_key.is_unreadable(text, unknown) } else { problem == :columns }
+pub spec fn has_cause(text: Str, unknown: Letter?, forgiven: Forgiven, problem: Problem) -> Bool {
+  if is_one_column(text) {
+    group_key.is_unreadable(text, unknown, forgiven)
+  } else {
+    problem == :columns
+  }
 }
 
-pub fn review(answers: [Answer], model: Model?, seed: Int, unknown: Letter? = none) -> Review {
+pub fn review(
+  answers: [Answer],
+  model: Model?,
+  seed: Int,
+  unknown: Letter? = none,
+  forgiven: Forgiven = Forgiven {},
+) -> Review {
+  // At every test point, a forgiven capital has its small letter's value.
+  claim result.sample.forgiven == forgiven
+
   // Every answer appears once, in a group or among the unreadable ones.
   claim every position in 0..answers.size {
     grouping.appearances(result.groups, position)
@@ -68,12 +82,12 @@ pub fn review(answers: [Answer], model: Model?, seed: Int, unknown: Letter? = no
   // columns, that's the reason given.
   claim every entry in result.unreadable {
     entry.position < answers.size
-      and has_cause(answers[entry.position].text, unknown, entry.problem)
+      and has_cause(answers[entry.position].text, unknown, forgiven, entry.problem)
   }
 
   // A well-formed polynomial in one column is always in a group, and so is a list of them.
   claim every position, answer in answers {
-    if has_only_polynomials(answer.text, unknown) and is_one_column(answer.text) {
+    if has_only_polynomials(answer.text, unknown, forgiven) and is_one_column(answer.text) {
       any group in result.groups { group.members.has(position) }
     }
   }
@@ -99,9 +113,8 @@ pub fn review(answers: [Answer], model: Model?, seed: Int, unknown: Letter? = no
   // This needs no limit. A formula that asks for new points has a value somewhere, so it has one at
   // nearly every point.
   loop {
-    return review_at(answers, model, unknown, Sample.draw(edit rng)) catch ChanceZero(_) {
-      continue
-    }
+    sample = Sample.draw(edit rng, forgiven)
+    return review_at(answers, model, unknown, sample) catch ChanceZero(_) { continue }
   }
 }
 
@@ -111,6 +124,7 @@ pub proof fn equal_polynomials_share_a_group(
   answers: [Answer],
   model: Model?,
   seed: Int,
+  forgiven: Forgiven,
   a: Size,
   p: Polynomial,
   b: Size,
@@ -118,13 +132,13 @@ pub proof fn equal_polynomials_share_a_group(
 ) {
   require a < answers.size, p.is_typed_as(answers[a].text), is_one_column(answers[a].text)
   require b < answers.size, q.is_typed_as(answers[b].text), is_one_column(answers[b].text)
-  require polynomial.are_equal(p, q)
+  require polynomial.are_equal_as_read(p, q, forgiven)
 
-  claim if review(answers, model, seed) returns found {
+  claim if review(answers, model, seed, none, forgiven) returns found {
     any group in found.groups { group.members.has(a) and group.members.has(b) }
   }
 
-  if review(answers, model, seed) returns found {
+  if review(answers, model, seed, none, forgiven) returns found {
     prove polynomial.is_polynomial(answers[a].text) and polynomial.is_polynomial(answers[b].text)
     some(i) = found.groups.find_where(group => group.members.has(a)) else return
     some(j) = found.groups.find_where(group => group.members.has(b)) else return
@@ -139,17 +153,20 @@ pub proof fn a_right_polynomial_is_marked_correct(
   model_text: Str,
   wanted: Polynomial,
   seed: Int,
+  forgiven: Forgiven,
   a: Size,
   p: Polynomial,
 ) {
   require wanted.is_typed_as(model_text), a < answers.size, p.is_typed_as(answers[a].text)
-  require is_one_column(answers[a].text), polynomial.are_equal(p, wanted)
+  require is_one_column(answers[a].text), polynomial.are_equal_as_read(p, wanted, forgiven)
 
-  claim if model.read(model_text) returns given and review(answers, given, seed) returns found {
+  claim if model.read(model_text) returns given
+      and review(answers, given, seed, none, forgiven) returns found {
     any group in found.groups { group.members.has(a) and found.verdict(group) == :correct }
   }
 
-  if model.read(model_text) returns given and review(answers, given, seed) returns found {
+  if model.read(model_text) returns given
+      and review(answers, given, seed, none, forgiven) returns found {
     prove polynomial.is_polynomial(answers[a].text)
     some(i) = found.groups.find_where(group => group.members.has(a)) else return
     (:formula(own), :formula(right)) = (found.groups[i].key, found.landmarks.keys[0]) else return
@@ -162,16 +179,21 @@ pub proof fn equal_answers_share_a_group(
   answers: [Answer],
   model: Model?,
   seed: Int,
+  forgiven: Forgiven,
   i: Size,
   a: Size,
   j: Size,
   b: Size,
 ) {
-  found = review(answers, model, seed)
+  found = review(answers, model, seed, none, forgiven)
 
   require i < found.groups.size, found.groups[i].members.has(a)
   require j < found.groups.size, found.groups[j].members.has(b)
-  require exact.are_equal(parser.parse(answers[a].text).steps, parser.parse(answers[b].text).steps)
+  require exact.are_equal(
+    parser.parse(answers[a].text).steps,
+    parser.parse(answers[b].text).steps,
+    forgiven,
+  )
 
   claim i == j
 
@@ -189,13 +211,18 @@ pub proof fn a_right_answer_is_marked_correct(
   answers: [Answer],
   model: Model,
   seed: Int,
+  forgiven: Forgiven,
   group: Group,
   member: Size,
 ) {
-  found = review(answers, model, seed)
+  found = review(answers, model, seed, none, forgiven)
 
   require found.groups.has(group), group.members.has(member)
-  require exact.are_equal(parser.parse(answers[member].text).steps, parser.parse(model.text).steps)
+  require exact.are_equal(
+    parser.parse(answers[member].text).steps,
+    parser.parse(model.text).steps,
+    forgiven,
+  )
 
   claim found.verdict(group) == :correct
 
@@ -228,7 +255,8 @@ fn review_at(answers: [Answer], model: Model?, unknown: Letter?, sample: Sample)
     }
 
     invariant every i, found in keys {
-      if has_only_polynomials(answers[i].text, unknown) and is_one_column(answers[i].text) {
+      if has_only_polynomials(answers[i].text, unknown, sample.forgiven)
+          and is_one_column(answers[i].text) {
         found is not none
       }
     }
@@ -250,8 +278,8 @@ fn key_of(text: Str, unknown: Letter?, sample: Sample) -> GroupKey {
     has_key(text, unknown, result, sample) and is_one_column(text)
   }
 
-  claim if fails Problem(problem) { has_cause(text, unknown, problem) }
-  claim if has_only_polynomials(text, unknown) and is_one_column(text) { succeeds }
+  claim if fails Problem(problem) { has_cause(text, unknown, sample.forgiven, problem) }
+  claim if has_only_polynomials(text, unknown, sample.forgiven) and is_one_column(text) { succeeds }
 
   // This isn't left to the parser, since a model has no columns and may have tabs for spaces.
   if text.has('\t') { fail Problem.columns }

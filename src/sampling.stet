@@ -51,7 +51,7 @@ pub proof fn equal_formulas_share_a_key(
   b: [Step],
   b_key: Key,
 ) {
-  require exact.are_equal(a, b), sample.is_key(a_key, a), sample.is_key(b_key, b)
+  require exact.are_equal(a, b, sample.forgiven), sample.is_key(a_key, a), sample.is_key(b_key, b)
   claim a_key == b_key
 
   prove every i, point in sample.points { a_key[i] == b_key[i] } by {
@@ -79,7 +79,8 @@ pub proof fn equal_polynomials_share_a_key(
   q: Polynomial,
   q_key: Key,
 ) {
-  require polynomial.are_equal(p, q), sample.is_value(p_key, p), sample.is_value(q_key, q)
+  require polynomial.are_equal_as_read(p, q, sample.forgiven)
+  require sample.is_value(p_key, p), sample.is_value(q_key, q)
   claim p_key == q_key
 
   prove every i, point in sample.points { p_key[i] == q_key[i] } by {

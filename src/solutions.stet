@@ -1,15 +1,17 @@
 // Splits an answer to "solve for x" into its solutions.
 import unicode
+import ./capitals { Forgiven }
 import ./problem { Problem }
 import ./tokens { Letter, Span }
 
 pub type Separator = comma | semicolon | word_or | word_and | comma_or | comma_and
 
+// The letter is as it was typed, so it may be the unknown's forgiven capital.
 pub type Form =
-  | alone          // 3
-  | after_equals   // = 3
-  | after_letter   // x = 3
-  | before_letter  // 3 = x
+  | alone                  // 3
+  | after_equals           // = 3
+  | after_letter(Letter)   // x = 3
+  | before_letter(Letter)  // 3 = x
 
 // A solution as it was typed. With a plus-or-minus, it stands for two.
 pub data Solution {
@@ -30,9 +32,9 @@ pub fn letter_named(text: Str) -> Letter? {
 }
 
 // Returns the text of each solution's formula, for the parser to read.
-pub fn formulas(text: Str, unknown: Letter) -> List<Text> {
+pub fn formulas(text: Str, unknown: Letter, forgiven: Forgiven = Forgiven {}) -> List<Text> {
   var all = List<Text>()
-  for solution in split(text, unknown) {
+  for solution in split(text, unknown, forgiven) {
     all.push(solution.with_sign("+"))
     if solution.plus_or_minus is not none { all.push(solution.with_sign("-")) }
   }
@@ -46,7 +48,7 @@ pub fn Solution.with_sign(self, sign: Str) -> Text {
   "{@formula[..span.start]}{sign}{@formula[span.end..]}"
 }
 
-pub fn split(text: Str, unknown: Letter) -> List<Solution> {
+pub fn split(text: Str, unknown: Letter, forgiven: Forgiven) -> List<Solution> {
   if tokens.trim(text).is_empty() { fail Problem.blank }
   if is_empty_list(text) { return [] }
 
@@ -55,7 +57,7 @@ pub fn split(text: Str, unknown: Letter) -> List<Solution> {
     if separator_at(text, at) is some((separator, end)) {
       if is_comma_between_digits(text, at) { fail Problem.unclear_comma }
       if open_brackets > 0 { fail Problem.not_plain }
-      solutions.push(read_solution(text[start..at], unknown, separator))
+      solutions.push(read_solution(text[start..at], unknown, forgiven, separator))
       (start, at) = (end, end)
     } else {
       if text[at] is '(' | '[' | '{' { open_brackets += 1 }
@@ -64,7 +66,7 @@ pub fn split(text: Str, unknown: Letter) -> List<Solution> {
     }
   }
 
-  solutions.push(read_solution(text[start..], unknown, none))
+  solutions.push(read_solution(text[start..], unknown, forgiven, none))
   solutions
 }
 
@@ -106,19 +108,28 @@ fn is_comma_between_digits(text: Str, at: Size) -> Bool {
   (text.get(at - 1), text[at], text.get(at + 1)) is (some('0'..='9'), ',', some('0'..='9'))
 }
 
-fn read_solution(place: Str, unknown: Letter, separator: Separator?) -> Solution {
-  (form, formula) = cut_formula(place, unknown) else fail Problem.not_plain
+fn read_solution(
+  place: Str,
+  unknown: Letter,
+  forgiven: Forgiven,
+  separator: Separator?,
+) -> Solution {
+  (form, formula) = cut_formula(place, unknown, forgiven) else fail Problem.not_plain
   if formula.is_empty() { fail Problem.missing_operand }
 
   signs = plus_or_minus_signs(formula)
   solution = Solution { form, formula, plus_or_minus: signs.first(), separator }
-  if signs.size > 1 or has_unknown(solution.with_sign("+"), unknown) { fail Problem.not_plain }
+  if signs.size > 1 or has_unknown(solution.with_sign("+"), unknown, forgiven) {
+    fail Problem.not_plain
+  }
+
   solution
 }
 
 // This goes by tokens, since `pi` has no p in it.
-fn has_unknown(formula: Str, unknown: Letter) -> Bool {
-  tokens.split(formula).any(token => token.kind == :letter(unknown))
+fn has_unknown(formula: Str, unknown: Letter, forgiven: Forgiven) -> Bool {
+  tokens.split(formula)
+    .any(token => token.kind is :letter(typed) and forgiven.read(typed) == unknown)
 }
 
 // `+-` only counts at the start, since `1+-4` is a sum.
@@ -135,12 +146,14 @@ fn plus_or_minus_signs(formula: [u8]) -> List<Span> {
 }
 
 // Returns none if there's an equals sign that no form allows.
-fn cut_formula(place: Str, unknown: Letter) -> (Form, Str)? {
+fn cut_formula(place: Str, unknown: Letter, forgiven: Forgiven) -> (Form, Str)? {
   match place.split('=').map(side => tokens.trim(side)) {
     [formula] => (:alone, formula)
     ["", formula] => (:after_equals, formula)
-    [name, formula] if letter_named(name) == unknown => (:after_letter, formula)
-    [formula, name] if letter_named(name) == unknown => (:before_letter, formula)
+    [name, formula] if letter_named(name) is some(typed) and forgiven.read(typed) == unknown =>
+      (:after_letter(typed), formula)
+    [formula, name] if letter_named(name) is some(typed) and forgiven.read(typed) == unknown =>
+      (:before_letter(typed), formula)
     else => none
   }
 }

@@ -1,6 +1,7 @@
 // Puts formulas into words. Screen readers skip most punctuation unless they're told not to, and
 // then `(x - 1)^2` is heard as "x 1 2".
 import unicode
+import ./capitals { Forgiven }
 import ./solutions { Separator, Solution }
 import ./tokens { Kind, Letter, Token }
 
@@ -88,43 +89,26 @@ fn letter_words(letter: Letter) -> Text {
 }
 
 // Speaks a readable list of solutions, in the order that it was typed.
-//
-// If the list was read with its first capital made small, `forgiven` is the text that was read.
-pub fn solution_list(text: Str, unknown: Letter, forgiven: Str? = none) -> Text {
-  all = solutions.split(forgiven else text, unknown) catch _ {
-    panic("the list has been read before")
-  }
-
+pub fn solution_list(text: Str, unknown: Letter, forgiven: Forgiven = Forgiven {}) -> Text {
+  all = solutions.split(text, unknown, forgiven) catch _ { panic("the list has been read before") }
   if all.is_empty() { return text }
 
   var words = List<Text>()
-  for at, solution in all {
-    if at == 0 and forgiven is not none {
-      words.push(words_with_capital(solution, unknown, text))
-    } else {
-      words.push(solution_words(solution, unknown))
-    }
-
+  for solution in all {
+    words.push(solution_words(solution))
     if solution.separator is some(separator) { words.push(separator_words(separator)) }
   }
 
   words.join(" ")
 }
 
-// Speaks a list's first solution with the capital that begins `typed`. That's either the name
-// before its equals sign, or the start of its formula.
-fn words_with_capital(first: Solution, unknown: Letter, typed: Str) -> Text {
-  if first.form == :after_letter { return solution_words(first, tokens.first_capital + unknown) }
-  solution_words(Solution { ..first, formula: typed[..first.formula.size] }, unknown)
-}
-
-fn solution_words(solution: Solution, unknown: Letter) -> Text {
+fn solution_words(solution: Solution) -> Text {
   value = formula(solution.with_sign("+"), solution.plus_or_minus?.start)
   match solution.form {
     :alone => value
     :after_equals => "equals {value}"
-    :after_letter => "{letter_words(unknown)} equals {value}"
-    :before_letter => "{value} equals {letter_words(unknown)}"
+    :after_letter(letter) => "{letter_words(letter)} equals {value}"
+    :before_letter(letter) => "{value} equals {letter_words(letter)}"
   }
 }
 

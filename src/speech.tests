@@ -236,15 +236,14 @@ test "each spelling of a plus-or-minus is spoken alike, and as any other sign wo
   expect for_capital_r("+-1+-4") == "plus or minus 1 plus minus 4"
 }
 
-fn forgiven_for_x(text: Str) -> Text {
-  solution_list(text, 23, "{text[..1].lower_ascii()}{text[1..]}")
-}
+fn forgiven_for_x(text: Str) -> Text { solution_list(text, 23, Forgiven { flags: [true; 26] }) }
 
 test forgiven_for_x {
   "X = -2 or x = -3" => "capital X equals minus 2 or x equals minus 3"
   "X=±aB"            => "capital X equals plus or minus a capital B"
   "A² ± a = x; a"    => "capital A squared plus or minus a equals x semicolon a"
   "A, x = A"         => "capital A comma x equals capital A"
+  "x = PI or pI = X" => "x equals capital P capital I or p capital I equals capital X"
   "Pi p"             => "pi p"
   "No solution"      => "No solution"
 }

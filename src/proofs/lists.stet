@@ -2,26 +2,28 @@
 part of review
 
 // Says whether two formulas are algebraically equal, as a textbook reads them or as the parser
-// does.
-pub spec fn are_equal(a: Str, b: Str) -> Bool {
-  are_equal_polynomials(a, b) or are_equal_as_parsed(a, b)
+// does. Any forgiven capital is read as its small letter.
+pub spec fn are_equal(a: Str, b: Str, forgiven: Forgiven) -> Bool {
+  are_equal_polynomials(a, b, forgiven) or are_equal_as_parsed(a, b, forgiven)
 }
 
-pub spec fn are_equal_polynomials(a: Str, b: Str) -> Bool {
+pub spec fn are_equal_polynomials(a: Str, b: Str, forgiven: Forgiven) -> Bool {
   any p: Polynomial {
     any q: Polynomial {
-      p.is_typed_as(a) and q.is_typed_as(b) and polynomial.are_equal(p, q)
+      p.is_typed_as(a) and q.is_typed_as(b) and polynomial.are_equal_as_read(p, q, forgiven)
     }
   }
 }
 
-pub spec fn are_equal_as_parsed(a: Str, b: Str) -> Bool {
-  parser.parse(a) returns f and parser.parse(b) returns g and exact.are_equal(f.steps, g.steps)
+pub spec fn are_equal_as_parsed(a: Str, b: Str, forgiven: Forgiven) -> Bool {
+  parser.parse(a) returns f
+    and parser.parse(b) returns g
+    and exact.are_equal(f.steps, g.steps, forgiven)
 }
 
-pub spec fn each_equals_one_of(these: [Text], those: [Text]) -> Bool {
+pub spec fn each_equals_one_of(these: [Text], those: [Text], forgiven: Forgiven) -> Bool {
   every a in these {
-    any b in those { are_equal(a, b) }
+    any b in those { are_equal(a, b, forgiven) }
   }
 }
 
@@ -38,8 +40,8 @@ pub spec fn each_agrees_with_one_of(
   unknown: Letter,
   sample: Sample,
 ) -> Bool {
-  solutions.formulas(list, unknown) returns these
-    and solutions.formulas(other, unknown) returns those
+  solutions.formulas(list, unknown, sample.forgiven) returns these
+    and solutions.formulas(other, unknown, sample.forgiven) returns those
     and every a in these {
       any b in those { agree(a, b, sample) }
     }
@@ -51,18 +53,19 @@ pub proof fn equal_lists_share_a_group(
   model: Model?,
   seed: Int,
   unknown: Letter,
+  forgiven: Forgiven,
   i: Size,
   a: Size,
   j: Size,
   b: Size,
 ) {
-  found = review(answers, model, seed, unknown)
-  first = solutions.formulas(answers[a].text, unknown)
-  second = solutions.formulas(answers[b].text, unknown)
+  found = review(answers, model, seed, unknown, forgiven)
+  first = solutions.formulas(answers[a].text, unknown, forgiven)
+  second = solutions.formulas(answers[b].text, unknown, forgiven)
 
   require i < found.groups.size, found.groups[i].members.has(a)
   require j < found.groups.size, found.groups[j].members.has(b)
-  require each_equals_one_of(first, second), each_equals_one_of(second, first)
+  require each_equals_one_of(first, second, forgiven), each_equals_one_of(second, first, forgiven)
 
   claim i == j
 
@@ -75,15 +78,16 @@ pub proof fn a_right_list_is_marked_correct(
   model: Model,
   seed: Int,
   unknown: Letter,
+  forgiven: Forgiven,
   group: Group,
   member: Size,
 ) {
-  found = review(answers, model, seed, unknown)
-  given = solutions.formulas(answers[member].text, unknown)
-  wanted = solutions.formulas(model.text, unknown)
+  found = review(answers, model, seed, unknown, forgiven)
+  given = solutions.formulas(answers[member].text, unknown, forgiven)
+  wanted = solutions.formulas(model.text, unknown, forgiven)
 
   require found.groups.has(group), group.members.has(member)
-  require each_equals_one_of(given, wanted), each_equals_one_of(wanted, given)
+  require each_equals_one_of(given, wanted, forgiven), each_equals_one_of(wanted, given, forgiven)
 
   claim found.verdict(group) == :correct
 
@@ -97,17 +101,19 @@ pub proof fn a_group_overlooks_no_solution(
   model: Model?,
   seed: Int,
   unknown: Letter,
+  forgiven: Forgiven,
   group: Group,
   a: Size,
   b: Size,
 ) {
   require a < answers.size, b < answers.size, group.members.has(a), group.members.has(b)
 
-  claim if review(answers, model, seed, unknown) returns found and found.groups.has(group) {
+  claim if review(answers, model, seed, unknown, forgiven) returns found
+      and found.groups.has(group) {
     each_agrees_with_one_of(answers[a].text, answers[b].text, unknown, found.sample)
   }
 
-  if review(answers, model, seed, unknown) returns found and found.groups.has(group) {
+  if review(answers, model, seed, unknown, forgiven) returns found and found.groups.has(group) {
     lists_with_one_key_agree(answers[a].text, answers[b].text, unknown, group.key, found.sample)
   }
 }
@@ -117,17 +123,19 @@ pub proof fn a_match_overlooks_no_solution(
   model: Model,
   seed: Int,
   unknown: Letter,
+  forgiven: Forgiven,
   group: Group,
   a: Size,
 ) {
   require a < answers.size, group.members.has(a)
 
-  claim if review(answers, model, seed, unknown) returns found and is_match(found, group) {
+  claim if review(answers, model, seed, unknown, forgiven) returns found
+      and is_match(found, group) {
     each_agrees_with_one_of(answers[a].text, model.text, unknown, found.sample)
       and each_agrees_with_one_of(model.text, answers[a].text, unknown, found.sample)
   }
 
-  if review(answers, model, seed, unknown) returns found and is_match(found, group) {
+  if review(answers, model, seed, unknown, forgiven) returns found and is_match(found, group) {
     lists_with_one_key_agree(answers[a].text, model.text, unknown, group.key, found.sample)
   }
 }
@@ -150,7 +158,7 @@ proof fn equal_lists_have_one_set(
   sample: Sample,
 ) {
   require are_keys_of(a_set.keys, a, sample), are_keys_of(b_set.keys, b, sample)
-  require each_equals_one_of(a, b), each_equals_one_of(b, a)
+  require each_equals_one_of(a, b, sample.forgiven), each_equals_one_of(b, a, sample.forgiven)
   claim a_set == b_set
 
   prove every key in a_set.keys { b_set.keys.has(key) } by {
@@ -173,20 +181,21 @@ proof fn key_is_shared(
   sample: Sample,
 ) {
   require are_keys_of(a_set.keys, a, sample), are_keys_of(b_set.keys, b, sample)
-  require each_equals_one_of(a, b), a_set.keys.has(key)
+  require each_equals_one_of(a, b, sample.forgiven), a_set.keys.has(key)
   claim b_set.keys.has(key)
 
   some(i) = a.find_where(typed => is_formula_key(key, typed, sample)) else return
-  some(j) = b.find_where(typed => are_equal(a[i], typed)) else return
+  some(j) = b.find_where(typed => are_equal(a[i], typed, sample.forgiven)) else return
   some(k) = b_set.keys.find_where(other => is_formula_key(other, b[j], sample)) else return
   equal_formulas_have_one_key(a[i], key, b[j], b_set.keys[k], sample)
 }
 
 proof fn equal_formulas_have_one_key(a: Str, a_key: Key, b: Str, b_key: Key, sample: Sample) {
-  require is_formula_key(a_key, a, sample), is_formula_key(b_key, b, sample), are_equal(a, b)
+  require is_formula_key(a_key, a, sample), is_formula_key(b_key, b, sample)
+  require are_equal(a, b, sample.forgiven)
   claim a_key == b_key
 
-  if are_equal_polynomials(a, b) {
+  if are_equal_polynomials(a, b, sample.forgiven) {
     equal_polynomials_have_one_key(a, a_key, b, b_key, sample)
   } else if parser.parse(a) returns f and parser.parse(b) returns g {
     sampling.equal_formulas_share_a_key(sample, f.steps, a_key, g.steps, b_key)
@@ -199,12 +208,16 @@ proof fn equal_formulas_have_one_key(a: Str, a_key: Key, b: Str, b_key: Key, sam
 
 proof fn equal_polynomials_have_one_key(a: Str, a_key: Key, b: Str, b_key: Key, sample: Sample) {
   require group_key.is_own_value(a_key, a, sample), group_key.is_own_value(b_key, b, sample)
-  require are_equal_polynomials(a, b)
+  require are_equal_polynomials(a, b, sample.forgiven)
   claim a_key == b_key
 
   prove every p: Polynomial {
     every q: Polynomial {
-      if p.is_typed_as(a) and q.is_typed_as(b) and polynomial.are_equal(p, q) { a_key == b_key }
+      if p.is_typed_as(a)
+          and q.is_typed_as(b)
+          and polynomial.are_equal_as_read(p, q, sample.forgiven) {
+        a_key == b_key
+      }
     }
   } by {
     sampling.equal_polynomials_share_a_key(sample, p, a_key, q, b_key)

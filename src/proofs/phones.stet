@@ -1,4 +1,4 @@
-// States the rules for `--phones`, in terms of what a student meant to type.
+// States the rules for `--phones`, in terms of what a student typed and what they meant.
 part of phones
 
 // The first rule of SPEC.md holds with `--phones` too, of polynomials as they were typed.
@@ -15,53 +15,27 @@ pub proof fn polynomials_equal_as_typed_share_a_group(
   require b < answers.size, q.is_typed_as(answers[b].text), review.is_one_column(answers[b].text)
   require polynomial.are_equal(p, q)
 
-  claim if Question.of(model, none) returns question
-      and question.review(answers, model, seed, none) returns found {
+  claim if forgiven_by(model, none) returns forgiven
+      and review.review(answers, model, seed, none, forgiven) returns found {
     any group in found.groups { group.members.has(a) and group.members.has(b) }
   }
 
-  review.equal_polynomials_share_a_group(answers, model, seed, a, p, b, q)
-}
-
-// Says whether a phone made `typed` of `meant`, which begins with a letter that the question has
-// only as a small one.
-pub spec fn is_phone_slip(typed: [u8], meant: [u8], model: Model?, unknown: Letter?) -> Bool {
-  is_capitalized(typed, meant)
-    and has_letter(model, unknown, meant[0] - 'a')
-    and not has_letter(model, unknown, 26 + meant[0] - 'a')
-}
-
-// Says whether `meant` is the answer with such a slip undone, or just the answer if it has none.
-pub spec fn is_retyped(typed: Answer, meant: Answer, model: Model?, unknown: Letter?) -> Bool {
-  has_slip = typed.text.size > 0
-    and 'A' <= typed.text[0] <= 'Z'
-    and has_letter(model, unknown, typed.text[0] - 'A')
-    and not has_letter(model, unknown, 26 + typed.text[0] - 'A')
-  is_same_text = if has_slip {
-    is_capitalized(typed.text, meant.text)
-  } else {
-    typed.text == meant.text
+  if forgiven_by(model, none) returns forgiven {
+    review.equal_polynomials_share_a_group(answers, model, seed, forgiven, a, p, b, q)
   }
-
-  is_same_text and typed.name == meant.name and typed.line_number == meant.line_number
 }
 
-// The whole review is the one that the class would have had without `--phones`, if they had retyped
-// their answers. So all of `review`'s rules hold for the answers as they're read.
-pub proof fn answers_are_reviewed_as_if_retyped(
-  typed: [Answer],
-  meant: [Answer],
-  model: Model?,
-  seed: Int,
-  unknown: Letter?,
-) {
-  require typed.size == meant.size
-  require every i, answer in typed { is_retyped(answer, meant[i], model, unknown) }
-
-  claim if Question.of(model, unknown) returns question
-      and question.review(typed, model, seed, unknown) returns found
-      and review.review(meant, model, seed, unknown) returns plain {
-    found == plain
+// Says whether `typed` is `meant`, but for any capitals of letters that the question has only as
+// small ones.
+pub spec fn is_phone_slip(typed: Polynomial, meant: Polynomial, model: Model) -> Bool {
+  match (typed, meant) {
+    (:letter(a), :letter(b)) => a == b or (is_stray_capital(a, model, none) and b == a - 26)
+    (:bracketed(s, a), :bracketed(t, b)) => s == t and is_phone_slip(a, b, model)
+    (:signed(s, a), :signed(t, b)) => s == t and is_phone_slip(a, b, model)
+    (:superscript(a, m), :superscript(b, n)) => m == n and is_phone_slip(a, b, model)
+    (:joined(a, s, c), :joined(b, t, d)) =>
+      s == t and is_phone_slip(a, b, model) and is_phone_slip(c, d, model)
+    else => typed == meant
   }
 }
 
@@ -71,48 +45,58 @@ pub proof fn a_right_polynomial_from_a_phone_is_marked_correct(
   wanted: Polynomial,
   seed: Int,
   a: Size,
-  meant: Str,
-  p: Polynomial,
+  typed: Polynomial,
+  meant: Polynomial,
 ) {
-  require a < answers.size, is_phone_slip(answers[a].text, meant, model, none)
-  require wanted.is_typed_as(model.text), p.is_typed_as(meant), polynomial.are_equal(p, wanted)
-  require review.is_one_column(meant)
+  require a < answers.size, typed.is_typed_as(answers[a].text), is_phone_slip(typed, meant, model)
+  require wanted.is_typed_as(model.text), polynomial.are_equal(meant, wanted)
+  require review.is_one_column(answers[a].text)
 
-  claim if Question.of(model, none) returns question
-      and question.review(answers, model, seed, none) returns found {
+  claim if forgiven_by(model, none) returns forgiven
+      and review.review(answers, model, seed, none, forgiven) returns found {
     any group in found.groups { group.members.has(a) and found.verdict(group) == :correct }
   }
 
-  if Question.of(model, none) returns question
-      and question.review(answers, model, seed, none) returns found {
-    prove polynomial.is_polynomial(meant)
+  if forgiven_by(model, none) returns forgiven
+      and review.review(answers, model, seed, none, forgiven) returns found {
+    prove every letters: Letters {
+      if forgiven.is_tied(letters) { typed.value(letters) == meant.value(letters) }
+    } by {
+      a_slip_keeps_its_value(typed, meant, model, forgiven, letters)
+    }
+
+    prove polynomial.are_equal_as_read(typed, wanted, forgiven)
+    prove polynomial.is_polynomial(answers[a].text)
     some(i) = found.groups.find_where(group => group.members.has(a)) else return
     (:formula(own), :formula(right)) = (found.groups[i].key, found.landmarks.keys[0]) else return
-    sampling.equal_polynomials_share_a_key(found.sample, p, own, wanted, right)
+    sampling.equal_polynomials_share_a_key(found.sample, typed, own, wanted, right)
   }
 }
 
-pub proof fn a_right_list_from_a_phone_is_marked_correct(
-  answers: [Answer],
+proof fn a_slip_keeps_its_value(
+  typed: Polynomial,
+  meant: Polynomial,
   model: Model,
-  seed: Int,
-  unknown: Letter,
-  group: Group,
-  member: Size,
-  meant: Str,
+  forgiven: Forgiven,
+  letters: Letters,
 ) {
-  question = Question.of(model, unknown)
-  found = question.review(answers, model, seed, unknown)
-  given = solutions.formulas(meant, unknown)
-  wanted = solutions.formulas(model.text, unknown)
+  require is_phone_slip(typed, meant, model), forgiven.is_tied(letters)
+  require every letter: Letter {
+    if is_stray_capital(letter, model, none) { forgiven.read(letter) == letter - 26 }
+  }
 
-  require found.groups.has(group), group.members.has(member)
-  require is_phone_slip(answers[member].text, meant, model, unknown)
-  require review.each_equals_one_of(given, wanted), review.each_equals_one_of(wanted, given)
+  claim typed.value(letters) == meant.value(letters)
+  claim typed.whole_number() == meant.whole_number()
 
-  claim found.verdict(group) == :correct
-
-  as_read = with_texts(answers, answers.map(answer => question.forgive(answer.text)))
-  prove as_read[member].text == meant
-  review.a_right_list_is_marked_correct(as_read, model, seed, unknown, group, member)
+  match (typed, meant) {
+    (:bracketed(_, a), :bracketed(_, b)) => a_slip_keeps_its_value(a, b, model, forgiven, letters)
+    (:signed(_, a), :signed(_, b)) => a_slip_keeps_its_value(a, b, model, forgiven, letters)
+    (:superscript(a, _), :superscript(b, _)) =>
+      a_slip_keeps_its_value(a, b, model, forgiven, letters)
+    (:joined(a, _, c), :joined(b, _, d)) => {
+      a_slip_keeps_its_value(a, b, model, forgiven, letters)
+      a_slip_keeps_its_value(c, d, model, forgiven, letters)
+    }
+    else => {}
+  }
 }
