@@ -1231,3 +1231,73 @@ test "a forgiven capital never makes pi" with scenarios {
       == CommandResult { stdout: expected }
   })
 }
+
+test "with --solve, words don't vanish after a zero" with scenarios {
+  input = """
+    Ana: 0
+    Ben: 0 solutions
+    Cy: x = 0 is impossible
+    Dimitri: x = 0
+    Eve: No solutions
+    Fay: x = 2pirh
+    Gus: all real numbers
+    Hal: 0 solutions
+    Ida: 0 Twice
+
+    """
+
+  expected = """
+    9 answers: 3 groups, 5 unreadable.
+    Model: 0
+    Matched by 2 answers.
+
+    Group 1: 2 answers.
+    Matches the model.
+    0
+    From Ana, Dimitri.
+
+    Group 2: 1 answer.
+    Differs from the model.
+    No solutions
+    From Eve.
+
+    Group 3: 1 answer.
+    Differs from the model.
+    x equals 2 pi r h
+    From Fay.
+
+    Unreadable: 2 answers.
+    Reason: it has words in it.
+    0 solutions
+    From Ben, Hal.
+
+    Unreadable: 1 answer.
+    Reason: it has words in it.
+    x equals 0 is impossible
+    From Cy.
+
+    Unreadable: 1 answer.
+    Reason: it has words in it.
+    all real numbers
+    From Gus.
+
+    Unreadable: 1 answer.
+    Reason: it has words in it.
+    0 Twice
+    From Ida.
+
+    """
+
+  with_tool(() => {
+    expect run_command("--solve x --model 0", input: input) == CommandResult { stdout: expected }
+  })
+}
+
+test "with --solve, a model with words in it is refused" with scenarios {
+  with_tool(() => {
+    expect run_command("--solve x --model '0 solutions'", input: "0\n") == CommandResult {
+      exit_code: 2,
+      stderr: "grouper: the model answer is unreadable: it has words in it\n",
+    }
+  })
+}
