@@ -31,8 +31,17 @@ pub fn letter_named(text: Str) -> Letter? {
   }
 }
 
+// Says whether five letters from a to z are side by side, in either case.
+pub spec fn has_words(text: [u8]) -> Bool {
+  any end in 5..=text.size {
+    every at in end - 5..end { text[at] is 'a'..='z' | 'A'..='Z' }
+  }
+}
+
 // Returns the text of each solution's formula, for the parser to read.
 pub fn formulas(text: Str, unknown: Letter, forgiven: Forgiven = Forgiven {}) -> List<Text> {
+  claim if succeeds and has_words(text) { result.is_empty() }
+
   var all = List<Text>()
   for solution in split(text, unknown, forgiven) {
     all.push(solution.with_sign("+"))

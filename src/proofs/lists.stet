@@ -140,6 +140,25 @@ pub proof fn a_match_overlooks_no_solution(
   }
 }
 
+// An answer with words in it is never taken for a value. If it's in a group at all, that's the
+// group of the empty list.
+pub proof fn words_are_never_a_solution(
+  answers: [Answer],
+  model: Model?,
+  seed: Int,
+  unknown: Letter,
+  forgiven: Forgiven,
+  group: Group,
+  a: Size,
+) {
+  require a < answers.size, group.members.has(a), solutions.has_words(answers[a].text)
+
+  claim if review(answers, model, seed, unknown, forgiven) returns found
+      and found.groups.has(group) {
+    group.key is :solutions(set) and set.keys.is_empty()
+  }
+}
+
 // By `review`'s claims, just such a group is marked correct.
 pub spec fn is_match(found: Review, group: Group) -> Bool {
   found.groups.has(group) and found.landmarks.keys.first() == group.key
