@@ -22,6 +22,7 @@ None.
 12. With `--phones`, a right answer still matches the model after a phone has made capitals of any of
     its letters that the question has only as small ones. The p and i of `pi` aren't letters.
 13. Without `--phones`, no capital is forgiven, and the option costs no time.
+14. With `--solve`, an answer with five letters from a to z side by side is never taken for a value.
 
 ## Other rules
 - A line ends at any of Unicode's line breaks, including the soft break of a word processor. So an
@@ -71,7 +72,8 @@ With `--solve x`:
 - The digits that make a comma unclear are 0 to 9, so `y²,3` and `2,.5` are each two solutions.
 - `+/-` and `+-` have a keyboard's hyphen and no space inside. So `+ -3`, `+−3` and `(+-3)` are just -3.
 - Any spaces will do between the words of an empty list, and `no real solution` is one. Other wordings,
-  such as `x = none`, are products of letters.
+  such as `x = none`, are products of letters, unless they have five letters side by side.
+- `π` isn't counted among those five, so `abcπde` is a product.
 
 With `--phones`:
 - A divisor is worked out with its capitals forgiven, so `1/(X - x)` "always divides by zero".

@@ -127,6 +127,10 @@ These rules have limits too:
   negative, so `1+-4` is just -3, and so is `(-5 +- 1)/2`. Write `+/-` or `±` there.
 - **Plain solutions.** An answer is unreadable if it has any other equals sign, as in `2x = 6`, if a
   formula has x or a second plus-or-minus, or if a separator is inside brackets, as in `{2, 3}`.
+- **Words.** An answer with five or more letters from a to z side by side, in either case, is
+  unreadable, because "it has words in it", unless it's one of the wordings of the empty list. That's so
+  even if a product was meant, so write `a*b*c*d*e`. `pi` counts as two letters. Shorter runs, as in
+  `2pirh` or `x = none`, are still products, so `0 is not it` is 0. A model with words is refused.
 
 ## Answers from phones
 
@@ -214,7 +218,10 @@ Without `--solve`, for any other answer, it's only tested that the parser reads 
 - A chance division by zero at those points never makes an answer unreadable. Either the parser has to
   refuse it, or a separate check has to find that it always divides by zero.
 
-With `--solve`, it's only tested that a list is split into the right solutions, or rightly refused, as
+With `--solve`, an answer with five letters side by side is never taken for a value. It's unreadable, or
+else the empty list. Which wordings are the empty list is only tested.
+
+It's also only tested that a list is split into the right solutions, or rightly refused, as
 `2,3` and `2x = 6` are. For a list that has been split:
 
 - Readable lists with equal solutions are in the same group, whatever their order or repeats. A readable

@@ -12,5 +12,6 @@ pub table Problem  | reason: Str {
   huge_exponent    | "an exponent is too large"
   divides_by_zero  | "it always divides by zero"
   unclear_comma    | "a comma between digits is unclear"
+  words            | "it has words in it"
   not_plain        | "it is not a plain solution"
 }

@@ -92,13 +92,14 @@ table problem_case(problem: Problem) -> (Str, Str) {
   :huge_exponent    => ("x^9^9^9", "an exponent is too large")
   :divides_by_zero  => ("1/(x - x)", "it always divides by zero")
   :unclear_comma    => ("2,5", "a comma between digits is unclear")
+  :words            => ("0 solutions", "it has words in it")
   :not_plain        => ("2x = 6", "it is not a plain solution")
 }
 
 test "each kind of unreadable answer is given its reason" {
   problem = each(Problem.all)
   (answer, reason) = problem_case(problem)
-  unknown: Letter? = if problem is :unclear_comma | :not_plain { x } else { none }
+  unknown: Letter? = if problem is :unclear_comma | :words | :not_plain { x } else { none }
   expect report_for("Ana: {answer}", :as_typed, none, unknown) == """
     1 answer: 0 groups, 1 unreadable.
 

@@ -183,7 +183,8 @@ test "order, repeats and spelling don't count, but each solution does" (
     "{p} ± {q}, {p}",
   ]
   found = review_of_lists(lines, seed: seed)
-  if a.value(far) is not none and b.value(far) is some(offset) {
+  has_words = (p + q).bytes.split_where(byte => not byte.is_letter()).any(run => run.size >= 5)
+  if not has_words and a.value(far) is not none and b.value(far) is some(offset) {
     expect found.members()
       == if offset.top.is_zero() { [[0, 1, 2, 3, 4]] } else { [[0, 1, 2], [3], [4]] }
   } else {

@@ -60,6 +60,7 @@ pub fn Solution.with_sign(self, sign: Str) -> Text {
 pub fn split(text: Str, unknown: Letter, forgiven: Forgiven) -> List<Solution> {
   if tokens.trim(text).is_empty() { fail Problem.blank }
   if is_empty_list(text) { return [] }
+  if has_long_run_of_letters(text) { fail Problem.words }
 
   var solutions = List<Solution>(), start: Size = 0, at: Size = 0, open_brackets = 0
   while at < text.size {
@@ -83,6 +84,25 @@ fn is_empty_list(text: Str) -> Bool {
   words = unicode.split_where(text, tokens.is_space).filter(word => not word.is_empty())
   words.join(" ").lower_ascii() is "none" | "no solution" | "no solutions" | "no real solution"
     | "no real solutions"
+}
+
+const shortest_word = 5
+
+// As a product of letters, the word in `0 solutions` would vanish. Shorter runs may be formulas.
+fn has_long_run_of_letters(text: [u8]) -> Bool {
+  claim result == has_words(text)
+
+  var run = 0
+  for at, byte in text {
+    invariant 0 <= run <= at and run < shortest_word and not has_words(text[..at])
+    invariant every i in at - run..at { text[i].is_letter() }
+    invariant run == at or not text[at - run - 1].is_letter()
+
+    run = if byte.is_letter() { run + 1 } else { 0 }
+    if run == shortest_word { return true }
+  }
+
+  false
 }
 
 // Returns the separator that begins at this byte, and where it ends.

@@ -80,5 +80,17 @@ test "five whole answers are the empty list, in any case and with any spaces" {
 
 test "as part of an answer, their words are only letters" {
   expect for_x("x = none") == ["none"]
-  expect for_x("2 or no solution") == ["2", "no solution"]
+  expect for_x("2 or no solution") fails :words
+}
+
+test "five letters side by side are words, in either case and wherever they stand" {
+  (before, after) = (each("", "0 ", "x = 2", "1 or (", "π"), each("", "²", " = x", ", 3", "é"))
+  expect for_x(
+    "{before}{each("twice", "ZAzaZ", "pirhk", "apipi", "nosolution")}{after}"
+  ) fails :words
+}
+
+test "four are still a product, and only a letter from a to z makes a run longer" {
+  text = each("2pirh", "ABCD", "pipi", "abcd efgh", "abcdπefgh", "abcd²efgh", "abcd[efgh]")
+  expect for_x(text) == [text]
 }

@@ -154,7 +154,8 @@ pub proof fn words_are_never_a_solution(
   require a < answers.size, group.members.has(a), solutions.has_words(answers[a].text)
 
   claim if review(answers, model, seed, unknown, forgiven) returns found
-      and found.groups.has(group) {
+      and found.groups.has(group)
+      and solutions.formulas(answers[a].text, unknown, forgiven) returns _ {
     group.key is :solutions(set) and set.keys.is_empty()
   }
 }
