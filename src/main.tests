@@ -1301,3 +1301,42 @@ test "with --solve, a model with words in it is refused" with scenarios {
     }
   })
 }
+
+test "a list with a tab on each side of its numbers is read" with scenarios {
+  input = "\t1.\tx + 1\n \t\t2)\t1 + x\n\t3. x+1\n\t4.\t\n\t5.\tx\t1\n\tBen\tx + 1\n\t7.\tabcde\n"
+
+  expected = """
+    7 answers: 2 groups, 3 unreadable.
+    Model: x plus 1
+    Matched by 3 answers.
+
+    Group 1: 3 answers.
+    Matches the model.
+    x plus 1
+    From 1., 2), 3.
+
+    Group 2: 1 answer.
+    Differs from the model.
+    a b c d e
+    From 7..
+
+    Unreadable: 1 answer.
+    Reason: it is blank.
+    From 4..
+
+    Unreadable: 1 answer.
+    Reason: it has more than one column.
+    x tab 1
+    From 5..
+
+    Unreadable: 1 answer.
+    Reason: it has more than one column.
+    Ben tab x plus 1
+    From line 6.
+
+    """
+
+  with_tool(() => {
+    expect run_command("--model 'x + 1'", input: input) == CommandResult { stdout: expected }
+  })
+}
