@@ -77,6 +77,31 @@ test "numbering a list changes none of its answers" (items: List<(u32, Tree)>) {
   })
 }
 
+table Gap  | text: Str {
+  tab      | "\t"
+  space    | " "
+  no_break | "\u{a0}"
+}
+
+test "an indent never changes how a list's item is read" (
+  indent: List<Gap>,
+  number: u32,
+  tree: Tree,
+) {
+  (mark, formula) = (each(".", ")"), copy tree.typed().trim())
+  item = "{number}{mark}" + each(
+    " {formula}",
+    "\t{formula}",
+    "\t\t{formula}\t",
+    "\t",
+    "\t{formula}\t1",
+    "\tAna: {formula}",
+    "\t3:4",
+  )
+
+  expect read(indent.map(gap => gap.text).join("") + item) == read(item)
+}
+
 test "no part of a formula on a line of its own is taken for a name" (tree: Tree) {
   line = each("", "3.", "3.0 ", ".5 ", "(3) ", "- ", "x. ", ". ") + tree.typed().trim()
   expect read(line) == [Answer { line_number: 1, name: "", text: line }]
