@@ -31,7 +31,7 @@ None.
   a name with only a tab after it, even if the name looks like a formula.
 - The digits that make a list's number or a ratio are 0 to 9, as in a formula.
 - A list may be indented, by spaces or tabs. Any space will do after its `.` or `)`, but a tab there
-  ends a name as usual, so the name is then `3.` with its point.
+  ends a name as usual, so the name is then `3.` with its point, and an item with no answer is blank.
 - A tab in the model is only a space. In an unreadable answer it's spoken as "tab", or shown as a
   space with `--as-typed`.
 - An answer with no name goes by its line number, and a name that's used twice gets its line too.

@@ -51,7 +51,8 @@ A line can't always say what it means, so these rules have limits:
 - **Lists.** If a line has no other name, and begins with digits, then `.` or `)`, then a space and
   more text, the digits are its name. So `3. x + 1` is `x + 1` from 3, even if the student meant 3.0
   times x. Other list marks are part of the answer: `3.x` is 3 times x, `Ben: 2. x` is 2 times x, and
-  a list's dash is a minus sign.
+  a list's dash is a minus sign. If the number has a tab straight after it, it's a first column, and
+  any spaces or tabs before it are ignored.
 - **Columns.** If what follows the name has a tab with text on both sides, the answer is unreadable,
   because "it has more than one column". That's so even if the tab was only meant as a space. Tabs
   before or after an answer are ignored. The first column is always the name, even if it looks like a

@@ -13,11 +13,17 @@ pub fn read(text: Str) -> List<Answer> {
   var answers = List<Answer>()
   for index, line in lines(text) {
     if tokens.trim(line).is_empty() { continue }
-    (name, rest) = cut_name(line)
+    (name, rest) = cut_name(without_list_indent(line))
     answers.push(Answer { line_number: index + 1, name, text: tokens.trim(rest) })
   }
 
   answers
+}
+
+// If a list's number has a tab after it, a tab before it is only an indent, and ends no column.
+fn without_list_indent(line: Str) -> Str {
+  (_, item) = unicode.split_prefix_where(line, tokens.is_space)
+  if list_number_end(item) is some(end) and item.get(end + 1) == '\t' { item } else { line }
 }
 
 // Returns the line's name, which may be empty, and what follows it.
@@ -52,11 +58,16 @@ fn is_colon_between_digits(line: Str, at: Size) -> Bool {
 // Cuts `3. x` or `3) x` into "3" and " x". Without the space, `3.x` is a product.
 fn cut_list_number(line: Str) -> (Str, Str)? {
   item = tokens.trim(line)
-  end = item.skip(0, digits)
-  if end == 0 or item.get(end) is not some('.' | ')') { return none }
+  end = try list_number_end(item)
   (next, _) = try item.decode_char(end + 1)
   if next == '\t' or not tokens.is_space(next) { return none }
   (item[..end], item[end + 1..])
+}
+
+// Returns none unless the item begins with digits and then `.` or `)`, which is at the result.
+fn list_number_end(item: Str) -> Size? {
+  end = item.skip(0, digits)
+  if end > 0 and item.get(end) is some('.' | ')') { end } else { none }
 }
 
 // A form feed beside a line's ending only starts a new page, so it doesn't count as another line.

@@ -119,8 +119,13 @@ test "a list's number is the name only if there's an answer after it, and no oth
   expect name_and_text("1. Ana: x") == ("1. Ana", "x")
   expect name_and_text("Ben: 2. x") == ("Ben", "2. x")
   expect name_and_text("3.\tx") == ("3.", "x")
-  expect name_and_text("\t3.\tx") == ("", "3.\tx")
+  expect name_and_text("\t3.\tx") == ("3.", "x")
   expect name_and_text("3. x\t") == ("3. x", "")
+}
+
+test "any other line that begins with a tab has no name" {
+  rest = each("3\tx", "3.x\t1", "3.5\tx", ".\tx", "(3)\tx", "a)\tx", "Ben\tx", "Ben\t3.\tx", "3.")
+  expect name_and_text("\t{rest}") == ("", rest)
 }
 
 test "a ratio is kept whole, as an answer or as a name" (first: u16, second: u16, more: List<u8>) {
