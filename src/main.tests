@@ -1340,3 +1340,82 @@ test "a list with a tab on each side of its numbers is read" with scenarios {
     expect run_command("--model 'x + 1'", input: input) == CommandResult { stdout: expected }
   })
 }
+
+test "a factor after the bracket may reach only the first term" with scenarios {
+  input = """
+    Ana: ah + b
+    Ben: b + ha
+    Cy: ah + bh
+    Di: ah
+
+    """
+
+  expected = """
+    4 answers: 3 groups.
+    Model: open bracket a plus b close bracket times h
+    Matched by 1 answer.
+
+    Group 1: 2 answers.
+    Likely mistake: multiplied only the first term in open bracket a plus b close bracket times h.
+    a h plus b
+    From Ana, Ben.
+
+    Group 2: 1 answer.
+    Matches the model.
+    a h plus b h
+    From Cy.
+
+    Group 3: 1 answer.
+    Likely mistake: left out b.
+    a h
+    From Di.
+
+    """
+
+  with_tool(() => {
+    expect run_command("--model '(a + b)h'", input: input) == CommandResult { stdout: expected }
+  })
+}
+
+test "the minus before a product may reach only the first term too" with scenarios {
+  input = """
+    Ana: 5 - 2x + 3
+    Ben: 8 - 2x
+    Cy: 5 - 2x - 3
+    Di: 11 - 2x
+    Eve: -2x - 1
+
+    """
+
+  expected = """
+    5 answers: 4 groups.
+    Model: 5 - 2(x + 3)
+    Matched by 1 answer.
+
+    Group 1: 2 answers.
+    Likely mistake: multiplied only the first term in 2(x + 3).
+    8 - 2x
+    From Ana, Ben.
+
+    Group 2: 1 answer.
+    Likely mistake: multiplied only the first term in 2(x + 3).
+    5 - 2x - 3
+    From Cy.
+
+    Group 3: 1 answer.
+    Likely mistake: flipped the sign of 3.
+    11 - 2x
+    From Di.
+
+    Group 4: 1 answer.
+    Matches the model.
+    -2x - 1
+    From Eve.
+
+    """
+
+  with_tool(() => {
+    expect run_command("--as-typed --model '5 - 2(x + 3)'", input: input)
+      == CommandResult { stdout: expected }
+  })
+}
