@@ -46,6 +46,34 @@ test "if a flipped sign and another mistake give one answer, the sign is blamed"
   expect report_for("y - x", :as_typed, "y + 2x - 2x + x").contains("flipped the sign of x.\n")
 }
 
+fn mark_for(model_text: Str, answer: Str) -> Text {
+  report_for(answer, :as_typed, model_text).lines()[5]
+}
+
+// Each factor stands beside a bracket, which goes in place of the underscore.
+const factors = ["2_", "hk _", "_ h", "_*2", "_ hk", "_ h^2", "_(h + k)"]
+
+// Here the product goes in its place.
+const product_settings = ["_", "5 + _", "_ - z", "5 - _", "y - _ + z", "1/(y - _)^2"]
+
+test "a factor that reaches only the first term is named, wherever it and its product stand" {
+  factor = factors[each(0..factors.size)]
+  setting = product_settings[each(0..product_settings.size)]
+  for first in ["a", "a^2", "a/3"] {
+    for rest in [" + b", " - 3", " - 2b + c"] {
+      product = factor.replace("_", "({first}{rest})")
+      slip = factor.replace("_", "({first})") + rest
+      named = "Likely mistake: multiplied only the first term in {product}."
+
+      // Without brackets, a minus before the product reaches only the first term too.
+      for typed in [slip, "({slip})"] {
+        answer = setting.replace("_", typed)
+        expect (answer, mark_for(setting.replace("_", product), answer)) == (answer, named)
+      }
+    }
+  }
+}
+
 test "a mistake that always divides by zero doesn't hide the ones after it" {
   expect report_for("2x", :as_typed, "1/(x + x)").contains("inverted the fraction 1/(x + x).\n")
 }
