@@ -58,6 +58,11 @@ None.
   bits. One in superscripts has to be a single whole number, so `x⁵⁻²` and `x² ³` are unreadable.
 - Decimals are exact, so `0.333` isn't `1/3`.
 - Fractions that agree wherever both have a value share a group, as `x/x` and `1` do.
+- A factor that reaches only the first term is all that's multiplied before the bracket, or else the
+  next factor after it, or all of those after it. So `(ah + b)k` and `ahk + b` are named for `(a + b)hk`.
+  Factors on both sides are separate slips, so `2ah + b` only differs from `2(a + b)h`.
+- A sign that begins a factor is part of it, so for `-2(x + 3)`, `-2x + 3` is named and `-2x - 3` isn't.
+  A minus directly before the bracket, as in `-(a + b)h`, counts as subtracting the product.
 - If several likely mistakes lead to one answer, only one is named, and a flipped sign comes first.
 - Control characters, bytes that aren't UTF-8, and in UTF-16 half of a surrogate pair or an odd last
   byte, are each shown as a replacement character. An odd byte after the last line's ending is a line

@@ -6,18 +6,24 @@ pub table Slip    | description: Str {
   whole_sign      | "flipped the sign of the whole answer"
   term_sign       | "flipped the sign of"
   term_left_out   | "left out"
-  term_by_term    | "took the power of each term in"  // (a - b)^2 becomes a^2 - b^2.
-  signed_by_term  | "took the power of each term in"  // (a - b)^2 becomes a^2 + b^2.
-  first_term_only | "multiplied only the first term in"
+  term_by_term    | "took the power of each term in"     // (a - b)^2 becomes a^2 - b^2.
+  signed_by_term  | "took the power of each term in"     // (a - b)^2 becomes a^2 + b^2.
+  first_term_only | "multiplied only the first term in"  // 5 - 2(x + 3) becomes 5 - 2x - 3.
+  with_minus_too  | "multiplied only the first term in"  // 5 - 2(x + 3) becomes 5 - 2x + 3.
   upside_down     | "inverted the fraction"
 }
 
-// The slip is made in the part of the model that ends with step number `at`.
-pub data Mistake { slip: Slip, at: Size }
+// The slip is made in the part of the model that ends with step number `at`. If a factor
+// reaches only the first term of a sum in that part, `sum` is where the sum ends.
+pub data Mistake { slip: Slip, at: Size, sum: Size? = none }
+
+// A part, with all the factors that come straight after it, ends with step number `end`.
+data Product { end: Size, is_subtracted: Bool }
 
 // Two mistakes may lead to the same answer, so the slips that explain it best come first.
 pub fn likely(model: Formula) -> List<Mistake> {
   var mistakes: List<Mistake> = [Mistake { slip: :whole_sign, at: model.steps.size - 1 }]
+  products = products_of(model)
   for at, step in model.steps {
     match step {
       :add | :subtract => {
@@ -30,7 +36,21 @@ pub fn likely(model: Formula) -> List<Mistake> {
         mistakes.push(Mistake { slip: :term_by_term, at })
         mistakes.push(Mistake { slip: :signed_by_term, at })
       }
-      :multiply if is_sum(model, at - 1) => mistakes.push(Mistake { slip: :first_term_only, at })
+      :multiply => {
+        product = products[at]
+        if is_sum(model, at - 1) {
+          add_factor_mistakes(edit mistakes, at, at - 1, product.is_subtracted)
+        }
+
+        // In (a + b)hk, the factor after the bracket may be taken to be h or hk.
+        sum = last_factor(model, model.left_operand(at))
+        if not is_sum(model, sum) { continue }
+        has_minus = product.is_subtracted or model.steps[sum + 1] == :negate
+        add_factor_mistakes(edit mistakes, at, sum, has_minus)
+        if product.end > at {
+          add_factor_mistakes(edit mistakes, product.end, sum, has_minus)
+        }
+      }
       :divide => mistakes.push(Mistake { slip: :upside_down, at })
       else => {}
     }
@@ -44,6 +64,34 @@ fn add_term_mistakes(edit mistakes: List<Mistake>, term: Size) {
   mistakes.push(Mistake { slip: :term_left_out, at: term })
 }
 
+fn add_factor_mistakes(edit mistakes: List<Mistake>, at: Size, sum: Size, has_minus: Bool) {
+  mistakes.push(Mistake { slip: :first_term_only, at, sum })
+  if has_minus { mistakes.push(Mistake { slip: :with_minus_too, at, sum }) }
+}
+
+// Returns the product that each part begins. The minus in 5 - 2xy/3 is before 2, 2x and 2xy alike.
+fn products_of(model: Formula) -> List<Product> {
+  var products = List.filled_by(model.steps.size, at => {
+    Product { end: at, is_subtracted: model.steps.get(at + 1) == Step.subtract }
+  })
+
+  for at, step in reverse model.steps {
+    if step is :multiply { products[model.left_operand(at)] = products[at] }
+    if step is :divide {
+      products[model.left_operand(at)].is_subtracted = products[at].is_subtracted
+    }
+  }
+
+  products
+}
+
+// Returns where a part's last factor ends, leaving out any sign before that factor.
+fn last_factor(model: Formula, part: Int) -> Int {
+  var at = part
+  while model.steps[at] is :multiply | :negate { at -= 1 }
+  at
+}
+
 // Returns the model's steps with the mistake made in them.
 pub fn Mistake.steps(self, model: Formula) -> List<Step> {
   first = model.parts[@at].first_step
@@ -53,14 +101,30 @@ pub fn Mistake.steps(self, model: Formula) -> List<Step> {
     :term_left_out => [:number(0)]
     :term_by_term => power_of_each_term(model, @at, includes_signs: false)
     :signed_by_term => power_of_each_term(model, @at, includes_signs: true)
-    :first_term_only => {
-      end = first_term(model, @at - 1) + 1
-      model.steps[first..end] + [Step.multiply] + model.steps[end..@at]
-    }
+    :first_term_only => @first_term_multiplied(model, sign: [])
+    :with_minus_too => @first_term_multiplied(model, sign: [Step.negate])
     :upside_down => part + [Step.power(-1)]
   }
 
   model.steps[..first] + spoiled + model.steps[@at + 1..]
+}
+
+// Moves the factor's steps to just after the sum's first term. If that term and then the whole sum
+// are given a minus for a sign, a minus before the product no longer reaches the other terms.
+fn Mistake.first_term_multiplied(self, model: Formula, sign: [Step]) -> List<Step> {
+  sum = @sum else panic("this slip is made in a sum")
+  rest = first_term(model, sum) + 1
+
+  // A factor that comes first is already on the stack, and only has to be multiplied sooner.
+  var factor = sum + 1
+  while factor < @at and model.steps[factor].operand_count() > 0 { factor += 1 }
+
+  model.steps[model.parts[@at].first_step..rest]
+    + sign
+    + model.steps[factor..=@at]
+    + model.steps[rest..=sum]
+    + sign
+    + model.steps[sum + 1..factor]
 }
 
 fn power_of_each_term(model: Formula, at: Size, includes_signs: Bool) -> List<Step> {

@@ -35,6 +35,25 @@ test "a factor reaches only the first term" {
   expect_answers("-2(x + 3)", :first_term_only, ["-2x + 3"])
 }
 
+test "so does one straight after the bracket, with or without the factors after it" {
+  expect_answers("(a + b)(c + d)", :first_term_only, ["(a + b)c + d", "a(c + d) + b"])
+  expect_answers("(a + b)hk", :first_term_only, ["(ah + b)k", "ahk + b"])
+  expect_answers("1/2(a + b)h", :first_term_only, ["(a/2 + b)h", "(ah + b)/2"])
+  expect_answers("-(a + b)h", :first_term_only, ["-ah - b"])
+  expect_answers(each("1/(a + b)h", "(a + b)^2 h", "(a + b)/2h"), :first_term_only, [])
+}
+
+test "a minus before the product reaches only the first term too" {
+  expect_answers("5 - 2(x + 3)(y - 4)", :with_minus_too, [
+    "5 + (-2x + 3)(y - 4)",
+    "5 - 2(x + 3)y - 4",
+    "5 + 2(-x(y - 4) + 3)",
+  ])
+  expect_answers("5 - 2(x + 3)/7", :with_minus_too, ["5 + (-2x + 3)/7"])
+  expect_answers("-(a + b)h", :with_minus_too, ["-ah + b"])
+  expect_answers(each("2(x + 3) - 5", "-2(x + 3)", "5 - 1/(2(x + 3))"), :with_minus_too, [])
+}
+
 test "a fraction is inverted" { expect_answers("1 + 2x/3", :upside_down, ["1 + 3/(2x)"]) }
 
 test "every mistake leaves exactly one value on the stack" (tree: Tree) {

@@ -23,6 +23,7 @@ table slip_case(slip: Slip) -> (Str, Str, Str) {
   :term_by_term    => ("1 + (a - b)^2", "1 + a^2 - b^2", "took the power of each term in (a - b)^2")
   :signed_by_term  => ("1 + (a - b)^2", "1 + a^2 + b^2", "took the power of each term in (a - b)^2")
   :first_term_only => ("y + 3(x - 4)", "y + 3x - 4", "multiplied only the first term in 3(x - 4)")
+  :with_minus_too  => ("y - 3(x - 4)", "y - 3x - 4", "multiplied only the first term in 3(x - 4)")
   :upside_down     => ("1 + x/3", "1 + 3/x", "inverted the fraction x/3")
 }
 
