@@ -1419,3 +1419,51 @@ test "the minus before a product may reach only the first term too" with scenari
       == CommandResult { stdout: expected }
   })
 }
+
+test "a slip in a bracket that begins a sum is named" with scenarios {
+  input = """
+    Ana: 1 - x
+    Ben: -4x
+    Cy: 2x + 2
+    Di: 4x
+    Eve: 2 - x
+
+    """
+
+  expected = """
+    5 answers: 5 groups.
+    Model: (3x + 1) - (x - 1)
+    Matched by 1 answer.
+
+    Group 1: 1 answer.
+    Likely mistake: left out (3x + 1).
+    1 - x
+    From Ana.
+
+    Group 2: 1 answer.
+    Likely mistake: flipped the sign of (3x + 1).
+    -4x
+    From Ben.
+
+    Group 3: 1 answer.
+    Matches the model.
+    2x + 2
+    From Cy.
+
+    Group 4: 1 answer.
+    Likely mistake: flipped the sign of (x - 1).
+    4x
+    From Di.
+
+    Group 5: 1 answer.
+    Likely mistake: left out 3x.
+    2 - x
+    From Eve.
+
+    """
+
+  with_tool(() => {
+    expect run_command("--as-typed --model '(3x + 1) - (x - 1)'", input: input)
+      == CommandResult { stdout: expected }
+  })
+}
