@@ -1,6 +1,7 @@
 import ./model
 import ./problem { Problem }
 import ./mistakes { Slip }
+import ./parser
 import ./phones
 import ./plain { Tree }
 import ./review
@@ -73,6 +74,37 @@ test "a factor that reaches only the first term is named, wherever it and its pr
       }
     }
   }
+}
+
+const brackets = ["(a + b)", "[a - b]", "\{a + b - 2e}", "((a + b) - e)", "((a + b))"]
+
+test "a bracket is one term in every slip, wherever it stands in its sum" {
+  (bracket, place) = (brackets[each(0..brackets.size)], each(0..3))
+  var terms: List<Text> = ["c", "d"]
+  terms.insert(place, bracket)
+  (sum, rest) = (terms.join(" + "), terms[1..].join(" + "))
+  each_squared = terms.map(term => "{term}^2").join(" + ")
+  for (model_text, answer, slip) in [
+    (sum, sum.replace(bracket, "0"), "left out {bracket}"),
+    (sum, sum.replace(bracket, "-{bracket}"), "flipped the sign of {bracket}"),
+    ("({sum})^2", each_squared, "took the power of each term in ({sum})^2"),
+    ("({sum} - f)^2", "{each_squared} - f^2", "took the power of each term in ({sum} - f)^2"),
+    ("({sum} - f)^2", "{each_squared} + f^2", "took the power of each term in ({sum} - f)^2"),
+    ("2({sum})", "2{sum}", "multiplied only the first term in 2({sum})"),
+    ("({sum})h", "{terms[0]}h + {rest}", "multiplied only the first term in ({sum})h"),
+    ("5 - 2({sum})", "5 - 2{sum}", "multiplied only the first term in 2({sum})"),
+  ] {
+    expect (model_text, mark_for(model_text, answer)) == (model_text, "Likely mistake: {slip}.")
+  }
+}
+
+test "a bracket that begins a sum hides none of the slips that the sum has without it" {
+  (before, after) = each(("", ""), ("(", ")^2"), ("2(", ")"), ("(", ")h"), ("5 - 2(", ")"))
+  flat = parser.parse("{before}a - b + c - d{after}")
+  text = before + each("(a - b) + c - d", "(a - b + c) - d", "((a - b) + c) - d") + after
+  bracketed = parser.parse(text)
+  slips = mistakes.likely(bracketed).map(mistake => mistake.steps(bracketed))
+  for mistake in mistakes.likely(flat) { expect slips.has(mistake.steps(flat)) }
 }
 
 test "a mistake that always divides by zero doesn't hide the ones after it" {
