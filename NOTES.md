@@ -58,6 +58,8 @@ None.
   bits. One in superscripts has to be a single whole number, so `x⁵⁻²` and `x² ³` are unreadable.
 - Decimals are exact, so `0.333` isn't `1/3`.
 - Fractions that agree wherever both have a value share a group, as `x/x` and `1` do.
+- A bracket that begins a sum is one term. The slips that the sum has without that bracket are named
+  too, so both `2(a + b) + c` and `2a + b + c` are named for `2((a + b) + c)`.
 - A factor that reaches only the first term is all that's multiplied before the bracket, or else the
   next factor after it, or all of those after it. So `(ah + b)k` and `ahk + b` are named for `(a + b)hk`.
   Factors on both sides are separate slips, so `2ah + b` only differs from `2(a + b)h`.

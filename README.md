@@ -32,7 +32,8 @@ With no file, it reads standard input. The options are:
 - `--model FORMULA` marks the group that matches it, and those that match a likely mistake in it: a
   flipped sign, a missing term, a power taken term by term, a factor that reaches only the first
   term, or an inverted fraction. The factor may be before its bracket or straight after it, and if the
-  product is subtracted, the minus may reach only the first term or all of them.
+  product is subtracted, the minus may reach only the first term or all of them. A bracket counts as one
+  term, wherever it stands in a sum.
 - `--solve LETTER` reads each answer, and the model, as a list of solutions. See "Solving for x".
 - `--phones` forgives a capital that the question has only as a small letter. See "Answers from
   phones".

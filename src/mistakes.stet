@@ -13,9 +13,12 @@ pub table Slip    | description: Str {
   upside_down     | "inverted the fraction"
 }
 
-// The slip is made in the part of the model that ends with step number `at`. If a factor
-// reaches only the first term of a sum in that part, `sum` is where the sum ends.
-pub data Mistake { slip: Slip, at: Size, sum: Size? = none }
+// The slip is made in the part of the model that ends with step number `at`. Some slips take a sum
+// in that part term by term.
+pub data Mistake { slip: Slip, at: Size, sum: Sum? = none }
+
+// These are the steps that a sum's first term, and the sum itself, end with.
+pub data Sum { first_term: Size, end: Size }
 
 // A part, with all the factors that come straight after it, ends with step number `end`.
 data Product { end: Size, is_subtracted: Bool }
@@ -30,25 +33,27 @@ pub fn likely(model: Formula) -> List<Mistake> {
         // The second term goes first, so that (x - 3)^2 for (x + 3)^2 is blamed on the 3.
         add_term_mistakes(edit mistakes, at - 1)
         left = model.left_operand(at)
-        if not is_sum(model, left) { add_term_mistakes(edit mistakes, left) }
+        if is_one_term(model, left) { add_term_mistakes(edit mistakes, left) }
       }
-      :power(_) if is_sum(model, at - 1) => {
-        mistakes.push(Mistake { slip: :term_by_term, at })
-        mistakes.push(Mistake { slip: :signed_by_term, at })
+      :power(_) => {
+        for sum in readings(model, at - 1) {
+          mistakes.push(Mistake { slip: :term_by_term, at, sum })
+          mistakes.push(Mistake { slip: :signed_by_term, at, sum })
+        }
       }
       :multiply => {
         product = products[at]
-        if is_sum(model, at - 1) {
-          add_factor_mistakes(edit mistakes, at, at - 1, product.is_subtracted)
+        for sum in readings(model, at - 1) {
+          add_factor_mistakes(edit mistakes, at, sum, product.is_subtracted)
         }
 
         // In (a + b)hk, the factor after the bracket may be taken to be h or hk.
-        sum = last_factor(model, model.left_operand(at))
-        if not is_sum(model, sum) { continue }
-        has_minus = product.is_subtracted or model.steps[sum + 1] == :negate
-        add_factor_mistakes(edit mistakes, at, sum, has_minus)
-        if product.end > at {
-          add_factor_mistakes(edit mistakes, product.end, sum, has_minus)
+        for sum in readings(model, last_factor(model, model.left_operand(at))) {
+          has_minus = product.is_subtracted or model.steps[sum.end + 1] == :negate
+          add_factor_mistakes(edit mistakes, at, sum, has_minus)
+          if product.end > at {
+            add_factor_mistakes(edit mistakes, product.end, sum, has_minus)
+          }
         }
       }
       :divide => mistakes.push(Mistake { slip: :upside_down, at })
@@ -64,7 +69,7 @@ fn add_term_mistakes(edit mistakes: List<Mistake>, term: Size) {
   mistakes.push(Mistake { slip: :term_left_out, at: term })
 }
 
-fn add_factor_mistakes(edit mistakes: List<Mistake>, at: Size, sum: Size, has_minus: Bool) {
+fn add_factor_mistakes(edit mistakes: List<Mistake>, at: Size, sum: Sum, has_minus: Bool) {
   mistakes.push(Mistake { slip: :first_term_only, at, sum })
   if has_minus { mistakes.push(Mistake { slip: :with_minus_too, at, sum }) }
 }
@@ -99,8 +104,8 @@ pub fn Mistake.steps(self, model: Formula) -> List<Step> {
   spoiled: List<Step> = match @slip {
     :whole_sign | :term_sign => part + [Step.negate]
     :term_left_out => [:number(0)]
-    :term_by_term => power_of_each_term(model, @at, includes_signs: false)
-    :signed_by_term => power_of_each_term(model, @at, includes_signs: true)
+    :term_by_term => @power_of_each_term(model, includes_signs: false)
+    :signed_by_term => @power_of_each_term(model, includes_signs: true)
     :first_term_only => @first_term_multiplied(model, sign: [])
     :with_minus_too => @first_term_multiplied(model, sign: [Step.negate])
     :upside_down => part + [Step.power(-1)]
@@ -109,29 +114,30 @@ pub fn Mistake.steps(self, model: Formula) -> List<Step> {
   model.steps[..first] + spoiled + model.steps[@at + 1..]
 }
 
-// Moves the factor's steps to just after the sum's first term. If that term and then the whole sum
-// are given a minus for a sign, a minus before the product no longer reaches the other terms.
+// Moves the factor's steps to just after the sum's first term. The sign goes on that term, and
+// again on the whole sum, so a minus there flips only the other terms.
 fn Mistake.first_term_multiplied(self, model: Formula, sign: [Step]) -> List<Step> {
   sum = @sum else panic("this slip is made in a sum")
-  rest = first_term(model, sum) + 1
+  rest = sum.first_term + 1
 
   // A factor that comes first is already on the stack, and only has to be multiplied sooner.
-  var factor = sum + 1
+  var factor = sum.end + 1
   while factor < @at and model.steps[factor].operand_count() > 0 { factor += 1 }
 
   model.steps[model.parts[@at].first_step..rest]
     + sign
     + model.steps[factor..=@at]
-    + model.steps[rest..=sum]
+    + model.steps[rest..=sum.end]
     + sign
-    + model.steps[sum + 1..factor]
+    + model.steps[sum.end + 1..factor]
 }
 
-fn power_of_each_term(model: Formula, at: Size, includes_signs: Bool) -> List<Step> {
-  power = model.steps[at]
-  var done = first_term(model, at - 1)
-  var steps = model.steps[model.parts[at].first_step..=done] + [power]
-  for operator in sum_operators(model, at - 1) {
+fn Mistake.power_of_each_term(self, model: Formula, includes_signs: Bool) -> List<Step> {
+  sum = @sum else panic("this slip is made in a sum")
+  power = model.steps[@at]
+  var done = sum.first_term
+  var steps = model.steps[model.parts[@at].first_step..=done] + [power]
+  for operator in sum.operators(model) {
     steps.extend(model.steps[done + 1..operator])
     if includes_signs and model.steps[operator] == :subtract {
       steps.extend([Step.negate, power, Step.add])
@@ -147,15 +153,30 @@ fn power_of_each_term(model: Formula, at: Size, includes_signs: Bool) -> List<St
 
 fn is_sum(model: Formula, at: Int) -> Bool { model.steps[at] is :add | :subtract }
 
-// Returns the positions of the steps that join the terms of a sum, from left to right.
-fn sum_operators(model: Formula, sum: Int) -> List<Int> {
-  var operators = List<Int>(), at = sum
+// The steps of (a + b) + c are those of a + b + c, but the bracket's span runs on past the b.
+fn is_one_term(model: Formula, at: Int) -> Bool {
+  not is_sum(model, at) or model.parts[at].span.end > model.parts[at - 1].span.end
+}
+
+// Returns the ways to take a part as a sum, if it is one. A student may take the first term of
+// (a + b) + c to be a, or to be the whole bracket.
+fn readings(model: Formula, end: Int) -> List<Sum> {
+  var sums = List<Sum>(), at = end
   while is_sum(model, at) {
+    at = model.left_operand(at)
+    if is_one_term(model, at) { sums.push(Sum { first_term: at, end }) }
+  }
+
+  sums.reversed()
+}
+
+// Returns the positions of the steps that join the terms, from left to right.
+fn Sum.operators(self, model: Formula) -> List<Int> {
+  var operators = List<Int>(), at: Int = @end
+  while at != @first_term {
     operators.push(at)
     at = model.left_operand(at)
   }
 
   operators.reversed()
 }
-
-fn first_term(model: Formula, sum: Int) -> Int { model.left_operand(sum_operators(model, sum)[0]) }
