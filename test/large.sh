@@ -76,3 +76,27 @@ expect_line 'Partly right: 9,999 of 10,000 solutions, and 990,001 extra.'
 expect_line '200,001 answers: 100,000 groups.'
 expect_line 'Matched by 3 answers.'
 test "$(grep -c '^capital X equals a plus ' out)" = 100000
+
+# An answer with a million capitals, a million short runs of letters, and one very long word.
+{
+  printf 'X = '; repeat 'A+' 1000000; echo '7 - 999999A'
+  printf 'a + 7 + 0'; repeat ' abcd' 1000000; echo
+  printf '0 '; repeat a 1000000; echo
+} > in
+"$PROGRAM" in --phones --solve x --model 'x = a + 7' > out
+expect_line '3 answers: 1 group, 1 unreadable.'
+expect_line 'Matched by 2 answers.'
+expect_line 'Reason: it has words in it.'
+
+# A list of 200,000 items with a tab on each side of their numbers, and one with a very deep indent.
+{
+  awk 'BEGIN { for (i = 1; i <= 200000; i++) printf "\t%d.\tx + 1\n", i }'
+  repeat ' \t' 1000000; printf '0)\t1 + x\n'
+} > in
+"$PROGRAM" in --model 'x + 1' > out
+expect_line 'Matched by 200,001 answers.'
+
+# A model with 500 brackets that each begin a sum, in a product that's subtracted.
+echo '5 - xh + 500x' |
+  "$PROGRAM" --as-typed --model "5 - $(repeat '(' 500)x$(repeat '+x)' 500)h" > out
+grep -q '^Likely mistake: multiplied only the first term in ((' out
