@@ -167,7 +167,6 @@ pub proof fn a_right_polynomial_is_marked_correct(
 
   if model.read(model_text) returns given
       and review(answers, given, seed, none, forgiven) returns found {
-    prove polynomial.is_polynomial(answers[a].text)
     some(i) = found.groups.find_where(group => group.members.has(a)) else return
     (:formula(own), :formula(right)) = (found.groups[i].key, found.landmarks.keys[0]) else return
     sampling.equal_polynomials_share_a_key(found.sample, p, own, wanted, right)

@@ -94,7 +94,6 @@ fn has_long_run_of_letters(text: [u8]) -> Bool {
 
   var run = 0
   for at, byte in text {
-    invariant 0 <= run <= at and run < shortest_word and not has_words(text[..at])
     invariant every i in at - run..at { text[i].is_letter() }
     invariant run == at or not text[at - run - 1].is_letter()
 

@@ -65,8 +65,6 @@ pub proof fn a_right_polynomial_from_a_phone_is_marked_correct(
       a_slip_keeps_its_value(typed, meant, model, forgiven, letters)
     }
 
-    prove polynomial.are_equal_as_read(typed, wanted, forgiven)
-    prove polynomial.is_polynomial(answers[a].text)
     some(i) = found.groups.find_where(group => group.members.has(a)) else return
     (:formula(own), :formula(right)) = (found.groups[i].key, found.landmarks.keys[0]) else return
     sampling.equal_polynomials_share_a_key(found.sample, typed, own, wanted, right)
