@@ -14,6 +14,9 @@ pub fn Forgiven.read(self, typed: Letter) -> Letter {
   if is_forgiven { typed - first_capital } else { typed }
 }
 
+// Without `--phones`, every letter is read as itself.
+claim every letter: Letter { Forgiven {}.read(letter) == letter }
+
 // Says whether each forgiven capital has the value of its small letter.
 pub spec fn Forgiven.is_tied(self, letters: Letters) -> Bool {
   every letter in 0..letter_count { letters[letter] == letters[@read(letter)] }
