@@ -1,7 +1,10 @@
 # Notes
 
 ## Open questions
-None.
+- Is a product that begins with a minus "subtracted"? Today that sign is part of its factor, so for
+  `-2(x + 3)`, `-2x + 3` is named as a slip and `-2x - 3` only differs.
+- Should factors on both sides of a bracket count as one? Today they're separate slips, so for
+  `2(a + b)h`, `(2a + b)h` and `2(ah + b)` are named, and `2ah + b` only differs.
 
 ## Rules that must always hold
 1. Polynomial answers that are algebraically equal land in the same group. With `--solve`, it's
@@ -62,9 +65,7 @@ None.
   too, so both `2(a + b) + c` and `2a + b + c` are named for `2((a + b) + c)`.
 - A factor that reaches only the first term is all that's multiplied before the bracket, or else the
   next factor after it, or all of those after it. So `(ah + b)k` and `ahk + b` are named for `(a + b)hk`.
-  Factors on both sides are separate slips, so `2ah + b` only differs from `2(a + b)h`.
-- A sign that begins a factor is part of it, so for `-2(x + 3)`, `-2x + 3` is named and `-2x - 3` isn't.
-  A minus directly before the bracket, as in `-(a + b)h`, counts as subtracting the product.
+- A minus directly before the bracket, as in `-(a + b)h`, counts as subtracting the product.
 - If several likely mistakes lead to one answer, only one is named, and a flipped sign comes first.
 - Control characters, bytes that aren't UTF-8, and in UTF-16 half of a surrogate pair or an odd last
   byte, are each shown as a replacement character. An odd byte after the last line's ending is a line

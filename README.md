@@ -163,8 +163,8 @@ The question's letters are those in the model's formulas and the one given to `-
 needs one of those options. `pi` doesn't count as p or i. For the model `R - r`, an `R` stays a capital,
 and for the model `x + 1`, so does a `Y`. Answers are still shown and spoken as they were typed.
 
-So `2X`, `(X + 2)(x + 3)` and `X = 2 or X = 3` are all forgiven. Forgiving never makes pi: if p and i
-are both forgiven, `PI` and `pI` are p times i. `Pi` is still pi.
+If X is forgiven, that covers `2X`, `(X + 2)(x + 3)` and `X = 2 or X = 3`. Forgiving never makes pi: if
+p and i are both forgiven, `PI` and `pI` are p times i. `Pi` is still pi.
 
 ## How it works
 
@@ -224,7 +224,7 @@ Without `--solve`, for any other answer, it's only tested that the parser reads 
 With `--solve`, an answer with five letters side by side is never taken for a value. It's unreadable, or
 else the empty list. Which wordings are the empty list is only tested.
 
-It's also only tested that a list is split into the right solutions, or rightly refused, as
+With `--solve`, it's only tested that a list is split into the right solutions, or rightly refused, as
 `2,3` and `2x = 6` are. For a list that has been split:
 
 - Readable lists with equal solutions are in the same group, whatever their order or repeats. A readable
