@@ -1,7 +1,8 @@
 // These tests run the real main on a simulated machine.
 import random
-import server/scenarios { CommandResult, run_command, start_command, write_file }
+import server/scenarios { CommandResult, start_command }
 import ./sampling { Sample }
+import ./tool { output, output_for_file, run }
 
 const class = """
   Ana: x^2 + 1
@@ -16,10 +17,6 @@ const class = """
   -2x
   Fay:
   """
-
-fn with_tool(scene: fn()) {
-  scenarios.run(main, autostart: false, files: [("class", class)], scene)
-}
 
 test "reports the groups, largest first, and then the unreadable answers" with scenarios {
   expected = """
@@ -48,17 +45,13 @@ test "reports the groups, largest first, and then the unreadable answers" with s
 
     """
 
-  with_tool(() => {
-    expect run_command(each("class", "", "-", "class --seed 99"), input: class)
-      == CommandResult { stdout: expected }
-  })
+  expect run(each("class.txt", "", "-", "class.txt --seed 99"), class, file: class)
+    == CommandResult { stdout: expected }
 }
 
 test "formulas can be shown as they were typed" with scenarios {
-  with_tool(() => {
-    report = run_command("class --as-typed").stdout
-    expect report.contains("\n(x+1)^2\nFrom Ben") and report.contains("\n2(x+1\nFrom Di")
-  })
+  report = output_for_file("--as-typed", class)
+  expect report.contains("\n(x+1)^2\nFrom Ben") and report.contains("\n2(x+1\nFrom Di")
 }
 
 // This isn't 0, but it's 0 at each of the points that the seed chooses.
@@ -70,71 +63,66 @@ fn false_zero(seed: Int) -> Text {
 test "the seed chooses the test points, and is 1 unless it's given" with scenarios {
   (options, fooled_line) = each(("", 2), ("--seed 1", 2), ("--seed 99", 3), ("--seed -7", 4))
   input = ["0", false_zero(1), false_zero(99), false_zero(-7)].join("\n")
-  with_tool(() => {
-    expect run_command(options, input: input).stdout
-      .starts_with("4 answers: 3 groups.\n\nGroup 1: 2 answers.\n0\nFrom lines 1, {fooled_line}.\n")
-  })
+  expect output(options, input)
+    .starts_with("4 answers: 3 groups.\n\nGroup 1: 2 answers.\n0\nFrom lines 1, {fooled_line}.\n")
 }
 
 test "a model marks each group" with scenarios {
   input = "Ana: 2x - 6\nBen: 2x + 6\nCy: 6 - 2x\nDi: 2x - 3\nEve: x\nFay: 2(x + 3)"
-  with_tool(() => {
-    expect run_command("--model 2(x-3)", input: input).stdout == """
-      6 answers: 5 groups.
-      Model: 2 times open bracket x minus 3 close bracket
-      Matched by 1 answer.
+  expect output("--model 2(x-3)", input) == """
+    6 answers: 5 groups.
+    Model: 2 times open bracket x minus 3 close bracket
+    Matched by 1 answer.
 
-      Group 1: 2 answers.
-      Likely mistake: flipped the sign of 3.
-      2 x plus 6
-      From Ben, Fay.
+    Group 1: 2 answers.
+    Likely mistake: flipped the sign of 3.
+    2 x plus 6
+    From Ben, Fay.
 
-      Group 2: 1 answer.
-      Matches the model.
-      2 x minus 6
-      From Ana.
+    Group 2: 1 answer.
+    Matches the model.
+    2 x minus 6
+    From Ana.
 
-      Group 3: 1 answer.
-      Likely mistake: flipped the sign of the whole answer.
-      6 minus 2 x
-      From Cy.
+    Group 3: 1 answer.
+    Likely mistake: flipped the sign of the whole answer.
+    6 minus 2 x
+    From Cy.
 
-      Group 4: 1 answer.
-      Likely mistake: multiplied only the first term in 2 times open bracket x minus 3 close bracket.
-      2 x minus 3
-      From Di.
+    Group 4: 1 answer.
+    Likely mistake: multiplied only the first term in 2 times open bracket x minus 3 close bracket.
+    2 x minus 3
+    From Di.
 
-      Group 5: 1 answer.
-      Differs from the model.
-      x
-      From Eve.
+    Group 5: 1 answer.
+    Differs from the model.
+    x
+    From Eve.
 
-      """
-  })
+    """
 }
 
 test "a flipped sign inside a square is blamed on the second term" with scenarios {
-  with_tool(() => {
-    expect run_command("--model (x+3)^2", input: "(x-3)^2").stdout.contains("the sign of 3.\n")
-  })
+  expect output("--model (x+3)^2", "(x-3)^2").contains("the sign of 3.\n")
 }
 
 test "a model may begin with a minus, and may match nobody" with scenarios {
-  with_tool(() => {
-    expect run_command("--model -x --as-typed", input: "").stdout
-      == "0 answers: 0 groups.\nModel: -x\nMatched by 0 answers.\n"
-  })
+  expect output("--model -x --as-typed", "")
+    == "0 answers: 0 groups.\nModel: -x\nMatched by 0 answers.\n"
 }
 
-test "an unreadable model is refused" with scenarios {
-  (text, reason) =
-    each(("(x", "its brackets do not match"), ("1/(x-x)", "it always divides by zero"))
-  with_tool(() => {
-    expect run_command("class -m {text}") == CommandResult {
-      exit_code: 2,
-      stderr: "grouper: the model answer is unreadable: {reason}\n",
-    }
-  })
+test "an unreadable model is refused, with its reason" with scenarios {
+  (arguments, reason) = each(
+    ("class.txt -m (x", "its brackets do not match"),
+    ("class.txt -m 1/(x-x)", "it always divides by zero"),
+    ("--solve x --model '2x = 6'", "it is not a plain solution"),
+    ("--solve x --model 'x = 1 or 1/0'", "it always divides by zero"),
+    ("--solve x --model ' '", "it is blank"),
+    ("--solve x --model '0 solutions'", "it has words in it"),
+  )
+
+  expect run(arguments, "x = 3\n", file: class)
+    == CommandResult { exit_code: 2, stderr: "grouper: the model answer is unreadable: {reason}\n" }
 }
 
 table Typed | text: Str {
@@ -149,44 +137,38 @@ table Typed | text: Str {
 test "every student is named exactly once" (answers: List<Typed>) with scenarios {
   names = List.filled_by(answers.size, i => "<{i}>")
   input = List.filled_by(answers.size, i => "{names[i]}: {answers[i].text}").join("\n")
-  with_tool(() => {
-    report = run_command("", input: input).stdout
-    expect report.starts_with("{answers.size} answer")
-    expect names.all(name => report.count(name) == 1)
-  })
+  report = output("", input)
+  expect report.starts_with("{answers.size} answer")
+  expect names.all(name => report.count(name) == 1)
 }
 
 test "stray bytes and control characters never reach the terminal" with scenarios {
-  with_tool(() => {
-    write_file("odd", concat(["Ren", [u8(0xe9)], ": 1\nA\u{1b}c: 2\u{7}\n"]))
-    expect run_command("odd").stdout == """
-      2 answers: 1 group, 1 unreadable.
+  odd = concat(["Ren", [u8(0xe9)], ": 1\nA\u{1b}c: 2\u{7}\n"])
+  expect output_for_file("", odd) == """
+    2 answers: 1 group, 1 unreadable.
 
-      Group 1: 1 answer.
-      1
-      From Ren\u{fffd}.
+    Group 1: 1 answer.
+    1
+    From Ren\u{fffd}.
 
-      Unreadable: 1 answer.
-      Reason: it has an unknown symbol.
-      2\u{fffd}
-      From A\u{fffd}c.
+    Unreadable: 1 answer.
+    Reason: it has an unknown symbol.
+    2\u{fffd}
+    From A\u{fffd}c.
 
-      """
-  })
+    """
 }
 
 test "an empty class, a missing file and help" with scenarios {
-  with_tool(() => {
-    expect run_command("", input: "") == CommandResult { stdout: "0 answers: 0 groups.\n" }
-    expect run_command("x")
-      == CommandResult { exit_code: 2, stderr: "grouper: \"x\": no such file or folder\n" }
-    expect run_command("--help").stdout.contains("usage")
-  })
+  expect output("", "") == "0 answers: 0 groups.\n"
+  expect run("x")
+    == CommandResult { exit_code: 2, stderr: "grouper: \"x\": no such file or folder\n" }
+  expect run("--help").stdout.contains("usage")
 }
 
 test "a reader that goes away ends the tool with 141" with scenarios {
-  with_tool(() => {
-    process = start_command("class")
+  scenarios.run(main, autostart: false, files: [("class.txt", class)], () => {
+    process = start_command("class.txt")
     process.close_output()
     expect process.wait_for_exit(1m) == 141
   })
@@ -194,7 +176,7 @@ test "a reader that goes away ends the tool with 141" with scenarios {
 
 test "the numbers of a list are names, and not factors" with scenarios {
   input = "1. x + 1\n2) 1 + x\n3. x + 1\n4. 3x + 1\n3.0x + 1.\n"
-  expected = """
+  expect output("--model '3x + 1'", input) == """
     5 answers: 2 groups.
     Model: 3 x plus 1
     Matched by 2 answers.
@@ -210,15 +192,11 @@ test "the numbers of a list are names, and not factors" with scenarios {
     From 4, line 5.
 
     """
-
-  with_tool(() => {
-    expect run_command("--model '3x + 1'", input: input) == CommandResult { stdout: expected }
-  })
 }
 
 test "a row with a third column is unreadable, and its tabs are spoken" with scenarios {
   rows = "Ben\tLopez\tx + 1\nDi\tx + 1\t-1\nCy\tx + 1\t\nEve\t\t1 + x\nFay\t\t\n"
-  expected = """
+  expect output_for_file("--model 'x + 1'", rows) == """
     5 answers: 1 group, 3 unreadable.
     Model: x plus 1
     Matched by 2 answers.
@@ -243,16 +221,11 @@ test "a row with a third column is unreadable, and its tabs are spoken" with sce
     From Fay.
 
     """
-
-  with_tool(() => {
-    write_file("class.txt", rows)
-    expect run_command("class.txt --model 'x + 1'") == CommandResult { stdout: expected }
-  })
 }
 
 test "a third column outranks any other reason, and its tab is shown as a space" with scenarios {
   input = "Ana: sqrt(R)\t5\nBen\t2\tx\nCy: 2\tx\nDi:\t2 x\n"
-  expected = """
+  expect output("--as-typed", input) == """
     4 answers: 1 group, 3 unreadable.
 
     Group 1: 1 answer.
@@ -270,15 +243,11 @@ test "a third column outranks any other reason, and its tab is shown as a space"
     From Ana.
 
     """
-
-  with_tool(() => {
-    expect run_command("--as-typed", input: input) == CommandResult { stdout: expected }
-  })
 }
 
 test "a ratio is unreadable, and is not a name and an answer" with scenarios {
   input = "3:4\n1:4\nAna: 3:4\n17: 4\nS1:4\n10:32\t2 + 2\nЮ2:4\n"
-  expected = """
+  expect output("--model 4", input) == """
     7 answers: 1 group, 3 unreadable.
     Model: 4
     Matched by 4 answers.
@@ -299,15 +268,11 @@ test "a ratio is unreadable, and is not a name and an answer" with scenarios {
     From line 2.
 
     """
-
-  with_tool(() => {
-    expect run_command("--model 4", input: input) == CommandResult { stdout: expected }
-  })
 }
 
 test "a numbered line keeps any other name, and may hold a ratio" with scenarios {
   input = "1. Ana: 2x\n2.x\n2.\n7. 2\n7. x + x\nBen: 2. x\n12. 3:4\n"
-  expected = """
+  expect output("--as-typed", input) == """
     7 answers: 2 groups, 1 unreadable.
 
     Group 1: 4 answers.
@@ -324,15 +289,11 @@ test "a numbered line keeps any other name, and may hold a ratio" with scenarios
     From 12.
 
     """
-
-  with_tool(() => {
-    expect run_command("--as-typed", input: input) == CommandResult { stdout: expected }
-  })
 }
 
 test "a capital that stands alone in an unreadable answer is spoken" with scenarios {
   input = "Ana: sqrt(R) - r\nBen: sqrt(r) - R\nCy: 2R @ AB\nDi: I'm not sure, Sir\n"
-  expected = """
+  expect output("", input) == """
     4 answers: 0 groups, 4 unreadable.
 
     Unreadable: 1 answer.
@@ -356,20 +317,13 @@ test "a capital that stands alone in an unreadable answer is spoken" with scenar
     From Di.
 
     """
-
-  with_tool(() => {
-    expect run_command("", input: input) == CommandResult { stdout: expected }
-  })
 }
 
 test "a spreadsheet's \"Unicode text\" is read" with scenarios {
   ascii = "Ana\tx + 1\r\nBen\t1 + x\r\n"
   saved = concat([[u8(0xff), 0xfe], ascii.bytes.flat_map(byte => [byte, 0])])
-  with_tool(() => {
-    write_file("saved", saved)
-    expect run_command("saved").stdout
-      == "2 answers: 1 group.\n\nGroup 1: 2 answers.\nx plus 1\nFrom Ana, Ben.\n"
-  })
+  expect output_for_file("", saved)
+    == "2 answers: 1 group.\n\nGroup 1: 2 answers.\nx plus 1\nFrom Ana, Ben.\n"
 }
 
 type ByteOrder = low_first | high_first
@@ -396,81 +350,54 @@ table Piece  | text: Str {
 test "the same text gives the same report in UTF-8 and in UTF-16" (pieces: List<Piece>, rest: Text)
     with scenarios {
   text = pieces.map(piece => piece.text).join("") + rest
-  with_tool(() => {
-    expected = run_command("", input: text)
-    for order in ByteOrder.all {
-      saved = as_utf16(text.to_utf16(), order)
-      write_file("saved", saved)
-      expect run_command("saved") == expected
-      expect run_command("", input: saved) == expected
-    }
-  })
+  expected = output("", text)
+  for order in ByteOrder.all {
+    saved = as_utf16(text.to_utf16(), order)
+    expect output_for_file("", saved) == expected
+    expect output("", saved) == expected
+  }
 }
 
 test "half of a surrogate pair spoils only the answer or the name that it's in" with scenarios {
   (half, order) = (each(u16(0xd800), 0xdfff), each(ByteOrder.all))
   text = "A:x\nB:x\n"
-  with_tool(() => {
-    for at in 0..=text.size {
-      units = text[..at].to_utf16() + [half] + text[at..].to_utf16()
-      expect run_command("", input: as_utf16(units, order))
-        == run_command("", input: "{text[..at]}\u{fffd}{text[at..]}")
-    }
-  })
+  for at in 0..=text.size {
+    units = text[..at].to_utf16() + [half] + text[at..].to_utf16()
+    expect output("", as_utf16(units, order)) == output("", "{text[..at]}\u{fffd}{text[at..]}")
+  }
 }
 
 test "an odd last byte is a replacement character" with scenarios {
   (text, byte) = (each("", "A: x\nB: x", "A: x\n", "A: x\nB: 𠮷"), each(u8(0), '\n', 'x', 0xd8))
   saved = as_utf16(text.to_utf16(), each(ByteOrder.all)) + [byte]
-  with_tool(() => {
-    expect run_command("", input: saved) == run_command("", input: "{text}\u{fffd}")
-  })
+  expect output("", saved) == output("", "{text}\u{fffd}")
 }
 
 test "lists with the same solutions share a group, and match the model" with scenarios {
   input = "x = 3 or x = 2\n4/2; 3 = x, 2\n4"
-  with_tool(() => {
-    expect run_command("--solve x --model 'x = 2, 3'", input: input).stdout == """
-      3 answers: 2 groups.
-      Model: x equals 2 comma 3
-      Matched by 2 answers.
+  expect output("--solve x --model 'x = 2, 3'", input) == """
+    3 answers: 2 groups.
+    Model: x equals 2 comma 3
+    Matched by 2 answers.
 
-      Group 1: 2 answers.
-      Matches the model.
-      4 divided by 2 semicolon 3 equals x comma 2
-      From lines 1, 2.
+    Group 1: 2 answers.
+    Matches the model.
+    4 divided by 2 semicolon 3 equals x comma 2
+    From lines 1, 2.
 
-      Group 2: 1 answer.
-      Differs from the model.
-      4
-      From line 3.
+    Group 2: 1 answer.
+    Differs from the model.
+    4
+    From line 3.
 
-      """
-  })
+    """
 }
 
 test "--solve takes just one letter" with scenarios {
   value = each("xy", "''", "3", "pi", "π", "é", "' x'", "-x", "")
-  with_tool(() => {
-    refusal = run_command("--solve {value}", input: "x = 3\n")
-    expect refusal.exit_code == 2 and refusal.stdout == ""
-    expect refusal.stderr.lines()[0].contains("--solve")
-  })
-}
-
-test "a model that isn't a readable list of solutions is refused" with scenarios {
-  (text, reason) = each(
-    ("2x = 6", "it is not a plain solution"),
-    ("x = 1 or 1/0", "it always divides by zero"),
-    (" ", "it is blank"),
-  )
-
-  with_tool(() => {
-    expect run_command("--solve x --model '{text}'", input: "x = 3\n") == CommandResult {
-      exit_code: 2,
-      stderr: "grouper: the model answer is unreadable: {reason}\n",
-    }
-  })
+  refusal = run("--solve {value}", "x = 3\n")
+  expect refusal.exit_code == 2 and refusal.stdout == ""
+  expect refusal.stderr.lines()[0].contains("--solve")
 }
 
 test "without --solve, nothing is read as a list of solutions" with scenarios {
@@ -482,7 +409,7 @@ test "without --solve, nothing is read as a list of solutions" with scenarios {
 
     """
 
-  expected = """
+  expect output("--as-typed --model=-3", input) == """
     4 answers: 1 group, 3 unreadable.
     Model: -3
     Matched by 1 answer.
@@ -508,10 +435,6 @@ test "without --solve, nothing is read as a list of solutions" with scenarios {
     From Di.
 
     """
-
-  with_tool(() => {
-    expect run_command("--as-typed --model=-3", input: input) == CommandResult { stdout: expected }
-  })
 }
 
 test "each list that can't be read is given its reason" with scenarios {
@@ -532,7 +455,7 @@ test "each list that can't be read is given its reason" with scenarios {
 
     """
 
-  expected = """
+  expect output("--solve x --as-typed", input) == """
     13 answers: 1 group, 12 unreadable.
 
     Group 1: 1 answer.
@@ -599,10 +522,6 @@ test "each list that can't be read is given its reason" with scenarios {
     From Lu.
 
     """
-
-  with_tool(() => {
-    expect run_command("--solve x --as-typed", input: input) == CommandResult { stdout: expected }
-  })
 }
 
 test "answers that say there's no solution share a group, which is shown as typed" with scenarios {
@@ -616,7 +535,7 @@ test "answers that say there's no solution share a group, which is shown as type
 
     """
 
-  expected = """
+  expect output("--solve n --model 'no solution'", input) == """
     6 answers: 3 groups.
     Model: no solution
     Matched by 3 answers.
@@ -637,11 +556,6 @@ test "answers that say there's no solution share a group, which is shown as type
     From line 6.
 
     """
-
-  with_tool(() => {
-    expect run_command("--solve n --model 'no solution'", input: input)
-      == CommandResult { stdout: expected }
-  })
 }
 
 test "the answers to a quadratic are marked" with scenarios {
@@ -660,7 +574,7 @@ test "the answers to a quadratic are marked" with scenarios {
 
     """
 
-  expected = """
+  expect output_for_file("--solve x --model 'x = -2 or x = -3'", input) == """
     11 answers: 6 groups, 1 unreadable.
     Model: x equals minus 2 or x equals minus 3
     Matched by 4 answers.
@@ -701,12 +615,6 @@ test "the answers to a quadratic are marked" with scenarios {
     From Jo.
 
     """
-
-  with_tool(() => {
-    write_file("class.txt", input)
-    expect run_command("class.txt --solve x --model 'x = -2 or x = -3'")
-      == CommandResult { stdout: expected }
-  })
 }
 
 test "a plus-or-minus is marked as two solutions, however it's spelled" with scenarios {
@@ -722,7 +630,7 @@ test "a plus-or-minus is marked as two solutions, however it's spelled" with sce
 
     """
 
-  expected = """
+  expect output("--solve R --model 'R = +/-3'", input) == """
     8 answers: 5 groups.
     Model: capital R equals plus or minus 3
     Matched by 3 answers.
@@ -753,11 +661,6 @@ test "a plus-or-minus is marked as two solutions, however it's spelled" with sce
     From 6.
 
     """
-
-  with_tool(() => {
-    expect run_command("--solve R --model 'R = +/-3'", input: input)
-      == CommandResult { stdout: expected }
-  })
 }
 
 test "a solution may have other letters, and a likely mistake" with scenarios {
@@ -773,7 +676,7 @@ test "a solution may have other letters, and a likely mistake" with scenarios {
 
     """
 
-  expected = """
+  expect output("--solve y --model 'y = 2x + 1'", input) == """
     8 answers: 4 groups, 1 unreadable.
     Model: y equals 2 x plus 1
     Matched by 3 answers.
@@ -804,11 +707,6 @@ test "a solution may have other letters, and a likely mistake" with scenarios {
     From Hal.
 
     """
-
-  with_tool(() => {
-    expect run_command("--solve y --model 'y = 2x + 1'", input: input)
-      == CommandResult { stdout: expected }
-  })
 }
 
 test "\"no real solution\" is the empty list, but other near misses aren't" with scenarios {
@@ -821,7 +719,7 @@ test "\"no real solution\" is the empty list, but other near misses aren't" with
 
     """
 
-  expected = """
+  expect output("--as-typed --solve x --model 'no real solution'", input) == """
     5 answers: 3 groups.
     Model: no real solution
     Matched by 2 answers.
@@ -842,14 +740,9 @@ test "\"no real solution\" is the empty list, but other near misses aren't" with
     From Cy.
 
     """
-
-  with_tool(() => {
-    expect run_command("--as-typed --solve x --model 'no real solution'", input: input)
-      == CommandResult { stdout: expected }
-  })
 }
 
-test "with --phones, a first capital is forgiven, and is still spoken" with scenarios {
+test "with --phones, a capital is forgiven, and is still spoken" with scenarios {
   input = """
     Ana: X^2 + 5x + 6
     Ben: (x + 2)(x + 3)
@@ -862,7 +755,7 @@ test "with --phones, a first capital is forgiven, and is still spoken" with scen
 
     """
 
-  expected = """
+  expect output("--phones --model 'x^2 + 5x + 6'", input) == """
     8 answers: 4 groups, 1 unreadable.
     Model: x squared plus 5 x plus 6
     Matched by 3 answers.
@@ -893,21 +786,16 @@ test "with --phones, a first capital is forgiven, and is still spoken" with scen
     From Xavier.
 
     """
-
-  with_tool(() => {
-    expect run_command("--phones --model 'x^2 + 5x + 6'", input: input)
-      == CommandResult { stdout: expected }
-  })
 }
 
-test "without --phones, a first capital is another letter" with scenarios {
+test "without --phones, a capital is another letter" with scenarios {
   input = """
     Ana: X + 1
     Ben: x + 1
 
     """
 
-  expected = """
+  expect output("--as-typed --model 'x + 1'", input) == """
     2 answers: 2 groups.
     Model: x + 1
     Matched by 1 answer.
@@ -923,11 +811,6 @@ test "without --phones, a first capital is another letter" with scenarios {
     From Ben.
 
     """
-
-  with_tool(() => {
-    expect run_command("--as-typed --model 'x + 1'", input: input)
-      == CommandResult { stdout: expected }
-  })
 }
 
 test "a capital that the question has isn't forgiven, and pi has no p" with scenarios {
@@ -942,7 +825,7 @@ test "a capital that the question has isn't forgiven, and pi has no p" with scen
 
     """
 
-  expected = """
+  expect output("--phones --as-typed --model 'pi h(R^2 - r^2)'", input) == """
     7 answers: 5 groups.
     Model: pi h(R^2 - r^2)
     Matched by 3 answers.
@@ -973,11 +856,6 @@ test "a capital that the question has isn't forgiven, and pi has no p" with scen
     From Gus.
 
     """
-
-  with_tool(() => {
-    expect run_command("--phones --as-typed --model 'pi h(R^2 - r^2)'", input: input)
-      == CommandResult { stdout: expected }
-  })
 }
 
 test "a list with a forgiven capital is marked as any other is" with scenarios {
@@ -992,7 +870,7 @@ test "a list with a forgiven capital is marked as any other is" with scenarios {
 
     """
 
-  expected = """
+  expect output_for_file("--phones --solve x --model '-2, -3'", input) == """
     7 answers: 3 groups, 2 unreadable.
     Model: minus 2 comma minus 3
     Matched by 3 answers.
@@ -1023,12 +901,6 @@ test "a list with a forgiven capital is marked as any other is" with scenarios {
     From Gus.
 
     """
-
-  with_tool(() => {
-    write_file("class.txt", input)
-    expect run_command("class.txt --phones --solve x --model '-2, -3'")
-      == CommandResult { stdout: expected }
-  })
 }
 
 test "the unknown's capital is forgiven, and so is that of a letter in the model" with scenarios {
@@ -1040,7 +912,7 @@ test "the unknown's capital is forgiven, and so is that of a letter in the model
 
     """
 
-  expected = """
+  expect output("--phones --as-typed --solve y --model 'y = x + 1'", input) == """
     4 answers: 2 groups.
     Model: y = x + 1
     Matched by 3 answers.
@@ -1056,11 +928,6 @@ test "the unknown's capital is forgiven, and so is that of a letter in the model
     From line 4.
 
     """
-
-  with_tool(() => {
-    expect run_command("--phones --as-typed --solve y --model 'y = x + 1'", input: input)
-      == CommandResult { stdout: expected }
-  })
 }
 
 test "--phones needs no model if there's a letter to solve for" with scenarios {
@@ -1071,7 +938,7 @@ test "--phones needs no model if there's a letter to solve for" with scenarios {
 
     """
 
-  expected = """
+  expect output("--phones --solve n", input) == """
     3 answers: 2 groups.
 
     Group 1: 2 answers.
@@ -1083,19 +950,13 @@ test "--phones needs no model if there's a letter to solve for" with scenarios {
     From line 3.
 
     """
-
-  with_tool(() => {
-    expect run_command("--phones --solve n", input: input) == CommandResult { stdout: expected }
-  })
 }
 
 test "--phones is refused if there's no question" with scenarios {
-  with_tool(() => {
-    expect run_command(each("--phones", "class --phones"), input: "X + 1\n") == CommandResult {
-      exit_code: 2,
-      stderr: "grouper: --phones needs --model or --solve (see --help)\n",
-    }
-  })
+  expect run(each("--phones", "class.txt --phones"), "X + 1\n", file: class) == CommandResult {
+    exit_code: 2,
+    stderr: "grouper: --phones needs --model or --solve (see --help)\n",
+  }
 }
 
 test "with --phones, a capital is forgiven wherever it stands" with scenarios {
@@ -1113,7 +974,7 @@ test "with --phones, a capital is forgiven wherever it stands" with scenarios {
 
     """
 
-  expected = """
+  expect output("--phones --model '(x+2)(x+3)'", input) == """
     10 answers: 5 groups, 1 unreadable.
     Model: open bracket x plus 2 close bracket times open bracket x plus 3 close bracket
     Matched by 3 answers.
@@ -1149,11 +1010,6 @@ test "with --phones, a capital is forgiven wherever it stands" with scenarios {
     From Hal.
 
     """
-
-  with_tool(() => {
-    expect run_command("--phones --model '(x+2)(x+3)'", input: input)
-      == CommandResult { stdout: expected }
-  })
 }
 
 test "with --phones, each solution may name the unknown by its capital" with scenarios {
@@ -1165,7 +1021,7 @@ test "with --phones, each solution may name the unknown by its capital" with sce
 
     """
 
-  expected = """
+  expect output("--phones --solve x --model '-2, -3'", input) == """
     4 answers: 2 groups, 1 unreadable.
     Model: minus 2 comma minus 3
     Matched by 2 answers.
@@ -1186,11 +1042,6 @@ test "with --phones, each solution may name the unknown by its capital" with sce
     From Di.
 
     """
-
-  with_tool(() => {
-    expect run_command("--phones --solve x --model '-2, -3'", input: input)
-      == CommandResult { stdout: expected }
-  })
 }
 
 test "a forgiven capital never makes pi" with scenarios {
@@ -1204,7 +1055,7 @@ test "a forgiven capital never makes pi" with scenarios {
 
     """
 
-  expected = """
+  expect output("--phones --as-typed --model 'p*i + R - r'", input) == """
     6 answers: 3 groups.
     Model: p*i + R - r
     Matched by 3 answers.
@@ -1225,11 +1076,6 @@ test "a forgiven capital never makes pi" with scenarios {
     From Fay.
 
     """
-
-  with_tool(() => {
-    expect run_command("--phones --as-typed --model 'p*i + R - r'", input: input)
-      == CommandResult { stdout: expected }
-  })
 }
 
 test "with --solve, words don't vanish after a zero" with scenarios {
@@ -1246,7 +1092,7 @@ test "with --solve, words don't vanish after a zero" with scenarios {
 
     """
 
-  expected = """
+  expect output("--solve x --model 0", input) == """
     9 answers: 3 groups, 5 unreadable.
     Model: 0
     Matched by 2 answers.
@@ -1287,25 +1133,12 @@ test "with --solve, words don't vanish after a zero" with scenarios {
     From Ida.
 
     """
-
-  with_tool(() => {
-    expect run_command("--solve x --model 0", input: input) == CommandResult { stdout: expected }
-  })
-}
-
-test "with --solve, a model with words in it is refused" with scenarios {
-  with_tool(() => {
-    expect run_command("--solve x --model '0 solutions'", input: "0\n") == CommandResult {
-      exit_code: 2,
-      stderr: "grouper: the model answer is unreadable: it has words in it\n",
-    }
-  })
 }
 
 test "a list with a tab on each side of its numbers is read" with scenarios {
   input = "\t1.\tx + 1\n \t\t2)\t1 + x\n\t3. x+1\n\t4.\t\n\t5.\tx\t1\n\tBen\tx + 1\n\t7.\tabcde\n"
 
-  expected = """
+  expect output("--model 'x + 1'", input) == """
     7 answers: 2 groups, 3 unreadable.
     Model: x plus 1
     Matched by 3 answers.
@@ -1335,10 +1168,6 @@ test "a list with a tab on each side of its numbers is read" with scenarios {
     From line 6.
 
     """
-
-  with_tool(() => {
-    expect run_command("--model 'x + 1'", input: input) == CommandResult { stdout: expected }
-  })
 }
 
 test "a factor after the bracket may reach only the first term" with scenarios {
@@ -1350,7 +1179,7 @@ test "a factor after the bracket may reach only the first term" with scenarios {
 
     """
 
-  expected = """
+  expect output("--model '(a + b)h'", input) == """
     4 answers: 3 groups.
     Model: open bracket a plus b close bracket times h
     Matched by 1 answer.
@@ -1371,10 +1200,6 @@ test "a factor after the bracket may reach only the first term" with scenarios {
     From Di.
 
     """
-
-  with_tool(() => {
-    expect run_command("--model '(a + b)h'", input: input) == CommandResult { stdout: expected }
-  })
 }
 
 test "the minus before a product may reach only the first term too" with scenarios {
@@ -1387,7 +1212,7 @@ test "the minus before a product may reach only the first term too" with scenari
 
     """
 
-  expected = """
+  expect output("--as-typed --model '5 - 2(x + 3)'", input) == """
     5 answers: 4 groups.
     Model: 5 - 2(x + 3)
     Matched by 1 answer.
@@ -1413,11 +1238,6 @@ test "the minus before a product may reach only the first term too" with scenari
     From Eve.
 
     """
-
-  with_tool(() => {
-    expect run_command("--as-typed --model '5 - 2(x + 3)'", input: input)
-      == CommandResult { stdout: expected }
-  })
 }
 
 test "a slip in a bracket that begins a sum is named" with scenarios {
@@ -1430,7 +1250,7 @@ test "a slip in a bracket that begins a sum is named" with scenarios {
 
     """
 
-  expected = """
+  expect output("--as-typed --model '(3x + 1) - (x - 1)'", input) == """
     5 answers: 5 groups.
     Model: (3x + 1) - (x - 1)
     Matched by 1 answer.
@@ -1461,9 +1281,4 @@ test "a slip in a bracket that begins a sum is named" with scenarios {
     From Eve.
 
     """
-
-  with_tool(() => {
-    expect run_command("--as-typed --model '(3x + 1) - (x - 1)'", input: input)
-      == CommandResult { stdout: expected }
-  })
 }
