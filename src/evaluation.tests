@@ -6,7 +6,7 @@ const prime = Modulus { gap: 57 }
 
 fn value_with(text: Str, values: plain.Values) -> Residue? {
   var letters: [SmallNumber; letter_count] = [0; letter_count]
-  for i, letter in [23, 24, 49, 15, 52] { letters[letter] = values[i] }
+  for i, name in ['x', 'y', 'X', 'p', 'π'] { letters[plain.letter(name)] = values[i] }
   value_at(parser.parse(text).steps, Point { prime, letters })
 }
 

@@ -1,3 +1,4 @@
+import ./plain { letter }
 import ./solutions
 
 // An empty name means that there's no letter to solve for.
@@ -12,8 +13,8 @@ const alphabet = "ABCDEFGHIJKLMNOPQRSTUVWXYZ"
 fn forgiven_capitals(model_text: Str?, name: Str) -> Text {
   forgiven = forgiven_for(model_text, name)
   var found = ""
-  for i, capital in alphabet.char_list() {
-    if forgiven.read(26 + i) != 26 + i { found.push_char(capital) }
+  for capital in alphabet.char_list() {
+    if forgiven.read(letter(capital)) != letter(capital) { found.push_char(capital) }
   }
 
   found
@@ -39,9 +40,10 @@ test forgiven_capitals {
 }
 
 test "each capital is read as its own small letter, and any other letter as itself" {
-  small = each(0..26)
-  forgiven = forgiven_for("{Char(alphabet[small])} + π".lower_ascii())
-  for letter in 0..53 {
-    expect forgiven.read(letter) == if letter == 26 + small { small } else { letter }
+  capital = Char(alphabet[each(0..26)])
+  small = capital.lower_ascii()
+  forgiven = forgiven_for("{small} + π")
+  for typed in "{alphabet.lower_ascii()}{alphabet}π".char_list() {
+    expect forgiven.read(letter(typed)) == letter(if typed == capital { small } else { typed })
   }
 }

@@ -2,6 +2,25 @@
 // It calls none of the program's code.
 import big { Integer }
 import ./formula { Step }
+import ./tokens { Letter }
+
+// Returns a letter's number, so that a test can name it.
+pub fn letter(name: Char) -> Letter {
+  "abcdefghijklmnopqrstuvwxyzABCDEFGHIJKLMNOPQRSTUVWXYZπ".char_list().find(name)
+    else panic("it's a letter or pi")
+}
+
+pub const x = letter('x')
+
+// Returns every text that is `first` and then three of the pieces.
+pub fn runs_of(first: Str, pieces: [Str]) -> List<Text> {
+  var runs: List<Text> = [first]
+  for _ in 0..3 {
+    runs = runs.flat_map(start => pieces.map(piece => "{start}{piece}"))
+  }
+
+  runs
+}
 
 pub type SmallPower = Int where -2 <= it <= 3
 

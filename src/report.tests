@@ -1,19 +1,8 @@
-import ./model
 import ./problem { Problem }
 import ./mistakes { Slip }
 import ./parser
-import ./phones
-import ./plain { Tree }
-import ./review
-import ./sheet
-
-const x: Letter = 23
-
-fn report_for(input: Str, style: Style, model_text: Str? = none, unknown: Letter? = none) -> Text {
-  answers = sheet.read(input)
-  given: Model? = if model_text is some(text) { model.read(text, unknown) } else { none }
-  write(answers, given, review.review(answers, given, 1, unknown), style)
-}
+import ./plain { Tree, letter, runs_of, x }
+import ./tool { mark_for, report_for }
 
 // Gives a model, an answer with the slip in it, and what the teacher should be told. A new slip
 // won't compile without a row here.
@@ -46,10 +35,6 @@ test "each kind of mistake is described, with the part of the model that it's in
 test "if a flipped sign and another mistake give one answer, the sign is blamed" {
   // Leaving out 2x gives y - x, and so does flipping the sign of the x that's added.
   expect report_for("y - x", :as_typed, "y + 2x - 2x + x").contains("flipped the sign of x.\n")
-}
-
-fn mark_for(model_text: Str, answer: Str) -> Text {
-  report_for(answer, :as_typed, model_text).lines()[5]
 }
 
 // Each factor stands beside a bracket, which goes in place of the underscore.
@@ -278,25 +263,21 @@ test "a row is read just as its one filled cell would be, and is unreadable if i
   }
 }
 
-fn mark_for_x(model_text: Str, answer: Str) -> Text {
-  report_for(answer, :as_typed, model_text, x).lines()[5]
-}
-
-test mark_for_x {
-  "±3", "-3, 3"          => "Matches the model."
-  "0", "±0"              => "Matches the model."
-  "x\t=\t1\tor 2", "2;1" => "Matches the model."
-  "2", "-2, -2"          => "Likely mistake: flipped the sign of the whole answer."
-  "0, 2", "-2, 0"        => "Likely mistake: flipped the sign of the whole answer."
-  "1, 2", "-1"           => "Differs from the model."
-  "x = 2/3", "1.5, 3/2"  => "Likely mistake: inverted the fraction 2/3."
-  "π + 1 = x", "1"       => "Likely mistake: left out π."
-  "2/3", "3/2, 1"        => "Differs from the model."
-  "2/3, 2/3", "3/2"      => "Differs from the model."
-  "2/3 ± 0", "3/2"       => "Differs from the model."
-  "1, 2, 2", "1, 1"      => "Partly right: 1 of 2 solutions."
-  "1, 1", "±1, 3, 3"     => "Partly right: 1 of 1 solution, and 2 extra."
-  "0", "none"            => "Differs from the model."
+test mark_for {
+  "±3", "-3, 3", x          => "Matches the model."
+  "0", "±0", x              => "Matches the model."
+  "x\t=\t1\tor 2", "2;1", x => "Matches the model."
+  "2", "-2, -2", x          => "Likely mistake: flipped the sign of the whole answer."
+  "0, 2", "-2, 0", x        => "Likely mistake: flipped the sign of the whole answer."
+  "1, 2", "-1", x           => "Differs from the model."
+  "x = 2/3", "1.5, 3/2", x  => "Likely mistake: inverted the fraction 2/3."
+  "π + 1 = x", "1", x       => "Likely mistake: left out π."
+  "2/3", "3/2, 1", x        => "Differs from the model."
+  "2/3, 2/3", "3/2", x      => "Differs from the model."
+  "2/3 ± 0", "3/2", x       => "Differs from the model."
+  "1, 2, 2", "1, 1", x      => "Partly right: 1 of 2 solutions."
+  "1, 1", "±1, 3, 3", x     => "Partly right: 1 of 1 solution, and 2 extra."
+  "0", "none", x            => "Differs from the model."
 }
 
 // These are a formula, its solutions and how it's spoken. They overlap, so lists often do too.
@@ -396,13 +377,8 @@ const list_pieces = [
 
 test "any short run of pieces is either unreadable, or can be spoken and matches itself" {
   first = list_pieces[each(0..list_pieces.size)]
-  var texts: List<Text> = [first]
-  for _ in 0..3 {
-    texts = texts.flat_map(start => list_pieces.map(piece => "{start}{piece}"))
-  }
-
   var unreadable = List<Text>()
-  for text in texts {
+  for text in runs_of(first, list_pieces) {
     report = report_for("A: {text}", :spoken, text, x) catch Problem(_) {
       unreadable.push("A: {text}")
       continue
@@ -414,24 +390,7 @@ test "any short run of pieces is either unreadable, or can be spoken and matches
   expect report_for(unreadable.join("\n"), :spoken, none, x).contains(" answers: 0 groups, ")
 }
 
-fn phones_report_for(input: Str, style: Style, model_text: Str, unknown: Letter?) -> Text {
-  answers = sheet.read(input)
-  given = model.read(model_text, unknown)
-  forgiven = phones.forgiven_by(given, unknown)
-  write(answers, given, review.review(answers, given, 1, unknown, forgiven), style)
-}
-
 const phone_pieces = ["x", "X", "p", "i", "I", "R", "2", "=", "±", "+", ",", "(", ")", " "]
-
-// Returns the runs of three pieces that may follow an answer's first character.
-fn short_endings() -> List<Text> {
-  var endings: List<Text> = [""]
-  for _ in 0..3 {
-    endings = endings.flat_map(start => phone_pieces.map(piece => "{start}{piece}"))
-  }
-
-  endings
-}
 
 // Makes each X, P and I small. A space keeps an i that was a capital from making pi.
 fn retyped(typed: Str) -> Text {
@@ -447,8 +406,7 @@ test "with --phones, an answer is marked as if it were retyped, and is heard as 
   // Each question has x, p and i only as small letters, r in both ways, and no y.
   (model_text, unknown): (Str, Letter?) = each(("x + p + 0irR", none), ("p + 2, irR", x))
   first = each("X", "P", "R", "Y", "x", "2")
-  for ending in short_endings() {
-    typed = "{first}{ending}"
+  for typed in runs_of(first, phone_pieces) {
     usual = report_for("A: {retyped(typed)}", :spoken, model_text, unknown)
     (mark, words) = (usual.lines()[5], usual.lines()[6])
     heard = if mark.starts_with("Reason: ") {
@@ -457,7 +415,7 @@ test "with --phones, an answer is marked as if it were retyped, and is heard as 
       with_capitals(words, typed)
     }
 
-    expect (typed, phones_report_for("A: {typed}", :spoken, model_text, unknown))
+    expect (typed, report_for("A: {typed}", :spoken, model_text, unknown, from_phones: true))
       == (typed, usual.replace("\n{words}\nFrom A.", "\n{heard}\nFrom A."))
   }
 }
@@ -478,44 +436,48 @@ fn with_capitals(spoken: Str, typed: Str) -> Text {
 test "a phone's capital never costs a right answer its mark" {
   unknown: Letter? = each(none, x)
   small = each("x", "p", "i", "a")
-  for ending in short_endings() {
+  for ending in runs_of("", phone_pieces) {
     (right, capital) = ("{small}{ending}", small.upper_ascii())
     if ending.contains(capital) { continue }
     class = "A: {right}\nB: {capital}{ending}\n3. {capital}{ending}\n {capital}{ending}"
       + "\n{right.replace("pi", "π").replace(small, capital).replace("Pi", "P i")}"
-    report = phones_report_for(class, :spoken, right, unknown) catch Problem(_) { continue }
+    report = report_for(class, :spoken, right, unknown, from_phones: true) catch Problem(_) {
+      continue
+    }
+
     expect (right, report.lines()[2]) == (right, "Matched by 5 answers.")
   }
 }
 
 test "with --phones, readable answers that are equal as typed share a group" (a: Tree, b: Tree) {
-  unknown: Letter? = each(none, 25)
+  unknown: Letter? = each(none, letter('z'))
   (p, q) = ("{a.typed()}", "{b.typed()}")
   class = ["{p} + {q}", "{q} + {p}", "X - X + {q} + {p}", "({p}) + ({q})", "PI + {p} + {q} - I*P"]
-  totals = phones_report_for(class.join("\n"), :spoken, "x + p*i", unknown).lines()[0]
+  totals = report_for(class.join("\n"), :spoken, "x + p*i", unknown, from_phones: true).lines()[0]
   expect totals is "5 answers: 1 group." | "5 answers: 0 groups, 5 unreadable."
 }
 
 test "with --phones, unreadable answers are listed together only if they were typed alike" {
-  report = phones_report_for("X +\nx +\nX +", :as_typed, "x", none)
+  report = report_for("X +\nx +\nX +", :as_typed, "x", none, from_phones: true)
   expect report.contains("\nX +\nFrom lines 1, 3.\n") and report.contains("\nx +\nFrom line 2.\n")
 }
 
 test "with --phones, names and the model keep their capitals" {
-  expect phones_report_for("X: None\nN: N = 1", :spoken, "No solution", 13) == """
-    2 answers: 2 groups.
-    Model: No solution
-    Matched by 1 answer.
+  expect report_for("X: None\nN: N = 1", :spoken, "No solution", letter('n'), from_phones: true)
+    == """
+      2 answers: 2 groups.
+      Model: No solution
+      Matched by 1 answer.
 
-    Group 1: 1 answer.
-    Matches the model.
-    None
-    From X.
+      Group 1: 1 answer.
+      Matches the model.
+      None
+      From X.
 
-    Group 2: 1 answer.
-    Differs from the model.
-    capital N equals 1
-    From N.
+      Group 2: 1 answer.
+      Differs from the model.
+      capital N equals 1
+      From N.
 
-    """
+      """
 }

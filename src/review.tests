@@ -133,16 +133,12 @@ fn is_never_misread(exponent: Str) -> Bool {
 }
 
 test "a raised exponent means what it would after a caret, or else it's unreadable" {
-  var exponents: List<Text> = [exponent_pieces[each(0..exponent_pieces.size)]]
-  for _ in 0..3 {
-    exponents = exponents.flat_map(start => exponent_pieces.map(piece => "{start}{piece}"))
-  }
-
+  var exponents = plain.runs_of(exponent_pieces[each(0..exponent_pieces.size)], exponent_pieces)
   exponents.retain(exponent => exponent.bytes.any(byte => byte.is_digit()))
   expect exponents.filter(exponent => not is_never_misread(exponent)) == []
 }
 
-const z: Letter = 25
+const z = plain.letter('z')
 
 fn review_of_lists(lines: [Text], model_text: Str = "none", seed: Int = 1) -> Review {
   review(sheet.read(lines.join("\n")), model.read(model_text, z), seed, z)

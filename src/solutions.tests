@@ -1,4 +1,4 @@
-const x: Letter = 23
+import ./plain { x }
 
 fn for_x(text: Str) -> List<Text> { formulas(text, x) }
 

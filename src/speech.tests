@@ -126,14 +126,10 @@ const power_pieces = ["^2", "^3", "^4", "^-2", "^1", "²", "³", "⁴", "⁻²",
 
 test "so it does for every run of up to four powers and factors" {
   first = power_pieces[each(0..power_pieces.size)]
-  for second in power_pieces {
-    for third in power_pieces {
-      for fourth in power_pieces {
-        text = "x{first} {second} {third} {fourth}"
-        _ = parser.parse(text) catch _ { continue }
-        expect_faithful(text)
-      }
-    }
+  spaced = power_pieces.map(piece => " {piece}")
+  for text in plain.runs_of("x{first}", spaced.map(piece => piece[..])) {
+    _ = parser.parse(text) catch _ { continue }
+    expect_faithful(text)
   }
 }
 
@@ -158,12 +154,7 @@ const exponent_pieces = ["1", "2", "n", "x", "-", "+", " ", "(", ")", ""]
 
 test "a listener can tell which part of an unreadable answer was raised" {
   after = each("", "+1", "-n", "x", "3")
-  var exponents: List<Text> = [each("2", "n", "-", "(")]
-  for _ in 0..3 {
-    exponents = exponents.flat_map(start => exponent_pieces.map(piece => "{start}{piece}"))
-  }
-
-  for exponent in exponents {
+  for exponent in plain.runs_of(each("2", "n", "-", "("), exponent_pieces) {
     typed = "y = 5{plain.raised(exponent.trim())}{after}"
     expect (typed, heard_power(unreadable(typed))) == (typed, (exponent.replace(" ", ""), after))
   }
@@ -221,7 +212,7 @@ test "a capital in a longer word is left to the screen reader" {
   expect unreadable("2{word} {word}") == "2{word} {word}"
 }
 
-fn for_capital_r(text: Str) -> Text { solution_list(text, 43) }
+fn for_capital_r(text: Str) -> Text { solution_list(text, plain.letter('R')) }
 
 test for_capital_r {
   "R=1;2=R"          => "capital R equals 1 semicolon 2 equals capital R"
@@ -236,7 +227,9 @@ test "each spelling of a plus-or-minus is spoken alike, and as any other sign wo
   expect for_capital_r("+-1+-4") == "plus or minus 1 plus minus 4"
 }
 
-fn forgiven_for_x(text: Str) -> Text { solution_list(text, 23, Forgiven { flags: [true; 26] }) }
+fn forgiven_for_x(text: Str) -> Text {
+  solution_list(text, plain.x, Forgiven { flags: [true; 26] })
+}
 
 test forgiven_for_x {
   "X = -2 or x = -3" => "capital X equals minus 2 or x equals minus 3"

@@ -1,8 +1,16 @@
-// Runs the whole tool, for the tests of any module. A test that calls these says `with scenarios`.
+// Runs the whole tool, for the tests of any module.
 import server/scenarios { CommandResult, run_command }
 import ./main
+import ./model { Model }
+import ./phones
+import ./report { Style }
+import ./review
+import ./sheet
+import ./tokens { Letter }
+import ./capitals { Forgiven }
 
-// Runs the real main on a simulated machine, whose disk has `file` as class.txt.
+// Runs the real main on a simulated machine, whose disk has `file` as class.txt. A test that comes
+// here has to say `with scenarios`.
 pub fn run(arguments: Str, input: [u8] = [], file: [u8] = []) -> CommandResult {
   var outcome = CommandResult {}
   scenarios.run(main.main, autostart: false, files: [("class.txt", file)], () => {
@@ -22,4 +30,24 @@ pub fn output_for_file(arguments: Str, file: [u8]) -> Text {
 fn stdout_of(outcome: CommandResult) -> Text {
   expect (outcome.exit_code, outcome.stderr) == (0, "")
   outcome.stdout
+}
+
+// Leaves out main and the machine, so it's quick enough for thousands of cases. It fails if the
+// model is unreadable.
+pub fn report_for(
+  input: Str,
+  style: Style,
+  model_text: Str? = none,
+  unknown: Letter? = none,
+  from_phones: Bool = false,
+) -> Text {
+  answers = sheet.read(input)
+  given: Model? = if model_text is some(text) { model.read(text, unknown) } else { none }
+  forgiven = if from_phones { phones.forgiven_by(given, unknown) } else { Forgiven {} }
+  report.write(answers, given, review.review(answers, given, 1, unknown, forgiven), style)
+}
+
+// Returns the line that tells the teacher how one answer compares with the model.
+pub fn mark_for(model_text: Str, answer: Str, unknown: Letter? = none) -> Text {
+  report_for(answer, :as_typed, model_text, unknown).lines()[5]
 }
