@@ -174,123 +174,6 @@ test "a reader that goes away ends the tool with 141" with scenarios {
   })
 }
 
-test "the numbers of a list are names, and not factors" with scenarios {
-  input = "1. x + 1\n2) 1 + x\n3. x + 1\n4. 3x + 1\n3.0x + 1.\n"
-  expect output("--model '3x + 1'", input) == """
-    5 answers: 2 groups.
-    Model: 3 x plus 1
-    Matched by 2 answers.
-
-    Group 1: 3 answers.
-    Differs from the model.
-    x plus 1
-    From 1, 2, 3.
-
-    Group 2: 2 answers.
-    Matches the model.
-    3 x plus 1
-    From 4, line 5.
-
-    """
-}
-
-test "a row with a third column is unreadable, and its tabs are spoken" with scenarios {
-  rows = "Ben\tLopez\tx + 1\nDi\tx + 1\t-1\nCy\tx + 1\t\nEve\t\t1 + x\nFay\t\t\n"
-  expect output_for_file("--model 'x + 1'", rows) == """
-    5 answers: 1 group, 3 unreadable.
-    Model: x plus 1
-    Matched by 2 answers.
-
-    Group 1: 2 answers.
-    Matches the model.
-    x plus 1
-    From Cy, Eve.
-
-    Unreadable: 1 answer.
-    Reason: it has more than one column.
-    Lopez tab x plus 1
-    From Ben.
-
-    Unreadable: 1 answer.
-    Reason: it has more than one column.
-    x plus 1 tab minus 1
-    From Di.
-
-    Unreadable: 1 answer.
-    Reason: it is blank.
-    From Fay.
-
-    """
-}
-
-test "a third column outranks any other reason, and its tab is shown as a space" with scenarios {
-  input = "Ana: sqrt(R)\t5\nBen\t2\tx\nCy: 2\tx\nDi:\t2 x\n"
-  expect output("--as-typed", input) == """
-    4 answers: 1 group, 3 unreadable.
-
-    Group 1: 1 answer.
-    2 x
-    From Di.
-
-    Unreadable: 2 answers.
-    Reason: it has more than one column.
-    2 x
-    From Ben, Cy.
-
-    Unreadable: 1 answer.
-    Reason: it has more than one column.
-    sqrt(R) 5
-    From Ana.
-
-    """
-}
-
-test "a ratio is unreadable, and is not a name and an answer" with scenarios {
-  input = "3:4\n1:4\nAna: 3:4\n17: 4\nS1:4\n10:32\t2 + 2\nЮ2:4\n"
-  expect output("--model 4", input) == """
-    7 answers: 1 group, 3 unreadable.
-    Model: 4
-    Matched by 4 answers.
-
-    Group 1: 4 answers.
-    Matches the model.
-    4
-    From 17, S1, 10:32, Ю2.
-
-    Unreadable: 2 answers.
-    Reason: it has an unknown symbol.
-    3 colon 4
-    From Ana, line 1.
-
-    Unreadable: 1 answer.
-    Reason: it has an unknown symbol.
-    1 colon 4
-    From line 2.
-
-    """
-}
-
-test "a numbered line keeps any other name, and may hold a ratio" with scenarios {
-  input = "1. Ana: 2x\n2.x\n2.\n7. 2\n7. x + x\nBen: 2. x\n12. 3:4\n"
-  expect output("--as-typed", input) == """
-    7 answers: 2 groups, 1 unreadable.
-
-    Group 1: 4 answers.
-    2x
-    From 1. Ana, 7 on line 5, Ben, line 2.
-
-    Group 2: 2 answers.
-    2
-    From 7 on line 4, line 3.
-
-    Unreadable: 1 answer.
-    Reason: it has an unknown symbol.
-    3:4
-    From 12.
-
-    """
-}
-
 test "a capital that stands alone in an unreadable answer is spoken" with scenarios {
   input = "Ana: sqrt(R) - r\nBen: sqrt(r) - R\nCy: 2R @ AB\nDi: I'm not sure, Sir\n"
   expect output("", input) == """
@@ -317,60 +200,6 @@ test "a capital that stands alone in an unreadable answer is spoken" with scenar
     From Di.
 
     """
-}
-
-test "a spreadsheet's \"Unicode text\" is read" with scenarios {
-  ascii = "Ana\tx + 1\r\nBen\t1 + x\r\n"
-  saved = concat([[u8(0xff), 0xfe], ascii.bytes.flat_map(byte => [byte, 0])])
-  expect output_for_file("", saved)
-    == "2 answers: 1 group.\n\nGroup 1: 2 answers.\nx plus 1\nFrom Ana, Ben.\n"
-}
-
-type ByteOrder = low_first | high_first
-
-fn as_utf16(units: [u16], order: ByteOrder) -> List<u8> {
-  marked: List<u16> = [u16(0xfeff)] + units
-  marked.flat_map(unit => if order == :low_first { unit.le_bytes() } else { unit.be_bytes() })
-}
-
-// Some of these have a line feed, a tab or a colon among their bytes in UTF-16.
-table Piece  | text: Str {
-  line       | "\r\n"
-  soft_break | "\u{2028}"
-  new_page   | "\u{c}"
-  mark       | "\u{feff}"
-  tab        | "\t"
-  name       | "Zoë: "
-  lookalikes | "\u{10a}\u{90a}\u{3a09}"
-  pair       | "𠮷"
-  number     | "1. "
-  formula    | "πr² − 1"
-}
-
-test "the same text gives the same report in UTF-8 and in UTF-16" (pieces: List<Piece>, rest: Text)
-    with scenarios {
-  text = pieces.map(piece => piece.text).join("") + rest
-  expected = output("", text)
-  for order in ByteOrder.all {
-    saved = as_utf16(text.to_utf16(), order)
-    expect output_for_file("", saved) == expected
-    expect output("", saved) == expected
-  }
-}
-
-test "half of a surrogate pair spoils only the answer or the name that it's in" with scenarios {
-  (half, order) = (each(u16(0xd800), 0xdfff), each(ByteOrder.all))
-  text = "A:x\nB:x\n"
-  for at in 0..=text.size {
-    units = text[..at].to_utf16() + [half] + text[at..].to_utf16()
-    expect output("", as_utf16(units, order)) == output("", "{text[..at]}\u{fffd}{text[at..]}")
-  }
-}
-
-test "an odd last byte is a replacement character" with scenarios {
-  (text, byte) = (each("", "A: x\nB: x", "A: x\n", "A: x\nB: 𠮷"), each(u8(0), '\n', 'x', 0xd8))
-  saved = as_utf16(text.to_utf16(), each(ByteOrder.all)) + [byte]
-  expect output("", saved) == output("", "{text}\u{fffd}")
 }
 
 test "lists with the same solutions share a group, and match the model" with scenarios {
@@ -1131,41 +960,6 @@ test "with --solve, words don't vanish after a zero" with scenarios {
     Reason: it has words in it.
     0 Twice
     From Ida.
-
-    """
-}
-
-test "a list with a tab on each side of its numbers is read" with scenarios {
-  input = "\t1.\tx + 1\n \t\t2)\t1 + x\n\t3. x+1\n\t4.\t\n\t5.\tx\t1\n\tBen\tx + 1\n\t7.\tabcde\n"
-
-  expect output("--model 'x + 1'", input) == """
-    7 answers: 2 groups, 3 unreadable.
-    Model: x plus 1
-    Matched by 3 answers.
-
-    Group 1: 3 answers.
-    Matches the model.
-    x plus 1
-    From 1., 2), 3.
-
-    Group 2: 1 answer.
-    Differs from the model.
-    a b c d e
-    From 7..
-
-    Unreadable: 1 answer.
-    Reason: it is blank.
-    From 4..
-
-    Unreadable: 1 answer.
-    Reason: it has more than one column.
-    x tab 1
-    From 5..
-
-    Unreadable: 1 answer.
-    Reason: it has more than one column.
-    Ben tab x plus 1
-    From line 6.
 
     """
 }

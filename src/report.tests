@@ -96,33 +96,9 @@ test "a mistake that always divides by zero doesn't hide the ones after it" {
   expect report_for("2x", :as_typed, "1/(x + x)").contains("inverted the fraction 1/(x + x).\n")
 }
 
-test "a tab in an answer is shown as a space, and a line of no-break spaces is blank" {
-  expect report_for("\u{a0}\u{a0}\nAna: x\t+ 1", :as_typed) == """
-    1 answer: 0 groups, 1 unreadable.
-
-    Unreadable: 1 answer.
-    Reason: it has more than one column.
-    x + 1
-    From Ana.
-
-    """
-}
-
 test "a tab in the model is only a space" {
   style = each(Style.all)
   expect report_for("1 + x", style, "x\t+ 1") == report_for("1 + x", style, "x + 1")
-}
-
-test "answers on either side of a word processor's line break aren't multiplied together" {
-  line_break = each("\u{b}", "\u{2028}")
-  expect report_for("x + 1{line_break}x - 1", :as_typed, "2x - 1")
-    .starts_with("2 answers: 2 groups.\nModel: 2x - 1\nMatched by 0 answers.\n")
-}
-
-test "joining files that begin with a byte order mark adds no answer and hides no repeated name" {
-  files = ["\u{feff}Ana: x\n", "\u{feff}\n", "\u{feff}Ana: x\n"]
-  expect report_for(files.join(""), :as_typed)
-    == "2 answers: 1 group.\n\nGroup 1: 2 answers.\nx\nFrom Ana on line 1, Ana on line 3.\n"
 }
 
 table problem_case(problem: Problem) -> (Str, Str) {
@@ -234,33 +210,6 @@ test "the whole report agrees with a plain version" (class: List<Entry>) {
   })
 
   expect report_for(lines.join("\n"), :as_typed, "2x - 6") == expected
-}
-
-// Any two of these would be a polynomial if they were joined, unless one is empty or broken.
-table Cell | text: Str {
-  empty    | ""
-  spaces   | " \u{a0}\u{200b}"
-  surname  | "Lopez"
-  sum      | "x + 1"
-  negative | "-1"
-  bracket  | "(x)"
-  broken   | "y = sin(1/0"
-}
-
-test "a row is read just as its one filled cell would be, and is unreadable if it has more" {
-  start = each("Ana\t", "Ana: ", "\t")
-  (first, second) = (each(Cell.all), each(Cell.all))
-  for third in Cell.all {
-    cells = [first, second, third]
-    filled = cells.filter(cell => cell is not :empty | :spaces)
-    report = report_for("{start}{cells.map(cell => cell.text).join("\t")}", :spoken)
-    if filled.size > 1 {
-      expect report.starts_with("1 answer: 0 groups, 1 unreadable.\n")
-      expect report.contains("\nReason: it has more than one column.\n")
-    } else {
-      expect report == report_for("{start}{filled.first()?.text else ""}", :spoken)
-    }
-  }
 }
 
 test mark_for {

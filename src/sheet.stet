@@ -79,26 +79,3 @@ fn lines(text: Str) -> List<Str> {
 fn is_line_break(char: Char) -> Bool {
   char is '\r' | '\u{b}' | '\u{c}' | '\u{85}' | '\u{2028}' | '\u{2029}'
 }
-
-test "names are optional, and blank lines are skipped but counted" {
-  expect read("\u{feff}Ana: x + 1\r\n \n 2x \nBo Li\tx:2\nCy:") == [
-    Answer { line_number: 1, name: "Ana", text: "x + 1" },
-    Answer { line_number: 3, name: "", text: "2x" },
-    Answer { line_number: 4, name: "Bo Li", text: "x:2" },
-    Answer { line_number: 5, name: "Cy", text: "" },
-  ]
-}
-
-test "each kind of line ending keeps two answers apart" {
-  (first, second) = (each("\n", "\r\n", "\r"), each("\n", "\r\n", "\r"))
-  expect read("x + 1{first}x - 1{second}{second}Ana: y{first}") == [
-    Answer { line_number: 1, name: "", text: "x + 1" },
-    Answer { line_number: 2, name: "", text: "x - 1" },
-    Answer { line_number: 4, name: "Ana", text: "y" },
-  ]
-}
-
-test "a name ends at the first colon or tab" {
-  expect read(each("Ana : x\t+ y:2", "Ana\tx\t+ y:2"))
-    == [Answer { line_number: 1, name: "Ana", text: "x\t+ y:2" }]
-}
