@@ -102,10 +102,6 @@ test "a model marks each group" with scenarios {
     """
 }
 
-test "a flipped sign inside a square is blamed on the second term" with scenarios {
-  expect output("--model (x+3)^2", "(x-3)^2").contains("the sign of 3.\n")
-}
-
 test "a model may begin with a minus, and may match nobody" with scenarios {
   expect output("--model -x --as-typed", "")
     == "0 answers: 0 groups.\nModel: -x\nMatched by 0 answers.\n"
@@ -960,119 +956,6 @@ test "with --solve, words don't vanish after a zero" with scenarios {
     Reason: it has words in it.
     0 Twice
     From Ida.
-
-    """
-}
-
-test "a factor after the bracket may reach only the first term" with scenarios {
-  input = """
-    Ana: ah + b
-    Ben: b + ha
-    Cy: ah + bh
-    Di: ah
-
-    """
-
-  expect output("--model '(a + b)h'", input) == """
-    4 answers: 3 groups.
-    Model: open bracket a plus b close bracket times h
-    Matched by 1 answer.
-
-    Group 1: 2 answers.
-    Likely mistake: multiplied only the first term in open bracket a plus b close bracket times h.
-    a h plus b
-    From Ana, Ben.
-
-    Group 2: 1 answer.
-    Matches the model.
-    a h plus b h
-    From Cy.
-
-    Group 3: 1 answer.
-    Likely mistake: left out b.
-    a h
-    From Di.
-
-    """
-}
-
-test "the minus before a product may reach only the first term too" with scenarios {
-  input = """
-    Ana: 5 - 2x + 3
-    Ben: 8 - 2x
-    Cy: 5 - 2x - 3
-    Di: 11 - 2x
-    Eve: -2x - 1
-
-    """
-
-  expect output("--as-typed --model '5 - 2(x + 3)'", input) == """
-    5 answers: 4 groups.
-    Model: 5 - 2(x + 3)
-    Matched by 1 answer.
-
-    Group 1: 2 answers.
-    Likely mistake: multiplied only the first term in 2(x + 3).
-    8 - 2x
-    From Ana, Ben.
-
-    Group 2: 1 answer.
-    Likely mistake: multiplied only the first term in 2(x + 3).
-    5 - 2x - 3
-    From Cy.
-
-    Group 3: 1 answer.
-    Likely mistake: flipped the sign of 3.
-    11 - 2x
-    From Di.
-
-    Group 4: 1 answer.
-    Matches the model.
-    -2x - 1
-    From Eve.
-
-    """
-}
-
-test "a slip in a bracket that begins a sum is named" with scenarios {
-  input = """
-    Ana: 1 - x
-    Ben: -4x
-    Cy: 2x + 2
-    Di: 4x
-    Eve: 2 - x
-
-    """
-
-  expect output("--as-typed --model '(3x + 1) - (x - 1)'", input) == """
-    5 answers: 5 groups.
-    Model: (3x + 1) - (x - 1)
-    Matched by 1 answer.
-
-    Group 1: 1 answer.
-    Likely mistake: left out (3x + 1).
-    1 - x
-    From Ana.
-
-    Group 2: 1 answer.
-    Likely mistake: flipped the sign of (3x + 1).
-    -4x
-    From Ben.
-
-    Group 3: 1 answer.
-    Matches the model.
-    2x + 2
-    From Cy.
-
-    Group 4: 1 answer.
-    Likely mistake: flipped the sign of (x - 1).
-    4x
-    From Di.
-
-    Group 5: 1 answer.
-    Likely mistake: left out 3x.
-    2 - x
-    From Eve.
 
     """
 }

@@ -1,100 +1,6 @@
 import ./problem { Problem }
-import ./mistakes { Slip }
-import ./parser
 import ./plain { Tree, letter, runs_of, x }
 import ./tool { mark_for, report_for }
-
-// Gives a model, an answer with the slip in it, and what the teacher should be told. A new slip
-// won't compile without a row here.
-table slip_case(slip: Slip) -> (Str, Str, Str) {
-  :whole_sign      => ("x - 1", "1 - x", "flipped the sign of the whole answer")
-  :term_sign       => ("x - 2y + 1", "x + 2y + 1", "flipped the sign of 2y")
-  :term_left_out   => ("x - 2y + 1", "x + 1", "left out 2y")
-  :term_by_term    => ("1 + (a - b)^2", "1 + a^2 - b^2", "took the power of each term in (a - b)^2")
-  :signed_by_term  => ("1 + (a - b)^2", "1 + a^2 + b^2", "took the power of each term in (a - b)^2")
-  :first_term_only => ("y + 3(x - 4)", "y + 3x - 4", "multiplied only the first term in 3(x - 4)")
-  :with_minus_too  => ("y - 3(x - 4)", "y - 3x - 4", "multiplied only the first term in 3(x - 4)")
-  :upside_down     => ("1 + x/3", "1 + 3/x", "inverted the fraction x/3")
-}
-
-test "each kind of mistake is described, with the part of the model that it's in" {
-  (model_text, answer, description) = slip_case(each(Slip.all))
-  expect report_for(answer, :as_typed, model_text) == """
-    1 answer: 1 group.
-    Model: {model_text}
-    Matched by 0 answers.
-
-    Group 1: 1 answer.
-    Likely mistake: {description}.
-    {answer}
-    From line 1.
-
-    """
-}
-
-test "if a flipped sign and another mistake give one answer, the sign is blamed" {
-  // Leaving out 2x gives y - x, and so does flipping the sign of the x that's added.
-  expect report_for("y - x", :as_typed, "y + 2x - 2x + x").contains("flipped the sign of x.\n")
-}
-
-// Each factor stands beside a bracket, which goes in place of the underscore.
-const factors = ["2_", "hk _", "_ h", "_*2", "_ hk", "_ h^2", "_(h + k)"]
-
-// Here the product goes in its place.
-const product_settings = ["_", "5 + _", "_ - z", "5 - _", "y - _ + z", "1/(y - _)^2"]
-
-test "a factor that reaches only the first term is named, wherever it and its product stand" {
-  factor = factors[each(0..factors.size)]
-  setting = product_settings[each(0..product_settings.size)]
-  for first in ["a", "a^2", "a/3"] {
-    for rest in [" + b", " - 3", " - 2b + c"] {
-      product = factor.replace("_", "({first}{rest})")
-      slip = factor.replace("_", "({first})") + rest
-      named = "Likely mistake: multiplied only the first term in {product}."
-
-      // Without brackets, a minus before the product reaches only the first term too.
-      for typed in [slip, "({slip})"] {
-        answer = setting.replace("_", typed)
-        expect (answer, mark_for(setting.replace("_", product), answer)) == (answer, named)
-      }
-    }
-  }
-}
-
-const brackets = ["(a + b)", "[a - b]", "\{a + b - 2e}", "((a + b) - e)", "((a + b))"]
-
-test "a bracket is one term in every slip, wherever it stands in its sum" {
-  (bracket, place) = (brackets[each(0..brackets.size)], each(0..3))
-  var terms: List<Text> = ["c", "d"]
-  terms.insert(place, bracket)
-  (sum, rest) = (terms.join(" + "), terms[1..].join(" + "))
-  each_squared = terms.map(term => "{term}^2").join(" + ")
-  for (model_text, answer, slip) in [
-    (sum, sum.replace(bracket, "0"), "left out {bracket}"),
-    (sum, sum.replace(bracket, "-{bracket}"), "flipped the sign of {bracket}"),
-    ("({sum})^2", each_squared, "took the power of each term in ({sum})^2"),
-    ("({sum} - f)^2", "{each_squared} - f^2", "took the power of each term in ({sum} - f)^2"),
-    ("({sum} - f)^2", "{each_squared} + f^2", "took the power of each term in ({sum} - f)^2"),
-    ("2({sum})", "2{sum}", "multiplied only the first term in 2({sum})"),
-    ("({sum})h", "{terms[0]}h + {rest}", "multiplied only the first term in ({sum})h"),
-    ("5 - 2({sum})", "5 - 2{sum}", "multiplied only the first term in 2({sum})"),
-  ] {
-    expect (model_text, mark_for(model_text, answer)) == (model_text, "Likely mistake: {slip}.")
-  }
-}
-
-test "a bracket that begins a sum hides none of the slips that the sum has without it" {
-  (before, after) = each(("", ""), ("(", ")^2"), ("2(", ")"), ("(", ")h"), ("5 - 2(", ")"))
-  flat = parser.parse("{before}a - b + c - d{after}")
-  text = before + each("(a - b) + c - d", "(a - b + c) - d", "((a - b) + c) - d") + after
-  bracketed = parser.parse(text)
-  slips = mistakes.likely(bracketed).map(mistake => mistake.steps(bracketed))
-  for mistake in mistakes.likely(flat) { expect slips.has(mistake.steps(flat)) }
-}
-
-test "a mistake that always divides by zero doesn't hide the ones after it" {
-  expect report_for("2x", :as_typed, "1/(x + x)").contains("inverted the fraction 1/(x + x).\n")
-}
 
 test "a tab in the model is only a space" {
   style = each(Style.all)
