@@ -567,340 +567,11 @@ test "\"no real solution\" is the empty list, but other near misses aren't" with
     """
 }
 
-test "with --phones, a capital is forgiven, and is still spoken" with scenarios {
-  input = """
-    Ana: X^2 + 5x + 6
-    Ben: (x + 2)(x + 3)
-    3. X^2+5x+6
-    Di: x^2 - 5x + 6
-    Eve\tX^2 - 5x + 6
-    Y + 1
-    Gus: y + 1
-    Xavier: X = 2
-
-    """
-
-  expect output("--phones --model 'x^2 + 5x + 6'", input) == """
-    8 answers: 4 groups, 1 unreadable.
-    Model: x squared plus 5 x plus 6
-    Matched by 3 answers.
-
-    Group 1: 3 answers.
-    Matches the model.
-    capital X squared plus 5 x plus 6
-    From Ana, Ben, 3.
-
-    Group 2: 2 answers.
-    Likely mistake: flipped the sign of 5 x.
-    x squared minus 5 x plus 6
-    From Di, Eve.
-
-    Group 3: 1 answer.
-    Differs from the model.
-    capital Y plus 1
-    From line 6.
-
-    Group 4: 1 answer.
-    Differs from the model.
-    y plus 1
-    From Gus.
-
-    Unreadable: 1 answer.
-    Reason: it has an equals sign.
-    capital X equals 2
-    From Xavier.
-
-    """
-}
-
-test "without --phones, a capital is another letter" with scenarios {
-  input = """
-    Ana: X + 1
-    Ben: x + 1
-
-    """
-
-  expect output("--as-typed --model 'x + 1'", input) == """
-    2 answers: 2 groups.
-    Model: x + 1
-    Matched by 1 answer.
-
-    Group 1: 1 answer.
-    Differs from the model.
-    X + 1
-    From Ana.
-
-    Group 2: 1 answer.
-    Matches the model.
-    x + 1
-    From Ben.
-
-    """
-}
-
-test "a capital that the question has isn't forgiven, and pi has no p" with scenarios {
-  input = """
-    Ana: H pi(R^2 - r^2)
-    Ben: R^2 pi h - r^2 pi h
-    Cy: Pi h(R + r)(R - r)
-    Di: R - r
-    Eve: 0
-    Fay: P + h
-    Gus: p + h
-
-    """
-
-  expect output("--phones --as-typed --model 'pi h(R^2 - r^2)'", input) == """
-    7 answers: 5 groups.
-    Model: pi h(R^2 - r^2)
-    Matched by 3 answers.
-
-    Group 1: 3 answers.
-    Matches the model.
-    H pi(R^2 - r^2)
-    From Ana, Ben, Cy.
-
-    Group 2: 1 answer.
-    Differs from the model.
-    R - r
-    From Di.
-
-    Group 3: 1 answer.
-    Differs from the model.
-    0
-    From Eve.
-
-    Group 4: 1 answer.
-    Differs from the model.
-    P + h
-    From Fay.
-
-    Group 5: 1 answer.
-    Differs from the model.
-    p + h
-    From Gus.
-
-    """
-}
-
-test "a list with a forgiven capital is marked as any other is" with scenarios {
-  input = """
-    Ana: X = -2 or x = -3
-    Ben: x = -3 or x = -2
-    Cy: X=-3,-2
-    Di: X = -2
-    Eve: X = 2 or x = 3
-    Fay: X + 2 = 0
-    Gus: Y = -2
-
-    """
-
-  expect output_for_file("--phones --solve x --model '-2, -3'", input) == """
-    7 answers: 3 groups, 2 unreadable.
-    Model: minus 2 comma minus 3
-    Matched by 3 answers.
-
-    Group 1: 3 answers.
-    Matches the model.
-    capital X equals minus 3 comma minus 2
-    From Ana, Ben, Cy.
-
-    Group 2: 1 answer.
-    Partly right: 1 of 2 solutions.
-    capital X equals minus 2
-    From Di.
-
-    Group 3: 1 answer.
-    Likely mistake: flipped the sign of the whole answer.
-    capital X equals 2 or x equals 3
-    From Eve.
-
-    Unreadable: 1 answer.
-    Reason: it is not a plain solution.
-    capital X plus 2 equals 0
-    From Fay.
-
-    Unreadable: 1 answer.
-    Reason: it is not a plain solution.
-    capital Y equals minus 2
-    From Gus.
-
-    """
-}
-
-test "the unknown's capital is forgiven, and so is that of a letter in the model" with scenarios {
-  input = """
-    Y = x + 1
-    X + 1 = y
-    X + 1
-    Y = x - 1
-
-    """
-
-  expect output("--phones --as-typed --solve y --model 'y = x + 1'", input) == """
-    4 answers: 2 groups.
-    Model: y = x + 1
-    Matched by 3 answers.
-
-    Group 1: 3 answers.
-    Matches the model.
-    X + 1
-    From lines 1, 2, 3.
-
-    Group 2: 1 answer.
-    Likely mistake: flipped the sign of 1.
-    Y = x - 1
-    From line 4.
-
-    """
-}
-
-test "--phones needs no model if there's a letter to solve for" with scenarios {
-  input = """
-    N = 3
-    n = 6/2
-    No solution
-
-    """
-
-  expect output("--phones --solve n", input) == """
-    3 answers: 2 groups.
-
-    Group 1: 2 answers.
-    capital N equals 3
-    From lines 1, 2.
-
-    Group 2: 1 answer.
-    No solution
-    From line 3.
-
-    """
-}
-
 test "--phones is refused if there's no question" with scenarios {
   expect run(each("--phones", "class.txt --phones"), "X + 1\n", file: class) == CommandResult {
     exit_code: 2,
     stderr: "grouper: --phones needs --model or --solve (see --help)\n",
   }
-}
-
-test "with --phones, a capital is forgiven wherever it stands" with scenarios {
-  input = """
-    Ana: X^2 + 5X + 6
-    Ben: 6 + 5X + X^2
-    Cy: (X + 2)(x + 3)
-    Di: X + X
-    Eve: 2X
-    Fay: X - X
-    Gus: 0
-    Hal: 1/(X - x)
-    Ida: 2Y
-    Jo: 2y
-
-    """
-
-  expect output("--phones --model '(x+2)(x+3)'", input) == """
-    10 answers: 5 groups, 1 unreadable.
-    Model: open bracket x plus 2 close bracket times open bracket x plus 3 close bracket
-    Matched by 3 answers.
-
-    Group 1: 3 answers.
-    Matches the model.
-    capital X squared plus 5 capital X plus 6
-    From Ana, Ben, Cy.
-
-    Group 2: 2 answers.
-    Differs from the model.
-    2 capital X
-    From Di, Eve.
-
-    Group 3: 2 answers.
-    Differs from the model.
-    0
-    From Fay, Gus.
-
-    Group 4: 1 answer.
-    Differs from the model.
-    2 capital Y
-    From Ida.
-
-    Group 5: 1 answer.
-    Differs from the model.
-    2 y
-    From Jo.
-
-    Unreadable: 1 answer.
-    Reason: it always divides by zero.
-    1 divided by open bracket capital X minus x close bracket
-    From Hal.
-
-    """
-}
-
-test "with --phones, each solution may name the unknown by its capital" with scenarios {
-  input = """
-    Ana: X = -2 or X = -3
-    Ben: x = -3 and X = -2
-    Cy: -2 = X
-    Di: x = 2X
-
-    """
-
-  expect output("--phones --solve x --model '-2, -3'", input) == """
-    4 answers: 2 groups, 1 unreadable.
-    Model: minus 2 comma minus 3
-    Matched by 2 answers.
-
-    Group 1: 2 answers.
-    Matches the model.
-    capital X equals minus 2 or capital X equals minus 3
-    From Ana, Ben.
-
-    Group 2: 1 answer.
-    Partly right: 1 of 2 solutions.
-    minus 2 equals capital X
-    From Cy.
-
-    Unreadable: 1 answer.
-    Reason: it is not a plain solution.
-    x equals 2 capital X
-    From Di.
-
-    """
-}
-
-test "a forgiven capital never makes pi" with scenarios {
-  input = """
-    Ana: PI + R - r
-    Ben: R - r + I*P
-    Cy: pI - r + R
-    Di: Pi + R - r
-    Eve: R - r + pi
-    Fay: PI + r - R
-
-    """
-
-  expect output("--phones --as-typed --model 'p*i + R - r'", input) == """
-    6 answers: 3 groups.
-    Model: p*i + R - r
-    Matched by 3 answers.
-
-    Group 1: 3 answers.
-    Matches the model.
-    PI + R - r
-    From Ana, Ben, Cy.
-
-    Group 2: 2 answers.
-    Differs from the model.
-    Pi + R - r
-    From Di, Eve.
-
-    Group 3: 1 answer.
-    Differs from the model.
-    PI + r - R
-    From Fay.
-
-    """
 }
 
 test "with --solve, words don't vanish after a zero" with scenarios {

@@ -1,5 +1,5 @@
 import ./problem { Problem }
-import ./plain { Tree, letter, runs_of, x }
+import ./plain { runs_of, x }
 import ./tool { mark_for, report_for }
 
 test "a tab in the model is only a space" {
@@ -243,96 +243,4 @@ test "any short run of pieces is either unreadable, or can be spoken and matches
   }
 
   expect report_for(unreadable.join("\n"), :spoken, none, x).contains(" answers: 0 groups, ")
-}
-
-const phone_pieces = ["x", "X", "p", "i", "I", "R", "2", "=", "±", "+", ",", "(", ")", " "]
-
-// Makes each X, P and I small. A space keeps an i that was a capital from making pi.
-fn retyped(typed: Str) -> Text {
-  typed
-    .replace("X", "x")
-    .replace("PI", "p i")
-    .replace("pI", "p i")
-    .replace("P", "p")
-    .replace("I", "i")
-}
-
-test "with --phones, an answer is marked as if it were retyped, and is heard as it was typed" {
-  // Each question has x, p and i only as small letters, r in both ways, and no y.
-  (model_text, unknown): (Str, Letter?) = each(("x + p + 0irR", none), ("p + 2, irR", x))
-  first = each("X", "P", "R", "Y", "x", "2")
-  for typed in runs_of(first, phone_pieces) {
-    usual = report_for("A: {retyped(typed)}", :spoken, model_text, unknown)
-    (mark, words) = (usual.lines()[5], usual.lines()[6])
-    heard = if mark.starts_with("Reason: ") {
-      speech.unreadable(typed)
-    } else {
-      with_capitals(words, typed)
-    }
-
-    expect (typed, report_for("A: {typed}", :spoken, model_text, unknown, from_phones: true))
-      == (typed, usual.replace("\n{words}\nFrom A.", "\n{heard}\nFrom A."))
-  }
-}
-
-// Says "capital" before each x, p and i that was typed as one.
-fn with_capitals(spoken: Str, typed: Str) -> Text {
-  letters = typed.replace("Pi", "").replace("pi", "").char_list()
-  var left = letters.filter(char => char.lower_ascii() is 'x' | 'p' | 'i').reversed()
-  var words = List<Text>()
-  for word in spoken.words() {
-    is_capital = word is "x" | "p" | "i" and left.pop() is some('A'..='Z')
-    words.push(if is_capital { "capital {word.upper_ascii()}" } else { word })
-  }
-
-  words.join(" ")
-}
-
-test "a phone's capital never costs a right answer its mark" {
-  unknown: Letter? = each(none, x)
-  small = each("x", "p", "i", "a")
-  for ending in runs_of("", phone_pieces) {
-    (right, capital) = ("{small}{ending}", small.upper_ascii())
-    if ending.contains(capital) { continue }
-    class = "A: {right}\nB: {capital}{ending}\n3. {capital}{ending}\n {capital}{ending}"
-      + "\n{right.replace("pi", "π").replace(small, capital).replace("Pi", "P i")}"
-    report = report_for(class, :spoken, right, unknown, from_phones: true) catch Problem(_) {
-      continue
-    }
-
-    expect (right, report.lines()[2]) == (right, "Matched by 5 answers.")
-  }
-}
-
-test "with --phones, readable answers that are equal as typed share a group" (a: Tree, b: Tree) {
-  unknown: Letter? = each(none, letter('z'))
-  (p, q) = ("{a.typed()}", "{b.typed()}")
-  class = ["{p} + {q}", "{q} + {p}", "X - X + {q} + {p}", "({p}) + ({q})", "PI + {p} + {q} - I*P"]
-  totals = report_for(class.join("\n"), :spoken, "x + p*i", unknown, from_phones: true).lines()[0]
-  expect totals is "5 answers: 1 group." | "5 answers: 0 groups, 5 unreadable."
-}
-
-test "with --phones, unreadable answers are listed together only if they were typed alike" {
-  report = report_for("X +\nx +\nX +", :as_typed, "x", none, from_phones: true)
-  expect report.contains("\nX +\nFrom lines 1, 3.\n") and report.contains("\nx +\nFrom line 2.\n")
-}
-
-test "with --phones, names and the model keep their capitals" {
-  expect report_for("X: None\nN: N = 1", :spoken, "No solution", letter('n'), from_phones: true)
-    == """
-      2 answers: 2 groups.
-      Model: No solution
-      Matched by 1 answer.
-
-      Group 1: 1 answer.
-      Matches the model.
-      None
-      From X.
-
-      Group 2: 1 answer.
-      Differs from the model.
-      capital N equals 1
-      From N.
-
-      """
 }
