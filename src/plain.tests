@@ -22,6 +22,10 @@ pub fn runs_of(first: Str, pieces: [Str]) -> List<Text> {
   runs
 }
 
+pub fn counted(count: Int, noun: Str) -> Text {
+  "{count} {noun}{if count == 1 { "" } else { "s" }}"
+}
+
 pub type SmallPower = Int where -2 <= it <= 3
 
 // Besides x and y, these are the letters that are most easily confused with another.

@@ -1,5 +1,5 @@
 import ./problem { Problem }
-import ./plain { runs_of, x }
+import ./plain { counted, x }
 import ./tool { mark_for, report_for }
 
 test "a tab in the model is only a space" {
@@ -87,8 +87,6 @@ fn plain_batches(class: [Entry], is_readable: Bool) -> List<List<Int>> {
   batches
 }
 
-fn counted(count: Int, noun: Str) -> Text { "{count} {noun}{if count == 1 { "" } else { "s" }}" }
-
 fn plain_block(class: [Entry], heading: Str, members: [Int]) -> Text {
   var shortest = class[members[0]].typed
   for i in members {
@@ -116,131 +114,4 @@ test "the whole report agrees with a plain version" (class: List<Entry>) {
   })
 
   expect report_for(lines.join("\n"), :as_typed, "2x - 6") == expected
-}
-
-test mark_for {
-  "±3", "-3, 3", x          => "Matches the model."
-  "0", "±0", x              => "Matches the model."
-  "x\t=\t1\tor 2", "2;1", x => "Matches the model."
-  "2", "-2, -2", x          => "Likely mistake: flipped the sign of the whole answer."
-  "0, 2", "-2, 0", x        => "Likely mistake: flipped the sign of the whole answer."
-  "1, 2", "-1", x           => "Differs from the model."
-  "x = 2/3", "1.5, 3/2", x  => "Likely mistake: inverted the fraction 2/3."
-  "π + 1 = x", "1", x       => "Likely mistake: left out π."
-  "2/3", "3/2, 1", x        => "Differs from the model."
-  "2/3, 2/3", "3/2", x      => "Differs from the model."
-  "2/3 ± 0", "3/2", x       => "Differs from the model."
-  "1, 2, 2", "1, 1", x      => "Partly right: 1 of 2 solutions."
-  "1, 1", "±1, 3, 3", x     => "Partly right: 1 of 1 solution, and 2 extra."
-  "0", "none", x            => "Differs from the model."
-}
-
-// These are a formula, its solutions and how it's spoken. They overlap, so lists often do too.
-table Root | text: Str   | values: (Int, Int) | spoken: Str {
-  zero     | "y - y"     | (0, 0)             | "y minus y"
-  one      | "1"         | (1, 1)             | "1"
-  two      | "4/2"       | (2, 2)             | "4 divided by 2"
-  less_one | "1+-2"      | (-1, -1)           | "1 plus minus 2"
-  less_two | "−2.0"      | (-2, -2)           | "minus 2.0"
-  ones     | "+-1"       | (1, -1)            | "plus or minus 1"
-  twos     | "±2"        | (2, -2)            | "plus or minus 2"
-  evens    | "(1 +/- 1)" | (2, 0)             | "open bracket 1 plus or minus 1 close bracket"
-}
-
-// The formula goes in place of the underscore.
-table Frame | text: Str | spoken: Str {
-  alone     | "_"       | "_"
-  equals    | "=_"      | "equals _"
-  named     | "x = _"   | "x equals _"
-  reversed  | "_=x"     | "_ equals x"
-}
-
-table Link  | text: Str | spoken: Str {
-  comma     | ", "      | " comma "
-  semicolon | ";"       | " semicolon "
-  word_or   | " Or "    | " or "
-  word_and  | " and "   | " and "
-  comma_or  | ",or "    | " comma or "
-  comma_and | " , AND " | " comma and "
-}
-
-// The first place's link isn't used.
-data Place { link: Link, frame: Frame, root: Root }
-type Places = List<Place> where it.size <= 4
-
-fn typed_and_spoken(places: Places) -> (Text, Text) {
-  if places.is_empty() { return ("No solutions", "No solutions") }
-  var typed = "", spoken = ""
-  for i, place in places {
-    if i > 0 {
-      typed.add(place.link.text)
-      spoken.add(place.link.spoken)
-    }
-
-    typed.add(place.frame.text.replace("_", place.root.text))
-    spoken.add(place.frame.spoken.replace("_", place.root.spoken))
-  }
-
-  (typed, spoken)
-}
-
-fn plain_solutions(places: Places) -> Set<Int> {
-  Set.of(places.flat_map(place => [place.root.values.0, place.root.values.1]))
-}
-
-// This leaves out the likely mistakes that only a model of one formula has.
-fn plain_mark(wanted: Set<Int>, given: Set<Int>) -> Text {
-  if given == wanted { return "Matches the model." }
-  if given == Set.of(wanted.map(value => -value)) {
-    return "Likely mistake: flipped the sign of the whole answer."
-  }
-
-  (shared, extra) = (given.intersection(wanted).size, given.difference(wanted).size)
-  if shared == 0 { return "Differs from the model." }
-  "Partly right: {shared} of {counted(wanted.size, "solution")}"
-    + if extra == 0 { "." } else { ", and {extra} extra." }
-}
-
-test "lists are grouped, marked and spoken as a plain version says" (
-  wanted: Places,
-  class: [Places],
-) {
-  (model_text, model_words) = typed_and_spoken(wanted)
-  answers = class.map(typed_and_spoken)
-  positions = List.filled_by(class.size, i => i)
-  input = positions.map(i => "S{i}: {answers[i].0}").join("\n")
-  report = report_for(input, :spoken, model_text, x)
-  expect report.lines()[1] == "Model: {model_words}"
-
-  is_one_formula = wanted is [only] and only.root.values.0 == only.root.values.1
-  for places in class {
-    given = plain_solutions(places)
-    members = positions.filter(i => plain_solutions(class[i]) == given)
-    shortest = members.min_by(i => answers[i].0.char_count()) else panic("it's a member itself")
-    block = "\n{answers[shortest].1}\nFrom {members.map(i => "S{i}").join(", ")}.\n"
-    expect report.contains(block)
-
-    mark = plain_mark(plain_solutions(wanted), given)
-    may_be_a_slip = is_one_formula and given.size == 1 and mark == "Differs from the model."
-    if not may_be_a_slip { expect report.contains("\n{mark}{block}") }
-  }
-}
-
-const list_pieces = [
-  "x", "=", "2", "y", "±", "+", "-", "/", "^", ",", ";", "or", "(", ")", "π", " ",
-]
-
-test "any short run of pieces is either unreadable, or can be spoken and matches itself" {
-  first = list_pieces[each(0..list_pieces.size)]
-  var unreadable = List<Text>()
-  for text in runs_of(first, list_pieces) {
-    report = report_for("A: {text}", :spoken, text, x) catch Problem(_) {
-      unreadable.push("A: {text}")
-      continue
-    }
-
-    expect (text, report.lines()[2]) == (text, "Matched by 1 answer.")
-  }
-
-  expect report_for(unreadable.join("\n"), :spoken, none, x).contains(" answers: 0 groups, ")
 }
