@@ -1,4 +1,5 @@
-// These tests run the real main on a simulated machine.
+// Tests the command line: the file, the options, what is refused and the exit codes. The other
+// rules are tested beside the modules that they are about.
 import random
 import server/scenarios { CommandResult, start_command }
 import ./sampling { Sample }
@@ -67,44 +68,23 @@ test "the seed chooses the test points, and is 1 unless it's given" with scenari
     .starts_with("4 answers: 3 groups.\n\nGroup 1: 2 answers.\n0\nFrom lines 1, {fooled_line}.\n")
 }
 
-test "a model marks each group" with scenarios {
-  input = "Ana: 2x - 6\nBen: 2x + 6\nCy: 6 - 2x\nDi: 2x - 3\nEve: x\nFay: 2(x + 3)"
-  expect output("--model 2(x-3)", input) == """
-    6 answers: 5 groups.
-    Model: 2 times open bracket x minus 3 close bracket
-    Matched by 1 answer.
-
-    Group 1: 2 answers.
-    Likely mistake: flipped the sign of 3.
-    2 x plus 6
-    From Ben, Fay.
-
-    Group 2: 1 answer.
-    Matches the model.
-    2 x minus 6
-    From Ana.
-
-    Group 3: 1 answer.
-    Likely mistake: flipped the sign of the whole answer.
-    6 minus 2 x
-    From Cy.
-
-    Group 4: 1 answer.
-    Likely mistake: multiplied only the first term in 2 times open bracket x minus 3 close bracket.
-    2 x minus 3
-    From Di.
-
-    Group 5: 1 answer.
-    Differs from the model.
-    x
-    From Eve.
-
-    """
-}
-
 test "a model may begin with a minus, and may match nobody" with scenarios {
   expect output("--model -x --as-typed", "")
     == "0 answers: 0 groups.\nModel: -x\nMatched by 0 answers.\n"
+}
+
+test "--solve takes just one letter" with scenarios {
+  value = each("xy", "''", "3", "pi", "π", "é", "' x'", "-x", "")
+  refusal = run("--solve {value}", "x = 3\n")
+  expect refusal.exit_code == 2 and refusal.stdout == ""
+  expect refusal.stderr.lines()[0].contains("--solve")
+}
+
+test "--phones is refused if there's no question" with scenarios {
+  expect run(each("--phones", "class.txt --phones"), "X + 1\n", file: class) == CommandResult {
+    exit_code: 2,
+    stderr: "grouper: --phones needs --model or --solve (see --help)\n",
+  }
 }
 
 test "an unreadable model is refused, with its reason" with scenarios {
@@ -121,40 +101,6 @@ test "an unreadable model is refused, with its reason" with scenarios {
     == CommandResult { exit_code: 2, stderr: "grouper: the model answer is unreadable: {reason}\n" }
 }
 
-table Typed | text: Str {
-  doubled   | "2x"
-  added     | "x + x"
-  squared   | "x²"
-  broken    | "x +"
-  undefined | "1/0"
-  blank     | ""
-}
-
-test "every student is named exactly once" (answers: List<Typed>) with scenarios {
-  names = List.filled_by(answers.size, i => "<{i}>")
-  input = List.filled_by(answers.size, i => "{names[i]}: {answers[i].text}").join("\n")
-  report = output("", input)
-  expect report.starts_with("{answers.size} answer")
-  expect names.all(name => report.count(name) == 1)
-}
-
-test "stray bytes and control characters never reach the terminal" with scenarios {
-  odd = concat(["Ren", [u8(0xe9)], ": 1\nA\u{1b}c: 2\u{7}\n"])
-  expect output_for_file("", odd) == """
-    2 answers: 1 group, 1 unreadable.
-
-    Group 1: 1 answer.
-    1
-    From Ren\u{fffd}.
-
-    Unreadable: 1 answer.
-    Reason: it has an unknown symbol.
-    2\u{fffd}
-    From A\u{fffd}c.
-
-    """
-}
-
 test "an empty class, a missing file and help" with scenarios {
   expect output("", "") == "0 answers: 0 groups.\n"
   expect run("x")
@@ -168,46 +114,4 @@ test "a reader that goes away ends the tool with 141" with scenarios {
     process.close_output()
     expect process.wait_for_exit(1m) == 141
   })
-}
-
-test "a capital that stands alone in an unreadable answer is spoken" with scenarios {
-  input = "Ana: sqrt(R) - r\nBen: sqrt(r) - R\nCy: 2R @ AB\nDi: I'm not sure, Sir\n"
-  expect output("", input) == """
-    4 answers: 0 groups, 4 unreadable.
-
-    Unreadable: 1 answer.
-    Reason: it uses a function.
-    sqrt open bracket capital R close bracket minus r
-    From Ana.
-
-    Unreadable: 1 answer.
-    Reason: it uses a function.
-    sqrt open bracket r close bracket minus capital R
-    From Ben.
-
-    Unreadable: 1 answer.
-    Reason: it has an unknown symbol.
-    2 capital R at sign AB
-    From Cy.
-
-    Unreadable: 1 answer.
-    Reason: it has an unknown symbol.
-    I'm not sure comma Sir
-    From Di.
-
-    """
-}
-
-test "--solve takes just one letter" with scenarios {
-  value = each("xy", "''", "3", "pi", "π", "é", "' x'", "-x", "")
-  refusal = run("--solve {value}", "x = 3\n")
-  expect refusal.exit_code == 2 and refusal.stdout == ""
-  expect refusal.stderr.lines()[0].contains("--solve")
-}
-
-test "--phones is refused if there's no question" with scenarios {
-  expect run(each("--phones", "class.txt --phones"), "X + 1\n", file: class) == CommandResult {
-    exit_code: 2,
-    stderr: "grouper: --phones needs --model or --solve (see --help)\n",
-  }
 }

@@ -1,6 +1,76 @@
+import server/scenarios
 import ./problem { Problem }
 import ./plain { counted, x }
-import ./tool { mark_for, report_for }
+import ./tool { output, output_for_file, report_for }
+
+test "a model marks each group" with scenarios {
+  input = "Ana: 2x - 6\nBen: 2x + 6\nCy: 6 - 2x\nDi: 2x - 3\nEve: x\nFay: 2(x + 3)"
+  expect output("--model 2(x-3)", input) == """
+    6 answers: 5 groups.
+    Model: 2 times open bracket x minus 3 close bracket
+    Matched by 1 answer.
+
+    Group 1: 2 answers.
+    Likely mistake: flipped the sign of 3.
+    2 x plus 6
+    From Ben, Fay.
+
+    Group 2: 1 answer.
+    Matches the model.
+    2 x minus 6
+    From Ana.
+
+    Group 3: 1 answer.
+    Likely mistake: flipped the sign of the whole answer.
+    6 minus 2 x
+    From Cy.
+
+    Group 4: 1 answer.
+    Likely mistake: multiplied only the first term in 2 times open bracket x minus 3 close bracket.
+    2 x minus 3
+    From Di.
+
+    Group 5: 1 answer.
+    Differs from the model.
+    x
+    From Eve.
+
+    """
+}
+
+test "stray bytes and control characters never reach the terminal" with scenarios {
+  odd = concat(["Ren", [u8(0xe9)], ": 1\nA\u{1b}c: 2\u{7}\n"])
+  expect output_for_file("", odd) == """
+    2 answers: 1 group, 1 unreadable.
+
+    Group 1: 1 answer.
+    1
+    From Ren\u{fffd}.
+
+    Unreadable: 1 answer.
+    Reason: it has an unknown symbol.
+    2\u{fffd}
+    From A\u{fffd}c.
+
+    """
+}
+
+table Submission | text: Str {
+  doubled        | "2x"
+  added          | "x + x"
+  squared        | "x²"
+  broken         | "x +"
+  undefined      | "1/0"
+  blank          | ""
+}
+
+test "every student is named exactly once" (answers: List<Submission>) with scenarios {
+  names = List.filled_by(answers.size, i => "<{i}>")
+  input = List.filled_by(answers.size, i => "{names[i]}: {answers[i].text}").join("\n")
+  report = output("", input)
+  expect report.starts_with("{answers.size} answer")
+  expect names.all(name => report.count(name) == 1)
+}
 
 test "a tab in the model is only a space" {
   style = each(Style.all)

@@ -1,6 +1,8 @@
 import unicode
+import server/scenarios
 import ./parser
 import ./plain { Tree }
+import ./tool { output }
 
 test formula {
   "3x^2 - 2xy"     => "3 x squared minus 2 x y"
@@ -177,6 +179,34 @@ test "each letter is spoken by its own name" {
     expect formula(letter) == letter
     expect formula(letter.upper_ascii()) == "capital {letter.upper_ascii()}"
   }
+}
+
+test "a capital that stands alone in an unreadable answer is spoken" with scenarios {
+  input = "Ana: sqrt(R) - r\nBen: sqrt(r) - R\nCy: 2R @ AB\nDi: I'm not sure, Sir\n"
+  expect output("", input) == """
+    4 answers: 0 groups, 4 unreadable.
+
+    Unreadable: 1 answer.
+    Reason: it uses a function.
+    sqrt open bracket capital R close bracket minus r
+    From Ana.
+
+    Unreadable: 1 answer.
+    Reason: it uses a function.
+    sqrt open bracket r close bracket minus capital R
+    From Ben.
+
+    Unreadable: 1 answer.
+    Reason: it has an unknown symbol.
+    2 capital R at sign AB
+    From Cy.
+
+    Unreadable: 1 answer.
+    Reason: it has an unknown symbol.
+    I'm not sure comma Sir
+    From Di.
+
+    """
 }
 
 // None of these makes a word with a letter beside it.
