@@ -95,6 +95,7 @@ test "an unreadable model is refused, with its reason" with scenarios {
     ("--solve x --model 'x = 1 or 1/0'", "it always divides by zero"),
     ("--solve x --model ' '", "it is blank"),
     ("--solve x --model '0 solutions'", "it has words in it"),
+    ("--solve x --model 'all reals'", "it has words in it"),
   )
 
   expect run(arguments, "x = 3\n", file: class)

@@ -84,6 +84,43 @@ test "a power is taken term by term" {
 
 test "a fraction is inverted" { expect_answers("1 + 2x/3", :upside_down, ["1 + 3/(2x)"]) }
 
+test "a slip in a power or a fraction is spoken with its part of the model" with scenarios {
+  input = """
+    Ana: (a^2 - b^2)/3
+    Ben: a²/3 + b²/3
+    Cy: 3/(a - b)^2
+    Di: (b - a)**2 ÷ 3
+
+    """
+
+  expect output("--model '(a - b)^2/3'", input) == """
+    4 answers: 4 groups.
+    Model: open bracket a minus b close bracket squared divided by 3
+    Matched by 1 answer.
+
+    Group 1: 1 answer.
+    Likely mistake: took the power of each term in open bracket a minus b close bracket squared.
+    open bracket a squared minus b squared close bracket divided by 3
+    From Ana.
+
+    Group 2: 1 answer.
+    Likely mistake: took the power of each term in open bracket a minus b close bracket squared.
+    a squared divided by 3 plus b squared divided by 3
+    From Ben.
+
+    Group 3: 1 answer.
+    Likely mistake: inverted the fraction open bracket a minus b close bracket squared divided by 3.
+    3 divided by open bracket a minus b close bracket squared
+    From Cy.
+
+    Group 4: 1 answer.
+    Matches the model.
+    open bracket b minus a close bracket squared divided by 3
+    From Di.
+
+    """
+}
+
 // A factor that reaches only the first term
 
 test "a factor reaches only the first term" {
@@ -126,6 +163,43 @@ test "a factor after the bracket may reach only the first term" with scenarios {
     Group 3: 1 answer.
     Likely mistake: left out b.
     a h
+    From Di.
+
+    """
+}
+
+test "factors on the two sides of a bracket are separate slips" with scenarios {
+  input = """
+    Ana: (2a + b)h
+    Ben: 2(ah + b)
+    Cy: 2ah + b
+    Di: 2ah + 2bh
+
+    """
+
+  expect output("--as-typed --model '2(a + b)h'", input) == """
+    4 answers: 4 groups.
+    Model: 2(a + b)h
+    Matched by 1 answer.
+
+    Group 1: 1 answer.
+    Likely mistake: multiplied only the first term in 2(a + b).
+    (2a + b)h
+    From Ana.
+
+    Group 2: 1 answer.
+    Likely mistake: multiplied only the first term in 2(a + b)h.
+    2(ah + b)
+    From Ben.
+
+    Group 3: 1 answer.
+    Differs from the model.
+    2ah + b
+    From Cy.
+
+    Group 4: 1 answer.
+    Matches the model.
+    2ah + 2bh
     From Di.
 
     """
@@ -176,6 +250,43 @@ test "the minus before a product may reach only the first term too" with scenari
     Matches the model.
     -2x - 1
     From Eve.
+
+    """
+}
+
+test "the minus of a negative factor is part of that factor" with scenarios {
+  input = """
+    Ana: -2x + 3
+    Ben: -2x - 3
+    Cy: -2x - 6
+    Di: 2x + 6
+
+    """
+
+  expect output("--as-typed --model='-2(x + 3)'", input) == """
+    4 answers: 4 groups.
+    Model: -2(x + 3)
+    Matched by 1 answer.
+
+    Group 1: 1 answer.
+    Likely mistake: multiplied only the first term in -2(x + 3).
+    -2x + 3
+    From Ana.
+
+    Group 2: 1 answer.
+    Differs from the model.
+    -2x - 3
+    From Ben.
+
+    Group 3: 1 answer.
+    Matches the model.
+    -2x - 6
+    From Cy.
+
+    Group 4: 1 answer.
+    Likely mistake: flipped the sign of the whole answer.
+    2x + 6
+    From Di.
 
     """
 }

@@ -3,7 +3,7 @@ import ./plain { Tree, letter, runs_of, x }
 import ./solutions
 import ./speech
 import ./tool { output, output_for_file, report_for }
-import ./problem
+import ./problem { Problem }
 
 // Which capitals are forgiven
 
@@ -338,6 +338,38 @@ test "with --phones, each solution may name the unknown by its capital" with sce
     """
 }
 
+test "a capital in a list is forgiven even if that makes the list unreadable" with scenarios {
+  input = """
+    Ana: X = ±A
+    Ben: A or -a = X
+    Cy: X + 1
+    Di: X = 1/(A - a)
+
+    """
+
+  expect output("--phones --solve x --model 'x = ±a'", input) == """
+    4 answers: 1 group, 2 unreadable.
+    Model: x equals plus or minus a
+    Matched by 2 answers.
+
+    Group 1: 2 answers.
+    Matches the model.
+    capital X equals plus or minus capital A
+    From Ana, Ben.
+
+    Unreadable: 1 answer.
+    Reason: it is not a plain solution.
+    capital X plus 1
+    From Cy.
+
+    Unreadable: 1 answer.
+    Reason: it always divides by zero.
+    capital X equals 1 divided by open bracket capital A minus a close bracket
+    From Di.
+
+    """
+}
+
 test "the unknown's capital is forgiven, and so is that of a letter in the model" with scenarios {
   input = """
     Y = x + 1
@@ -467,13 +499,7 @@ test "a phone's capital never costs a right answer its mark" {
     if ending.contains(capital) { continue }
     class = "A: {right}\nB: {capital}{ending}\n3. {capital}{ending}\n {capital}{ending}"
       + "\n{right.replace("pi", "π").replace(small, capital).replace("Pi", "P i")}"
-    report = report_for(
-      class,
-      :spoken,
-      right,
-      unknown,
-      from_phones: true,
-    ) catch problem.Problem(_) {
+    report = report_for(class, :spoken, right, unknown, from_phones: true) catch Problem(_) {
       continue
     }
 

@@ -108,6 +108,48 @@ test "each kind of unreadable answer is given its reason" {
     """
 }
 
+test "odd powers and fractions are grouped, and unclear formulas are spoken" with scenarios {
+  input = """
+    Ana: x/x
+    Ben: 0^0
+    Cy: x^2^3
+    Di: x⁸
+    Eve: 1
+    Fay: x⁵⁻²
+    Gus: x2
+    Hal: (x + 1]
+
+    """
+
+  expect output("--seed 7", input) == """
+    8 answers: 2 groups, 3 unreadable.
+
+    Group 1: 3 answers.
+    1
+    From Ana, Ben, Eve.
+
+    Group 2: 2 answers.
+    x to the power 8
+    From Cy, Di.
+
+    Unreadable: 1 answer.
+    Reason: an exponent is not a plain whole number.
+    x to the power open bracket 5 minus 2 close bracket
+    From Fay.
+
+    Unreadable: 1 answer.
+    Reason: an operator is missing before a number.
+    x2
+    From Gus.
+
+    Unreadable: 1 answer.
+    Reason: its brackets do not match.
+    open bracket x plus 1 close square bracket
+    From Hal.
+
+    """
+}
+
 // Answers with one `kind` belong together. Its `note` is the line below the heading, when the model
 // is 2x - 6.
 table Typed         | text: Str | kind: Int | note: Str {

@@ -173,6 +173,51 @@ test "a numbered line keeps any other name, and may hold a ratio" with scenarios
     """
 }
 
+test "a blank item is its number, and other notations are read as arithmetic" with scenarios {
+  input = """
+    1. 4
+    2. 2·5
+    3. 10
+    4.
+    5. 0.1(6)
+    6. 0.6
+    7. x^1/2
+    8. x/2
+    9. (1+i)^2
+    10. 2i
+
+    """
+
+  expect output("--as-typed", input) == """
+    10 answers: 6 groups.
+
+    Group 1: 2 answers.
+    4
+    From 1, line 4.
+
+    Group 2: 2 answers.
+    10
+    From 2, 3.
+
+    Group 3: 2 answers.
+    0.6
+    From 5, 6.
+
+    Group 4: 2 answers.
+    x/2
+    From 7, 8.
+
+    Group 5: 1 answer.
+    (1+i)^2
+    From 9.
+
+    Group 6: 1 answer.
+    2i
+    From 10.
+
+    """
+}
+
 test "a list's number is the name only if there's an answer after it, and no other name" {
   expect name_and_text("007. 2. x") == ("007", "2. x")
   expect name_and_text(each("3.", "3. ", "3.\u{a0}")) == ("", "3.")

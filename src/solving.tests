@@ -176,6 +176,49 @@ test "a solution may have other letters, and a likely mistake" with scenarios {
     """
 }
 
+test "likely mistakes are only looked for in a list of one solution" with scenarios {
+  input = """
+    Ana: x = -2/3
+    Ben: 1.5 = x
+    Cy: x = ±2/3
+    Di: 4/6; 2/3
+    Eve: 3/2 or 1
+
+    """
+
+  expect output("--solve x --model 'x = 2/3'", input) == """
+    5 answers: 5 groups.
+    Model: x equals 2 divided by 3
+    Matched by 1 answer.
+
+    Group 1: 1 answer.
+    Likely mistake: flipped the sign of the whole answer.
+    x equals minus 2 divided by 3
+    From Ana.
+
+    Group 2: 1 answer.
+    Likely mistake: inverted the fraction 2 divided by 3.
+    1.5 equals x
+    From Ben.
+
+    Group 3: 1 answer.
+    Partly right: 1 of 1 solution, and 1 extra.
+    x equals plus or minus 2 divided by 3
+    From Cy.
+
+    Group 4: 1 answer.
+    Matches the model.
+    4 divided by 6 semicolon 2 divided by 3
+    From Di.
+
+    Group 5: 1 answer.
+    Differs from the model.
+    3 divided by 2 or 1
+    From Eve.
+
+    """
+}
+
 test "answers that say there's no solution share a group, which is shown as typed" with scenarios {
   input = """
     No real solutions
