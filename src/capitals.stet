@@ -5,8 +5,10 @@
 import ./exact { Letters }
 import ./tokens { Letter, first_capital, letter_count }
 
-// The flags are for A to Z. By default, no capital is forgiven.
-pub data Forgiven { flags: [Bool; first_capital] = [false; first_capital] }
+// The flags are for A to Z.
+pub data Forgiven { flags: [Bool; first_capital] }
+
+pub const none_forgiven = Forgiven { flags: [false; first_capital] }
 
 // Returns the letter that a typed one is read as.
 pub fn Forgiven.read(self, typed: Letter) -> Letter {
@@ -15,7 +17,7 @@ pub fn Forgiven.read(self, typed: Letter) -> Letter {
 }
 
 // Without `--phones`, every letter is read as itself.
-claim every letter: Letter { Forgiven {}.read(letter) == letter }
+claim every letter: Letter { none_forgiven.read(letter) == letter }
 
 // Says whether each forgiven capital has the value of its small letter.
 pub spec fn Forgiven.is_tied(self, letters: Letters) -> Bool {

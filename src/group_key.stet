@@ -4,9 +4,9 @@ import ./key_set { KeySet }
 import ./parser
 import ./polynomial { Polynomial }
 import ./problem { Problem }
+import ./reading { Reading }
 import ./sampling { Key, Sample }
 import ./solutions
-import ./tokens { Letter }
 
 pub type GroupKey = formula(Key) | solutions(KeySet)
 
@@ -24,11 +24,11 @@ pub spec fn is_own_value(key: Key, text: Str, sample: Sample) -> Bool {
   }
 }
 
-pub spec fn has_key(text: Str, unknown: Letter?, key: GroupKey, sample: Sample) -> Bool {
+pub spec fn has_key(text: Str, reading: Reading, key: GroupKey, sample: Sample) -> Bool {
   match key {
-    :formula(own) => unknown is none and is_formula_key(own, text, sample)
-    :solutions(set) => unknown is some(letter)
-      and solutions.formulas(text, letter, sample.forgiven) returns formulas
+    :formula(own) => not reading.is_list() and is_formula_key(own, text, sample)
+    :solutions(set) => reading.is_list()
+      and solutions.formulas(text, reading) returns formulas
       and are_keys_of(set.keys, formulas, sample)
   }
 }
@@ -54,31 +54,32 @@ pub spec fn is_unreadable_formula(text: Str, forgiven: Forgiven) -> Bool {
   }
 }
 
-pub spec fn is_unreadable(text: Str, unknown: Letter?, forgiven: Forgiven) -> Bool {
-  letter = unknown else return is_unreadable_formula(text, forgiven)
-  if solutions.formulas(text, letter, forgiven) returns formulas {
-    any formula in formulas { is_unreadable_formula(formula, forgiven) }
+pub spec fn is_unreadable(text: Str, reading: Reading) -> Bool {
+  if not reading.is_list() { return is_unreadable_formula(text, reading.forgiven) }
+  if solutions.formulas(text, reading) returns formulas {
+    any formula in formulas { is_unreadable_formula(formula, reading.forgiven) }
   } else {
     true
   }
 }
 
-pub spec fn has_only_polynomials(text: Str, unknown: Letter?, forgiven: Forgiven) -> Bool {
+pub spec fn has_only_polynomials(text: Str, reading: Reading) -> Bool {
   opaque
 
-  letter = unknown else return polynomial.is_polynomial(text)
-  solutions.formulas(text, letter, forgiven) returns formulas
+  if not reading.is_list() { return polynomial.is_polynomial(text) }
+  solutions.formulas(text, reading) returns formulas
     and every formula in formulas { polynomial.is_polynomial(formula) }
 }
 
-// The text is a list of solutions if there's an unknown to solve for, and otherwise one formula.
-pub fn of(text: Str, unknown: Letter?, sample: Sample) -> GroupKey {
-  claim if succeeds { has_key(text, unknown, result, sample) }
-  claim if fails Problem(_) { is_unreadable(text, unknown, sample.forgiven) }
-  claim if has_only_polynomials(text, unknown, sample.forgiven) { succeeds }
+pub fn of(text: Str, reading: Reading, sample: Sample) -> GroupKey {
+  proved require sample.forgiven == reading.forgiven
 
-  letter = unknown else return :formula(formula_key(text, sample))
-  :solutions(list_key(solutions.formulas(text, letter, sample.forgiven), sample))
+  claim if succeeds { has_key(text, reading, result, sample) }
+  claim if fails Problem(_) { is_unreadable(text, reading) }
+  claim if has_only_polynomials(text, reading) { succeeds }
+
+  if not reading.is_list() { return :formula(formula_key(text, sample)) }
+  :solutions(list_key(solutions.formulas(text, reading), sample))
 }
 
 fn list_key(formulas: [Text], sample: Sample) -> KeySet {

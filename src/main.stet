@@ -2,10 +2,11 @@
 import cli
 import io
 import system
-import ./capitals { Forgiven }
+import ./capitals
 import ./encoding
 import ./model { Model }
 import ./phones
+import ./reading { Reading }
 import ./report
 import ./review
 import ./sheet
@@ -51,8 +52,13 @@ fn main() -> u8 {
   text = encoding.decode(input)
   answers = sheet.read(text)
   style: report.Style = if options.as_typed { :as_typed } else { :spoken }
-  forgiven = if options.phones { phones.forgiven_by(model_answer, unknown) } else { Forgiven {} }
-  findings = review.review(answers, model_answer, options.seed, unknown, forgiven)
+  forgiven = if options.phones {
+    phones.forgiven_by(model_answer, unknown)
+  } else {
+    capitals.none_forgiven
+  }
+
+  findings = review.review(answers, model_answer, Reading { unknown, forgiven }, options.seed)
   output = report.write(answers, model_answer, findings, style)
   io.with_stdout(add => add(output)) catch e {
     return io.report(lost_output_code, "grouper: the report is incomplete: {e}")

@@ -58,7 +58,9 @@ test "formulas can be shown as they were typed" with scenarios {
 // This isn't 0, but it's 0 at each of the points that the seed chooses.
 fn false_zero(seed: Int) -> Text {
   var rng = random.new(seed)
-  Sample.draw(edit rng).points.map(point => "(a - {point.letters[0]})").join("")
+  Sample.draw(edit rng, capitals.none_forgiven).points
+    .map(point => "(a - {point.letters[0]})")
+    .join("")
 }
 
 test "the seed chooses the test points, and is 1 unless it's given" with scenarios {

@@ -4,11 +4,12 @@ import ./parser
 import ./plain { Tree }
 import ./sampling { Sample }
 import ./tool { mark_for, output, report_for }
+import ./capitals
 
 // Expects that the mistakes of one kind lead to just these answers, in this order.
 fn expect_answers(text: Str, slip: Slip, answers: [Str]) {
   var rng = random.new(1)
-  sample = Sample.draw(edit rng)
+  sample = Sample.draw(edit rng, capitals.none_forgiven)
   model = parser.parse(text)
   found = likely(model).filter(mistake => mistake.slip == slip)
   expect found.map(mistake => sample.key(mistake.steps(model)))

@@ -1,5 +1,5 @@
 // The teacher's model answer, and the keys that it and its likely mistakes are filed under.
-import ./capitals { Forgiven }
+import ./capitals
 import ./formula { Formula }
 import ./group_key { GroupKey }
 import ./key_set { KeySet }
@@ -7,6 +7,7 @@ import ./mistakes { Mistake }
 import ./parser
 import ./polynomial { Polynomial }
 import ./problem { Problem }
+import ./reading { Reading }
 import ./sampling { Sample }
 import ./solutions
 import ./tokens { Letter }
@@ -30,32 +31,37 @@ pub data Landmarks { keys: List<GroupKey> = [], verdicts: List<Verdict> = [] }
 
 pub fn read(text: Str, unknown: Letter? = none) -> Model {
   claim if succeeds { result.text == text }
-  claim if group_key.has_only_polynomials(text, unknown, Forgiven {}) { succeeds }
+  claim if group_key.has_only_polynomials(text, Reading.strict(unknown)) { succeeds }
   claim every p: Polynomial {
     if unknown is none and p.is_typed_as(text) {
       succeeds and result.formulas is [only] and p.is_computed_by(only.formula.steps)
     }
   }
 
-  letter = unknown else return Model { text, formulas: [read_formula(text)] }
-  Model { text, formulas: solutions.formulas(text, letter).map(typed => read_formula(typed)) }
+  reading = Reading.strict(unknown)
+  if not reading.is_list() { return Model { text, formulas: [read_formula(text)] } }
+  Model { text, formulas: solutions.formulas(text, reading).map(typed => read_formula(typed)) }
 }
 
 fn read_formula(text: Str) -> TypedFormula {
   formula = parser.parse(text)
-  if not sampling.has_any_value(formula.steps) { fail Problem.divides_by_zero }
+  if not sampling.has_any_value(formula.steps, capitals.none_forgiven) {
+    fail Problem.divides_by_zero
+  }
+
   TypedFormula { text, formula }
 }
 
 // The model comes first, since a slip may make no difference, as flipping the sign of 0 doesn't.
-pub fn Model.landmarks(self, unknown: Letter?, sample: Sample) -> Landmarks {
+pub fn Model.landmarks(self, reading: Reading, sample: Sample) -> Landmarks {
+  proved require sample.forgiven == reading.forgiven
   claim if succeeds {
     result.keys.size == result.verdicts.size > 0
-      and group_key.has_key(@text, unknown, result.keys[0], sample)
+      and group_key.has_key(@text, reading, result.keys[0], sample)
       and every i, verdict in result.verdicts { (verdict == :correct) == (i == 0) }
   }
 
-  own_key = group_key.of(@text, unknown, sample) catch Problem(_) {
+  own_key = group_key.of(@text, reading, sample) catch Problem(_) {
     panic("the model has been read before, with the same unknown, and has no forgiven capital")
   }
 
@@ -69,7 +75,9 @@ pub fn Model.landmarks(self, unknown: Letter?, sample: Sample) -> Landmarks {
   for mistake in mistakes.likely(only.formula) {
     // If the mistake always divides by zero, so does any answer that makes it.
     key = sample.key(mistake.steps(only.formula)) else continue
-    landmarks.keys.push(if unknown is none { :formula(key) } else { :solutions(KeySet.of([key])) })
+    landmarks.keys.push(
+      if reading.unknown is none { :formula(key) } else { :solutions(KeySet.of([key])) }
+    )
     landmarks.verdicts.push(:mistake(mistake))
   }
 

@@ -5,6 +5,7 @@ import ./capitals { Forgiven }
 import ./exact { Letters }
 import ./model { Model }
 import ./polynomial { Polynomial }
+import ./reading { Reading }
 import ./review
 import ./sampling
 import ./sheet { Answer }
@@ -31,7 +32,7 @@ pub fn forgiven_by(model: Model?, unknown: Letter?) -> Forgiven {
   }
 
   letters = letters_of(model, unknown)
-  var forgiven = Forgiven {}
+  var forgiven = capitals.none_forgiven
   for small in 0..first_capital {
     forgiven.flags[small] = letters.has(small) and not letters.has(first_capital + small)
   }

@@ -3,30 +3,27 @@
 // There are no columns or rules, each fact has its own line, and the names come last so that
 // they're easy to skip.
 import printf
-import ./capitals { Forgiven }
 import ./grouping { Group }
 import ./mistakes { Slip }
 import ./model { Model, Verdict }
+import ./reading { Reading }
 import ./review { Review, Unreadable }
 import ./sheet { Answer }
 import ./speech
-import ./tokens { Letter }
 
 // Words suit a screen reader, and the typed symbols take less room under a magnifier.
 pub type Style = spoken | as_typed
 
 type Report {
   answers: [Answer],
-  unknown: Letter?,
-  forgiven: Forgiven,
+  reading: Reading,
   style: Style,
   name_counts: Map<Str, Int>,
   text: Text = "",
 }
 
 pub fn write(answers: [Answer], model: Model?, review: Review, style: Style) -> Text {
-  (unknown, forgiven) = (review.unknown, review.sample.forgiven)
-  var report = Report { answers, unknown, forgiven, style, name_counts: Map() }
+  var report = Report { answers, reading: review.reading, style, name_counts: Map() }
   for answer in answers { report.name_counts.increment(answer.name) }
 
   report.add_totals(review)
@@ -102,8 +99,8 @@ fn Report.add_unreadable(edit self, unreadable: [Unreadable]) {
 }
 
 fn Report.answer(self, text: Str) -> Text {
-  unknown = @unknown else return @formula(text)
-  if @style == :spoken { speech.solution_list(text, unknown, @forgiven) } else { text }
+  if not @reading.is_list() { return @formula(text) }
+  if @style == :spoken { speech.solution_list(text, @reading) } else { text }
 }
 
 fn Report.formula(self, text: Str) -> Text {

@@ -11,16 +11,16 @@ import ./model { Landmarks, Model, Verdict }
 import ./parser
 import ./polynomial { Polynomial }
 import ./problem { Problem }
+import ./reading { Reading }
 import ./sampling { ChanceZero, Key, Sample }
 import ./sheet { Answer }
 import ./solutions
-import ./tokens { Letter }
 
 pub data Unreadable { position: Size, problem: Problem }
 
 // Every key in the groups was worked out at the one sample.
 pub data Review {
-  unknown: Letter?,  // If there is one, the answers were read as lists of solutions for it.
+  reading: Reading,
   sample: Sample,
   landmarks: Landmarks,
   groups: List<Group>,
@@ -35,23 +35,13 @@ pub fn Review.verdict(self, group: Group) -> Verdict? {
 // An answer comes without the tabs around it, so any that's left has text on both sides.
 pub spec fn is_one_column(text: Str) -> Bool { not text.has('\t') }
 
-pub spec fn has_cause(text: Str, unknown: Letter?, forgiven: Forgiven, problem: Problem) -> Bool {
-  if is_one_column(text) {
-    group_key.is_unreadable(text, unknown, forgiven)
-  } else {
-    problem == :columns
-  }
+pub spec fn has_cause(text: Str, reading: Reading, problem: Problem) -> Bool {
+  if is_one_column(text) { group_key.is_unreadable(text, reading) } else { problem == :columns }
 }
 
-pub fn review(
-  answers: [Answer],
-  model: Model?,
-  seed: Int,
-  unknown: Letter? = none,
-  forgiven: Forgiven = Forgiven {},
-) -> Review {
+pub fn review(answers: [Answer], model: Model?, reading: Reading, seed: Int) -> Review {
   // At every test point, a forgiven capital has its small letter's value.
-  claim result.sample.forgiven == forgiven
+  claim result.sample.forgiven == reading.forgiven
 
   // Every answer appears once, in a group or among the unreadable ones.
   claim every position in 0..answers.size {
@@ -64,7 +54,7 @@ pub fn review(
   // polynomial, they're the values that a textbook gives it.
   claim every group in result.groups {
     every member in group.members {
-      member < answers.size and has_key(answers[member].text, unknown, group.key, result.sample)
+      member < answers.size and has_key(answers[member].text, reading, group.key, result.sample)
     }
   }
 
@@ -82,12 +72,12 @@ pub fn review(
   // columns, that's the reason given.
   claim every entry in result.unreadable {
     entry.position < answers.size
-      and has_cause(answers[entry.position].text, unknown, forgiven, entry.problem)
+      and has_cause(answers[entry.position].text, reading, entry.problem)
   }
 
   // A well-formed polynomial in one column is always in a group, and so is a list of them.
   claim every position, answer in answers {
-    if has_only_polynomials(answer.text, unknown, forgiven) and is_one_column(answer.text) {
+    if has_only_polynomials(answer.text, reading) and is_one_column(answer.text) {
       any group in result.groups { group.members.has(position) }
     }
   }
@@ -95,7 +85,7 @@ pub fn review(
   // The group with the model's values is marked correct, and no other is.
   claim if model is some(given) {
     result.landmarks.keys.size > 0
-      and has_key(given.text, unknown, result.landmarks.keys[0], result.sample)
+      and has_key(given.text, reading, result.landmarks.keys[0], result.sample)
   }
 
   claim if model is not none {
@@ -113,8 +103,8 @@ pub fn review(
   // This needs no limit. A formula that asks for new points has a value somewhere, so it has one at
   // nearly every point.
   loop {
-    sample = Sample.draw(edit rng, forgiven)
-    return review_at(answers, model, unknown, sample) catch ChanceZero(_) { continue }
+    sample = Sample.draw(edit rng, reading.forgiven)
+    return review_at(answers, model, reading, sample) catch ChanceZero(_) { continue }
   }
 }
 
@@ -123,22 +113,23 @@ pub fn review(
 pub proof fn equal_polynomials_share_a_group(
   answers: [Answer],
   model: Model?,
+  reading: Reading,
   seed: Int,
-  forgiven: Forgiven,
   a: Size,
   p: Polynomial,
   b: Size,
   q: Polynomial,
 ) {
+  require not reading.is_list()
   require a < answers.size, p.is_typed_as(answers[a].text), is_one_column(answers[a].text)
   require b < answers.size, q.is_typed_as(answers[b].text), is_one_column(answers[b].text)
-  require polynomial.are_equal_as_read(p, q, forgiven)
+  require polynomial.are_equal_as_read(p, q, reading.forgiven)
 
-  claim if review(answers, model, seed, none, forgiven) returns found {
+  claim if review(answers, model, reading, seed) returns found {
     any group in found.groups { group.members.has(a) and group.members.has(b) }
   }
 
-  if review(answers, model, seed, none, forgiven) returns found {
+  if review(answers, model, reading, seed) returns found {
     prove polynomial.is_polynomial(answers[a].text) and polynomial.is_polynomial(answers[b].text)
     some(i) = found.groups.find_where(group => group.members.has(a)) else return
     some(j) = found.groups.find_where(group => group.members.has(b)) else return
@@ -152,21 +143,21 @@ pub proof fn a_right_polynomial_is_marked_correct(
   answers: [Answer],
   model_text: Str,
   wanted: Polynomial,
+  reading: Reading,
   seed: Int,
-  forgiven: Forgiven,
   a: Size,
   p: Polynomial,
 ) {
+  require not reading.is_list()
   require wanted.is_typed_as(model_text), a < answers.size, p.is_typed_as(answers[a].text)
-  require is_one_column(answers[a].text), polynomial.are_equal_as_read(p, wanted, forgiven)
+  require is_one_column(answers[a].text), polynomial.are_equal_as_read(p, wanted, reading.forgiven)
 
   claim if model.read(model_text) returns given
-      and review(answers, given, seed, none, forgiven) returns found {
+      and review(answers, given, reading, seed) returns found {
     any group in found.groups { group.members.has(a) and found.verdict(group) == :correct }
   }
 
-  if model.read(model_text) returns given
-      and review(answers, given, seed, none, forgiven) returns found {
+  if model.read(model_text) returns given and review(answers, given, reading, seed) returns found {
     some(i) = found.groups.find_where(group => group.members.has(a)) else return
     (:formula(own), :formula(right)) = (found.groups[i].key, found.landmarks.keys[0]) else return
     sampling.equal_polynomials_share_a_key(found.sample, p, own, wanted, right)
@@ -177,21 +168,22 @@ pub proof fn a_right_polynomial_is_marked_correct(
 pub proof fn equal_answers_share_a_group(
   answers: [Answer],
   model: Model?,
+  reading: Reading,
   seed: Int,
-  forgiven: Forgiven,
   i: Size,
   a: Size,
   j: Size,
   b: Size,
 ) {
-  found = review(answers, model, seed, none, forgiven)
+  found = review(answers, model, reading, seed)
 
+  require not reading.is_list()
   require i < found.groups.size, found.groups[i].members.has(a)
   require j < found.groups.size, found.groups[j].members.has(b)
   require exact.are_equal(
     parser.parse(answers[a].text).steps,
     parser.parse(answers[b].text).steps,
-    forgiven,
+    reading.forgiven,
   )
 
   claim i == j
@@ -209,18 +201,19 @@ pub proof fn equal_answers_share_a_group(
 pub proof fn a_right_answer_is_marked_correct(
   answers: [Answer],
   model: Model,
+  reading: Reading,
   seed: Int,
-  forgiven: Forgiven,
   group: Group,
   member: Size,
 ) {
-  found = review(answers, model, seed, none, forgiven)
+  found = review(answers, model, reading, seed)
 
+  require not reading.is_list()
   require found.groups.has(group), group.members.has(member)
   require exact.are_equal(
     parser.parse(answers[member].text).steps,
     parser.parse(model.text).steps,
-    forgiven,
+    reading.forgiven,
   )
 
   claim found.verdict(group) == :correct
@@ -235,8 +228,10 @@ pub proof fn a_right_answer_is_marked_correct(
   )
 }
 
-fn review_at(answers: [Answer], model: Model?, unknown: Letter?, sample: Sample) -> Review {
-  landmarks = if model is some(given) { given.landmarks(unknown, sample) } else { Landmarks {} }
+fn review_at(answers: [Answer], model: Model?, reading: Reading, sample: Sample) -> Review {
+  proved require sample.forgiven == reading.forgiven
+
+  landmarks = if model is some(given) { given.landmarks(reading, sample) } else { Landmarks {} }
   var keys = List<GroupKey?>(), unreadable = List<Unreadable>()
   keys.reserve(answers.size)
   for position, answer in answers {
@@ -245,7 +240,7 @@ fn review_at(answers: [Answer], model: Model?, unknown: Letter?, sample: Sample)
     // Every key so far was worked out at this one sample.
     invariant every i, found in keys {
       if found is some(key) {
-        has_key(answers[i].text, unknown, key, sample) and is_one_column(answers[i].text)
+        has_key(answers[i].text, reading, key, sample) and is_one_column(answers[i].text)
       }
     }
 
@@ -254,13 +249,12 @@ fn review_at(answers: [Answer], model: Model?, unknown: Letter?, sample: Sample)
     }
 
     invariant every i, found in keys {
-      if has_only_polynomials(answers[i].text, unknown, sample.forgiven)
-          and is_one_column(answers[i].text) {
+      if has_only_polynomials(answers[i].text, reading) and is_one_column(answers[i].text) {
         found is not none
       }
     }
 
-    key: GroupKey? = key_of(answer.text, unknown, sample) catch Problem(problem) {
+    key: GroupKey? = key_of(answer.text, reading, sample) catch Problem(problem) {
       unreadable.push(Unreadable { position, problem })
       none
     }
@@ -269,18 +263,20 @@ fn review_at(answers: [Answer], model: Model?, unknown: Letter?, sample: Sample)
   }
 
   groups = grouping.group(landmarks.keys, keys)
-  Review { unknown, sample, landmarks, groups, unreadable }
+  Review { reading, sample, landmarks, groups, unreadable }
 }
 
-fn key_of(text: Str, unknown: Letter?, sample: Sample) -> GroupKey {
+fn key_of(text: Str, reading: Reading, sample: Sample) -> GroupKey {
+  proved require sample.forgiven == reading.forgiven
+
   claim if succeeds {
-    has_key(text, unknown, result, sample) and is_one_column(text)
+    has_key(text, reading, result, sample) and is_one_column(text)
   }
 
-  claim if fails Problem(problem) { has_cause(text, unknown, sample.forgiven, problem) }
-  claim if has_only_polynomials(text, unknown, sample.forgiven) and is_one_column(text) { succeeds }
+  claim if fails Problem(problem) { has_cause(text, reading, problem) }
+  claim if has_only_polynomials(text, reading) and is_one_column(text) { succeeds }
 
   // This isn't left to the parser, since a model has no columns and may have tabs for spaces.
   if text.has('\t') { fail Problem.columns }
-  group_key.of(text, unknown, sample)
+  group_key.of(text, reading, sample)
 }

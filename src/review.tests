@@ -8,7 +8,7 @@ const far: plain.Values = [
 ]
 
 fn review_of(lines: [Text], seed: Int = 1) -> Review {
-  review(sheet.read(lines.join("\n")), none, seed)
+  review(sheet.read(lines.join("\n")), none, Reading.strict(none), seed)
 }
 
 fn Review.members(self) -> List<List<Size>> { @groups.map(group => group.members) }
@@ -45,7 +45,11 @@ fn trap_for(sample: Sample) -> Text {
 
 test "each chance division by zero brings new points for everyone" (seed: u32) {
   var rng = random.new(seed)
-  (first, second, third) = (Sample.draw(edit rng), Sample.draw(edit rng), Sample.draw(edit rng))
+  (first, second, third) = (
+    Sample.draw(edit rng, capitals.none_forgiven),
+    Sample.draw(edit rng, capitals.none_forgiven),
+    Sample.draw(edit rng, capitals.none_forgiven),
+  )
   expect review_of(["2a", "1/0"], seed).sample == first
 
   found = review_of(["2a", trap_for(second), trap_for(first), "a + a"], seed)
@@ -93,7 +97,7 @@ test "answers share a group just when their exact values agree" (trees: List<Tre
 }
 
 fn review_against(model_text: Str, lines: Str) -> Review {
-  review(sheet.read(lines), model.read(model_text), 1)
+  review(sheet.read(lines), model.read(model_text), Reading.strict(none), 1)
 }
 
 test "a chance zero in the model, or in one of its mistakes, brings new points too" {
@@ -141,7 +145,7 @@ test "a raised exponent means what it would after a caret, or else it's unreadab
 const z = plain.letter('z')
 
 fn review_of_lists(lines: [Text], model_text: Str = "none", seed: Int = 1) -> Review {
-  review(sheet.read(lines.join("\n")), model.read(model_text, z), seed, z)
+  review(sheet.read(lines.join("\n")), model.read(model_text, z), Reading.strict(z), seed)
 }
 
 test "a chance zero in any solution, or in the model's, brings new points for everyone" {

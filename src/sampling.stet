@@ -21,7 +21,7 @@ pub type Sample { pub readonly points: [Point; point_count], pub readonly forgiv
 // different samples can't be compared, so everyone has to start again with a new one.
 pub data ChanceZero {}
 
-pub fn Sample.draw(edit rng: random.Rng, forgiven: Forgiven = Forgiven {}) -> Sample {
+pub fn Sample.draw(edit rng: random.Rng, forgiven: Forgiven) -> Sample {
   claim result.forgiven == forgiven
 
   var points = [draw_point(edit rng, forgiven); point_count]
@@ -120,7 +120,7 @@ pub fn Sample.negated(self, key: Key) -> Key {
   negative
 }
 
-pub fn has_any_value(steps: [Step], forgiven: Forgiven = Forgiven {}) -> Bool {
+pub fn has_any_value(steps: [Step], forgiven: Forgiven) -> Bool {
   claim if exact.never_divides_by_zero(steps) { result }
 
   own_sample(steps, forgiven).points.any(point => evaluation.value_at(steps, point) is not none)

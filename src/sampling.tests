@@ -1,6 +1,6 @@
 import ./parser
 
-fn sample_for(seed: Int, forgiven: Forgiven = Forgiven {}) -> Sample {
+fn sample_for(seed: Int, forgiven: Forgiven = capitals.none_forgiven) -> Sample {
   var rng = random.new(seed)
   Sample.draw(edit rng, forgiven)
 }
@@ -93,9 +93,9 @@ test "so does one that's zero at all of them" {
 test "a divisor can't be aimed at the points that check it, since writing it moves them" {
   var text = "1/a"
   for _ in 0..3 {
-    points = own_sample(parser.parse(text).steps, Forgiven {}).points
+    points = own_sample(parser.parse(text).steps, capitals.none_forgiven).points
     text = "1/({points.map(point => "(a - {point.letters[0]})").join("")})"
-    expect has_any_value(parser.parse(text).steps)
+    expect has_any_value(parser.parse(text).steps, capitals.none_forgiven)
   }
 }
 

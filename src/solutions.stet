@@ -1,7 +1,7 @@
 // Splits an answer to "solve for x" into its solutions.
 import unicode
-import ./capitals { Forgiven }
 import ./problem { Problem }
+import ./reading { Reading }
 import ./tokens { Letter, Span }
 
 pub type Separator = comma | semicolon | word_or | word_and | comma_or | comma_and
@@ -39,11 +39,11 @@ pub spec fn has_words(text: [u8]) -> Bool {
 }
 
 // Returns the text of each solution's formula, for the parser to read.
-pub fn formulas(text: Str, unknown: Letter, forgiven: Forgiven = Forgiven {}) -> List<Text> {
+pub fn formulas(text: Str, reading: Reading) -> List<Text> {
   claim if succeeds and has_words(text) { result.is_empty() }
 
   var all = List<Text>()
-  for solution in split(text, unknown, forgiven) {
+  for solution in split(text, reading) {
     all.push(solution.with_sign("+"))
     if solution.plus_or_minus is not none { all.push(solution.with_sign("-")) }
   }
@@ -57,7 +57,7 @@ pub fn Solution.with_sign(self, sign: Str) -> Text {
   "{@formula[..span.start]}{sign}{@formula[span.end..]}"
 }
 
-pub fn split(text: Str, unknown: Letter, forgiven: Forgiven) -> List<Solution> {
+pub fn split(text: Str, reading: Reading) -> List<Solution> {
   if tokens.trim(text).is_empty() { fail Problem.blank }
   if is_empty_list(text) { return [] }
   if has_long_run_of_letters(text) { fail Problem.words }
@@ -67,7 +67,7 @@ pub fn split(text: Str, unknown: Letter, forgiven: Forgiven) -> List<Solution> {
     if separator_at(text, at) is some((separator, end)) {
       if is_comma_between_digits(text, at) { fail Problem.unclear_comma }
       if open_brackets > 0 { fail Problem.not_plain }
-      solutions.push(read_solution(text[start..at], unknown, forgiven, separator))
+      solutions.push(read_solution(text[start..at], reading, separator))
       (start, at) = (end, end)
     } else {
       if text[at] is '(' | '[' | '{' { open_brackets += 1 }
@@ -76,7 +76,7 @@ pub fn split(text: Str, unknown: Letter, forgiven: Forgiven) -> List<Solution> {
     }
   }
 
-  solutions.push(read_solution(text[start..], unknown, forgiven, none))
+  solutions.push(read_solution(text[start..], reading, none))
   solutions
 }
 
@@ -136,28 +136,19 @@ fn is_comma_between_digits(text: Str, at: Size) -> Bool {
   (text.get(at - 1), text[at], text.get(at + 1)) is (some('0'..='9'), ',', some('0'..='9'))
 }
 
-fn read_solution(
-  place: Str,
-  unknown: Letter,
-  forgiven: Forgiven,
-  separator: Separator?,
-) -> Solution {
-  (form, formula) = cut_formula(place, unknown, forgiven) else fail Problem.not_plain
+fn read_solution(place: Str, reading: Reading, separator: Separator?) -> Solution {
+  (form, formula) = cut_formula(place, reading) else fail Problem.not_plain
   if formula.is_empty() { fail Problem.missing_operand }
 
   signs = plus_or_minus_signs(formula)
   solution = Solution { form, formula, plus_or_minus: signs.first(), separator }
-  if signs.size > 1 or has_unknown(solution.with_sign("+"), unknown, forgiven) {
-    fail Problem.not_plain
-  }
-
+  if signs.size > 1 or has_unknown(solution.with_sign("+"), reading) { fail Problem.not_plain }
   solution
 }
 
 // This goes by tokens, since `pi` has no p in it.
-fn has_unknown(formula: Str, unknown: Letter, forgiven: Forgiven) -> Bool {
-  tokens.split(formula)
-    .any(token => token.kind is :letter(typed) and forgiven.read(typed) == unknown)
+fn has_unknown(formula: Str, reading: Reading) -> Bool {
+  tokens.split(formula).any(token => token.kind is :letter(typed) and reading.is_unknown(typed))
 }
 
 // `+-` only counts at the start, since `1+-4` is a sum.
@@ -174,13 +165,13 @@ fn plus_or_minus_signs(formula: [u8]) -> List<Span> {
 }
 
 // Returns none if there's an equals sign that no form allows.
-fn cut_formula(place: Str, unknown: Letter, forgiven: Forgiven) -> (Form, Str)? {
+fn cut_formula(place: Str, reading: Reading) -> (Form, Str)? {
   match place.split('=').map(side => tokens.trim(side)) {
     [formula] => (:alone, formula)
     ["", formula] => (:after_equals, formula)
-    [name, formula] if letter_named(name) is some(typed) and forgiven.read(typed) == unknown =>
+    [name, formula] if letter_named(name) is some(typed) and reading.is_unknown(typed) =>
       (:after_letter(typed), formula)
-    [formula, name] if letter_named(name) is some(typed) and forgiven.read(typed) == unknown =>
+    [formula, name] if letter_named(name) is some(typed) and reading.is_unknown(typed) =>
       (:before_letter(typed), formula)
     else => none
   }

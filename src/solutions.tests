@@ -2,7 +2,7 @@ import server/scenarios
 import ./plain { x }
 import ./tool { output }
 
-fn for_x(text: Str) -> List<Text> { formulas(text, x) }
+fn for_x(text: Str) -> List<Text> { formulas(text, Reading.strict(x)) }
 
 test for_x {
   "3"                       => ["3"]
@@ -33,7 +33,7 @@ test "a formula that has the unknown is not plain" {
 test "the letters of pi or of a function aren't the unknown" {
   name = each("p", "P", "i")
   unknown = letter_named(name) else panic("it's a letter")
-  expect formulas("{name} = pi + Pi", unknown) == ["pi + Pi"]
+  expect formulas("{name} = pi + Pi", Reading.strict(unknown)) == ["pi + Pi"]
   expect for_x("x = exp(2)") fails :function
 }
 

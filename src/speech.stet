@@ -1,7 +1,7 @@
 // Puts formulas into words. Screen readers skip most punctuation unless they're told not to, and
 // then `(x - 1)^2` is heard as "x 1 2".
 import unicode
-import ./capitals { Forgiven }
+import ./reading { Reading }
 import ./solutions { Separator, Solution }
 import ./tokens { Kind, Letter, Token }
 
@@ -89,8 +89,8 @@ fn letter_words(letter: Letter) -> Text {
 }
 
 // Speaks a readable list of solutions, in the order that it was typed.
-pub fn solution_list(text: Str, unknown: Letter, forgiven: Forgiven = Forgiven {}) -> Text {
-  all = solutions.split(text, unknown, forgiven) catch _ { panic("the list has been read before") }
+pub fn solution_list(text: Str, reading: Reading) -> Text {
+  all = solutions.split(text, reading) catch _ { panic("the list has been read before") }
   if all.is_empty() { return text }
 
   var words = List<Text>()

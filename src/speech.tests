@@ -1,5 +1,6 @@
 import unicode
 import server/scenarios
+import ./capitals { Forgiven }
 import ./parser
 import ./plain { Tree }
 import ./tool { output }
@@ -242,7 +243,7 @@ test "a capital in a longer word is left to the screen reader" {
   expect unreadable("2{word} {word}") == "2{word} {word}"
 }
 
-fn for_capital_r(text: Str) -> Text { solution_list(text, plain.letter('R')) }
+fn for_capital_r(text: Str) -> Text { solution_list(text, Reading.strict(plain.letter('R'))) }
 
 test for_capital_r {
   "R=1;2=R"          => "capital R equals 1 semicolon 2 equals capital R"
@@ -258,7 +259,7 @@ test "each spelling of a plus-or-minus is spoken alike, and as any other sign wo
 }
 
 fn forgiven_for_x(text: Str) -> Text {
-  solution_list(text, plain.x, Forgiven { flags: [true; 26] })
+  solution_list(text, Reading { unknown: plain.x, forgiven: Forgiven { flags: [true; 26] } })
 }
 
 test forgiven_for_x {

@@ -7,7 +7,8 @@ import ./report { Style }
 import ./review
 import ./sheet
 import ./tokens { Letter }
-import ./capitals { Forgiven }
+import ./capitals
+import ./reading { Reading }
 
 // Runs the real main on a simulated machine, whose disk has `file` as class.txt. A test that comes
 // here has to say `with scenarios`.
@@ -43,8 +44,13 @@ pub fn report_for(
 ) -> Text {
   answers = sheet.read(input)
   given: Model? = if model_text is some(text) { model.read(text, unknown) } else { none }
-  forgiven = if from_phones { phones.forgiven_by(given, unknown) } else { Forgiven {} }
-  report.write(answers, given, review.review(answers, given, 1, unknown, forgiven), style)
+  forgiven = if from_phones { phones.forgiven_by(given, unknown) } else { capitals.none_forgiven }
+  report.write(
+    answers,
+    given,
+    review.review(answers, given, Reading { unknown, forgiven }, 1),
+    style,
+  )
 }
 
 // Returns the line that tells the teacher how one answer compares with the model.

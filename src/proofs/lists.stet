@@ -37,11 +37,11 @@ pub spec fn agree(a: Str, b: Str, sample: Sample) -> Bool {
 pub spec fn each_agrees_with_one_of(
   list: Str,
   other: Str,
-  unknown: Letter,
+  reading: Reading,
   sample: Sample,
 ) -> Bool {
-  solutions.formulas(list, unknown, sample.forgiven) returns these
-    and solutions.formulas(other, unknown, sample.forgiven) returns those
+  solutions.formulas(list, reading) returns these
+    and solutions.formulas(other, reading) returns those
     and every a in these {
       any b in those { agree(a, b, sample) }
     }
@@ -51,21 +51,22 @@ pub spec fn each_agrees_with_one_of(
 pub proof fn equal_lists_share_a_group(
   answers: [Answer],
   model: Model?,
+  reading: Reading,
   seed: Int,
-  unknown: Letter,
-  forgiven: Forgiven,
   i: Size,
   a: Size,
   j: Size,
   b: Size,
 ) {
-  found = review(answers, model, seed, unknown, forgiven)
-  first = solutions.formulas(answers[a].text, unknown, forgiven)
-  second = solutions.formulas(answers[b].text, unknown, forgiven)
+  found = review(answers, model, reading, seed)
+  first = solutions.formulas(answers[a].text, reading)
+  second = solutions.formulas(answers[b].text, reading)
 
+  require reading.is_list()
   require i < found.groups.size, found.groups[i].members.has(a)
   require j < found.groups.size, found.groups[j].members.has(b)
-  require each_equals_one_of(first, second, forgiven), each_equals_one_of(second, first, forgiven)
+  require each_equals_one_of(first, second, reading.forgiven)
+  require each_equals_one_of(second, first, reading.forgiven)
 
   claim i == j
 
@@ -76,18 +77,19 @@ pub proof fn equal_lists_share_a_group(
 pub proof fn a_right_list_is_marked_correct(
   answers: [Answer],
   model: Model,
+  reading: Reading,
   seed: Int,
-  unknown: Letter,
-  forgiven: Forgiven,
   group: Group,
   member: Size,
 ) {
-  found = review(answers, model, seed, unknown, forgiven)
-  given = solutions.formulas(answers[member].text, unknown, forgiven)
-  wanted = solutions.formulas(model.text, unknown, forgiven)
+  found = review(answers, model, reading, seed)
+  given = solutions.formulas(answers[member].text, reading)
+  wanted = solutions.formulas(model.text, reading)
 
+  require reading.is_list()
   require found.groups.has(group), group.members.has(member)
-  require each_equals_one_of(given, wanted, forgiven), each_equals_one_of(wanted, given, forgiven)
+  require each_equals_one_of(given, wanted, reading.forgiven)
+  require each_equals_one_of(wanted, given, reading.forgiven)
 
   claim found.verdict(group) == :correct
 
@@ -99,44 +101,42 @@ pub proof fn a_right_list_is_marked_correct(
 pub proof fn a_group_overlooks_no_solution(
   answers: [Answer],
   model: Model?,
+  reading: Reading,
   seed: Int,
-  unknown: Letter,
-  forgiven: Forgiven,
   group: Group,
   a: Size,
   b: Size,
 ) {
+  require reading.is_list()
   require a < answers.size, b < answers.size, group.members.has(a), group.members.has(b)
 
-  claim if review(answers, model, seed, unknown, forgiven) returns found
-      and found.groups.has(group) {
-    each_agrees_with_one_of(answers[a].text, answers[b].text, unknown, found.sample)
+  claim if review(answers, model, reading, seed) returns found and found.groups.has(group) {
+    each_agrees_with_one_of(answers[a].text, answers[b].text, reading, found.sample)
   }
 
-  if review(answers, model, seed, unknown, forgiven) returns found and found.groups.has(group) {
-    lists_with_one_key_agree(answers[a].text, answers[b].text, unknown, group.key, found.sample)
+  if review(answers, model, reading, seed) returns found and found.groups.has(group) {
+    lists_with_one_key_agree(answers[a].text, answers[b].text, reading, group.key, found.sample)
   }
 }
 
 pub proof fn a_match_overlooks_no_solution(
   answers: [Answer],
   model: Model,
+  reading: Reading,
   seed: Int,
-  unknown: Letter,
-  forgiven: Forgiven,
   group: Group,
   a: Size,
 ) {
+  require reading.is_list()
   require a < answers.size, group.members.has(a)
 
-  claim if review(answers, model, seed, unknown, forgiven) returns found
-      and is_match(found, group) {
-    each_agrees_with_one_of(answers[a].text, model.text, unknown, found.sample)
-      and each_agrees_with_one_of(model.text, answers[a].text, unknown, found.sample)
+  claim if review(answers, model, reading, seed) returns found and is_match(found, group) {
+    each_agrees_with_one_of(answers[a].text, model.text, reading, found.sample)
+      and each_agrees_with_one_of(model.text, answers[a].text, reading, found.sample)
   }
 
-  if review(answers, model, seed, unknown, forgiven) returns found and is_match(found, group) {
-    lists_with_one_key_agree(answers[a].text, model.text, unknown, group.key, found.sample)
+  if review(answers, model, reading, seed) returns found and is_match(found, group) {
+    lists_with_one_key_agree(answers[a].text, model.text, reading, group.key, found.sample)
   }
 }
 
@@ -145,17 +145,17 @@ pub proof fn a_match_overlooks_no_solution(
 pub proof fn words_are_never_a_solution(
   answers: [Answer],
   model: Model?,
+  reading: Reading,
   seed: Int,
-  unknown: Letter,
-  forgiven: Forgiven,
   group: Group,
   a: Size,
 ) {
+  require reading.is_list()
   require a < answers.size, group.members.has(a), solutions.has_words(answers[a].text)
 
-  claim if review(answers, model, seed, unknown, forgiven) returns found
+  claim if review(answers, model, reading, seed) returns found
       and found.groups.has(group)
-      and solutions.formulas(answers[a].text, unknown, forgiven) returns _ {
+      and solutions.formulas(answers[a].text, reading) returns _ {
     group.key is :solutions(set) and set.keys.is_empty()
   }
 }
@@ -165,9 +165,9 @@ pub spec fn is_match(found: Review, group: Group) -> Bool {
   found.groups.has(group) and found.landmarks.keys.first() == group.key
 }
 
-proof fn lists_with_one_key_agree(a: Str, b: Str, unknown: Letter, key: GroupKey, sample: Sample) {
-  require has_key(a, unknown, key, sample), has_key(b, unknown, key, sample)
-  claim each_agrees_with_one_of(a, b, unknown, sample)
+proof fn lists_with_one_key_agree(a: Str, b: Str, reading: Reading, key: GroupKey, sample: Sample) {
+  require reading.is_list(), has_key(a, reading, key, sample), has_key(b, reading, key, sample)
+  claim each_agrees_with_one_of(a, b, reading, sample)
 }
 
 proof fn equal_lists_have_one_set(

@@ -16,12 +16,21 @@ pub proof fn polynomials_equal_as_typed_share_a_group(
   require polynomial.are_equal(p, q)
 
   claim if forgiven_by(model, none) returns forgiven
-      and review.review(answers, model, seed, none, forgiven) returns found {
+      and review.review(answers, model, Reading { unknown: none, forgiven }, seed) returns found {
     any group in found.groups { group.members.has(a) and group.members.has(b) }
   }
 
   if forgiven_by(model, none) returns forgiven {
-    review.equal_polynomials_share_a_group(answers, model, seed, forgiven, a, p, b, q)
+    review.equal_polynomials_share_a_group(
+      answers,
+      model,
+      Reading { unknown: none, forgiven },
+      seed,
+      a,
+      p,
+      b,
+      q,
+    )
   }
 }
 
@@ -53,12 +62,12 @@ pub proof fn a_right_polynomial_from_a_phone_is_marked_correct(
   require review.is_one_column(answers[a].text)
 
   claim if forgiven_by(model, none) returns forgiven
-      and review.review(answers, model, seed, none, forgiven) returns found {
+      and review.review(answers, model, Reading { unknown: none, forgiven }, seed) returns found {
     any group in found.groups { group.members.has(a) and found.verdict(group) == :correct }
   }
 
   if forgiven_by(model, none) returns forgiven
-      and review.review(answers, model, seed, none, forgiven) returns found {
+      and review.review(answers, model, Reading { unknown: none, forgiven }, seed) returns found {
     prove every letters: Letters {
       if forgiven.is_tied(letters) { typed.value(letters) == meant.value(letters) }
     } by {
