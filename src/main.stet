@@ -2,16 +2,12 @@
 import cli
 import io
 import system
-import ./capitals
 import ./encoding
-import ./model { Model }
-import ./phones
-import ./reading { Reading }
+import ./question { Question }
 import ./report
 import ./review
 import ./sheet
 import ./solutions
-import ./tokens { Letter }
 
 // Groups algebra answers that are probably equivalent, largest group first.
 // Give one answer on each line, with an optional name and a colon before it.
@@ -34,13 +30,10 @@ type OneLetter = Text
 const bad_input_code: u8 = 2
 const lost_output_code: u8 = 3
 
-fn read_model(text: Str?, unknown: Letter?) -> Model? { model.read(try text, unknown) }
-
 fn main() -> u8 {
   options = cli.read<Options>("grouper") catch e { return cli.report(e) }
   unknown = if options.solve is some(name) { solutions.letter_named(name) } else { none }
-  model_text = options.model?.text()
-  model_answer = read_model(model_text, unknown) catch problem {
+  question = Question.new(options.model?.text(), unknown, options.phones) catch problem {
     reason = system.unquoted_line(problem.reason)
     return io.report(bad_input_code, "grouper: the model answer is unreadable: {reason}")
   }
@@ -52,14 +45,8 @@ fn main() -> u8 {
   text = encoding.decode(input)
   answers = sheet.read(text)
   style: report.Style = if options.as_typed { :as_typed } else { :spoken }
-  forgiven = if options.phones {
-    phones.forgiven_by(model_answer, unknown)
-  } else {
-    capitals.none_forgiven
-  }
-
-  findings = review.review(answers, model_answer, Reading { unknown, forgiven }, options.seed)
-  output = report.write(answers, model_answer, findings, style)
+  findings = review.review(answers, question, options.seed)
+  output = report.write(answers, question, findings, style)
   io.with_stdout(add => add(output)) catch e {
     return io.report(lost_output_code, "grouper: the report is incomplete: {e}")
   }

@@ -4,6 +4,7 @@ import random
 import server/scenarios { CommandResult, start_command }
 import ./sampling { Sample }
 import ./tool { output, output_for_file, run }
+import ./capitals
 
 const class = """
   Ana: x^2 + 1

@@ -5,7 +5,7 @@ import ./capitals { Forgiven }
 import ./exact { Letters }
 import ./model { Model }
 import ./polynomial { Polynomial }
-import ./reading { Reading }
+import ./question { Question }
 import ./review
 import ./sampling
 import ./sheet { Answer }
@@ -24,6 +24,18 @@ pub spec fn is_stray_capital(typed: Letter, model: Model?, unknown: Letter?) -> 
   26 <= typed < 52
     and has_letter(model, unknown, typed - 26)
     and not has_letter(model, unknown, typed)
+}
+
+// Says whether the question is read as `--phones` asks.
+pub spec fn forgives_stray_capitals(question: Question) -> Bool {
+  every typed: Letter {
+    question.reading.forgiven.read(typed)
+      == if is_stray_capital(typed, question.model, question.reading.unknown) {
+        typed - 26
+      } else {
+        typed
+      }
+  }
 }
 
 pub fn forgiven_by(model: Model?, unknown: Letter?) -> Forgiven {

@@ -9,9 +9,7 @@ import ./problem { Problem }
 
 // An empty name means that there's no letter to solve for.
 fn forgiven_for(model_text: Str?, name: Str = "") -> Forgiven {
-  unknown = solutions.letter_named(name)
-  given: Model? = if model_text is some(text) { model.read(text, unknown) } else { none }
-  forgiven_by(given, unknown)
+  Question.new(model_text, solutions.letter_named(name), from_phones: true).reading.forgiven
 }
 
 const alphabet = "ABCDEFGHIJKLMNOPQRSTUVWXYZ"

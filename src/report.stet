@@ -6,6 +6,7 @@ import printf
 import ./grouping { Group }
 import ./mistakes { Slip }
 import ./model { Model, Verdict }
+import ./question { Question }
 import ./reading { Reading }
 import ./review { Review, Unreadable }
 import ./sheet { Answer }
@@ -22,16 +23,16 @@ type Report {
   text: Text = "",
 }
 
-pub fn write(answers: [Answer], model: Model?, review: Review, style: Style) -> Text {
-  var report = Report { answers, reading: review.reading, style, name_counts: Map() }
+pub fn write(answers: [Answer], question: Question, review: Review, style: Style) -> Text {
+  var report = Report { answers, reading: question.reading, style, name_counts: Map() }
   for answer in answers { report.name_counts.increment(answer.name) }
 
   report.add_totals(review)
-  if model is some(given) { report.add_model(given, review) }
+  if question.model is some(given) { report.add_model(given, review) }
   for index, group in review.groups {
     report.add_line("")
     report.add_line("Group {index + 1}: {answer_count(group.members.size)}.")
-    if model is some(given) { report.add_verdict(given, review.verdict(group)) }
+    if question.model is some(given) { report.add_verdict(given, review.verdict(group)) }
     report.add_members(group)
   }
 
@@ -52,7 +53,7 @@ fn Report.add_totals(edit self, review: Review) {
 
 fn Report.add_model(edit self, model: Model, review: Review) {
   matching = review.groups.first_where(group => review.verdict(group) == :correct)
-  @add_line("Model: {@answer(model.text)}")
+  @add_line("Model: {@answer(model.text, model.reading)}")
   @add_line("Matched by {answer_count(matching?.members.size else 0)}.")
 }
 
@@ -78,7 +79,7 @@ fn Report.add_members(edit self, group: Group) {
   shortest = group.members.min_by(position => @answers[position].text.char_count())
     else panic("a group has a member")
 
-  @add_line(@answer(@answers[shortest].text))
+  @add_line(@answer(@answers[shortest].text, @reading))
   @add_authors(group.members)
 }
 
@@ -98,9 +99,9 @@ fn Report.add_unreadable(edit self, unreadable: [Unreadable]) {
   }
 }
 
-fn Report.answer(self, text: Str) -> Text {
-  if not @reading.is_list() { return @formula(text) }
-  if @style == :spoken { speech.solution_list(text, @reading) } else { text }
+fn Report.answer(self, text: Str, reading: Reading) -> Text {
+  if not reading.is_list() { return @formula(text) }
+  if @style == :spoken { speech.solution_list(text, reading) } else { text }
 }
 
 fn Report.formula(self, text: Str) -> Text {

@@ -11,6 +11,7 @@ import ./model { Landmarks, Model, Verdict }
 import ./parser
 import ./polynomial { Polynomial }
 import ./problem { Problem }
+import ./question { Question }
 import ./reading { Reading }
 import ./sampling { ChanceZero, Key, Sample }
 import ./sheet { Answer }
@@ -20,7 +21,6 @@ pub data Unreadable { position: Size, problem: Problem }
 
 // Every key in the groups was worked out at the one sample.
 pub data Review {
-  reading: Reading,
   sample: Sample,
   landmarks: Landmarks,
   groups: List<Group>,
@@ -39,9 +39,9 @@ pub spec fn has_cause(text: Str, reading: Reading, problem: Problem) -> Bool {
   if is_one_column(text) { group_key.is_unreadable(text, reading) } else { problem == :columns }
 }
 
-pub fn review(answers: [Answer], model: Model?, reading: Reading, seed: Int) -> Review {
+pub fn review(answers: [Answer], question: Question, seed: Int) -> Review {
   // At every test point, a forgiven capital has its small letter's value.
-  claim result.sample.forgiven == reading.forgiven
+  claim result.sample.forgiven == question.reading.forgiven
 
   // Every answer appears once, in a group or among the unreadable ones.
   claim every position in 0..answers.size {
@@ -54,7 +54,8 @@ pub fn review(answers: [Answer], model: Model?, reading: Reading, seed: Int) -> 
   // polynomial, they're the values that a textbook gives it.
   claim every group in result.groups {
     every member in group.members {
-      member < answers.size and has_key(answers[member].text, reading, group.key, result.sample)
+      member < answers.size
+        and has_key(answers[member].text, question.reading, group.key, result.sample)
     }
   }
 
@@ -72,23 +73,23 @@ pub fn review(answers: [Answer], model: Model?, reading: Reading, seed: Int) -> 
   // columns, that's the reason given.
   claim every entry in result.unreadable {
     entry.position < answers.size
-      and has_cause(answers[entry.position].text, reading, entry.problem)
+      and has_cause(answers[entry.position].text, question.reading, entry.problem)
   }
 
   // A well-formed polynomial in one column is always in a group, and so is a list of them.
   claim every position, answer in answers {
-    if has_only_polynomials(answer.text, reading) and is_one_column(answer.text) {
+    if has_only_polynomials(answer.text, question.reading) and is_one_column(answer.text) {
       any group in result.groups { group.members.has(position) }
     }
   }
 
   // The group with the model's values is marked correct, and no other is.
-  claim if model is some(given) {
+  claim if question.model is some(given) {
     result.landmarks.keys.size > 0
-      and has_key(given.text, reading, result.landmarks.keys[0], result.sample)
+      and has_key(given.text, given.reading, result.landmarks.keys[0], result.sample)
   }
 
-  claim if model is not none {
+  claim if question.model is not none {
     result.landmarks.keys.size > 0 and every group in result.groups {
       (result.verdict(group) == :correct) == (group.key == result.landmarks.keys[0])
     }
@@ -103,8 +104,8 @@ pub fn review(answers: [Answer], model: Model?, reading: Reading, seed: Int) -> 
   // This needs no limit. A formula that asks for new points has a value somewhere, so it has one at
   // nearly every point.
   loop {
-    sample = Sample.draw(edit rng, reading.forgiven)
-    return review_at(answers, model, reading, sample) catch ChanceZero(_) { continue }
+    sample = Sample.draw(edit rng, question.reading.forgiven)
+    return review_at(answers, question, sample) catch ChanceZero(_) { continue }
   }
 }
 
@@ -112,24 +113,23 @@ pub fn review(answers: [Answer], model: Model?, reading: Reading, seed: Int) -> 
 // parser to say what that means.
 pub proof fn equal_polynomials_share_a_group(
   answers: [Answer],
-  model: Model?,
-  reading: Reading,
+  question: Question,
   seed: Int,
   a: Size,
   p: Polynomial,
   b: Size,
   q: Polynomial,
 ) {
-  require not reading.is_list()
+  require not question.reading.is_list()
   require a < answers.size, p.is_typed_as(answers[a].text), is_one_column(answers[a].text)
   require b < answers.size, q.is_typed_as(answers[b].text), is_one_column(answers[b].text)
-  require polynomial.are_equal_as_read(p, q, reading.forgiven)
+  require polynomial.are_equal_as_read(p, q, question.reading.forgiven)
 
-  claim if review(answers, model, reading, seed) returns found {
+  claim if review(answers, question, seed) returns found {
     any group in found.groups { group.members.has(a) and group.members.has(b) }
   }
 
-  if review(answers, model, reading, seed) returns found {
+  if review(answers, question, seed) returns found {
     prove polynomial.is_polynomial(answers[a].text) and polynomial.is_polynomial(answers[b].text)
     some(i) = found.groups.find_where(group => group.members.has(a)) else return
     some(j) = found.groups.find_where(group => group.members.has(b)) else return
@@ -141,23 +141,23 @@ pub proof fn equal_polynomials_share_a_group(
 
 pub proof fn a_right_polynomial_is_marked_correct(
   answers: [Answer],
-  model_text: Str,
+  question: Question,
+  model: Model,
   wanted: Polynomial,
-  reading: Reading,
   seed: Int,
   a: Size,
   p: Polynomial,
 ) {
-  require not reading.is_list()
-  require wanted.is_typed_as(model_text), a < answers.size, p.is_typed_as(answers[a].text)
-  require is_one_column(answers[a].text), polynomial.are_equal_as_read(p, wanted, reading.forgiven)
+  require question.model == model, not question.reading.is_list()
+  require wanted.is_typed_as(model.text), a < answers.size, p.is_typed_as(answers[a].text)
+  require is_one_column(answers[a].text),
+    polynomial.are_equal_as_read(p, wanted, question.reading.forgiven)
 
-  claim if model.read(model_text) returns given
-      and review(answers, given, reading, seed) returns found {
+  claim if review(answers, question, seed) returns found {
     any group in found.groups { group.members.has(a) and found.verdict(group) == :correct }
   }
 
-  if model.read(model_text) returns given and review(answers, given, reading, seed) returns found {
+  if review(answers, question, seed) returns found {
     some(i) = found.groups.find_where(group => group.members.has(a)) else return
     (:formula(own), :formula(right)) = (found.groups[i].key, found.landmarks.keys[0]) else return
     sampling.equal_polynomials_share_a_key(found.sample, p, own, wanted, right)
@@ -167,23 +167,22 @@ pub proof fn a_right_polynomial_is_marked_correct(
 // If groups i and j have members that are algebraically equal, they're the same group.
 pub proof fn equal_answers_share_a_group(
   answers: [Answer],
-  model: Model?,
-  reading: Reading,
+  question: Question,
   seed: Int,
   i: Size,
   a: Size,
   j: Size,
   b: Size,
 ) {
-  found = review(answers, model, reading, seed)
+  found = review(answers, question, seed)
 
-  require not reading.is_list()
+  require not question.reading.is_list()
   require i < found.groups.size, found.groups[i].members.has(a)
   require j < found.groups.size, found.groups[j].members.has(b)
   require exact.are_equal(
     parser.parse(answers[a].text).steps,
     parser.parse(answers[b].text).steps,
-    reading.forgiven,
+    question.reading.forgiven,
   )
 
   claim i == j
@@ -200,20 +199,20 @@ pub proof fn equal_answers_share_a_group(
 
 pub proof fn a_right_answer_is_marked_correct(
   answers: [Answer],
+  question: Question,
   model: Model,
-  reading: Reading,
   seed: Int,
   group: Group,
   member: Size,
 ) {
-  found = review(answers, model, reading, seed)
+  found = review(answers, question, seed)
 
-  require not reading.is_list()
+  require question.model == model, not question.reading.is_list()
   require found.groups.has(group), group.members.has(member)
   require exact.are_equal(
     parser.parse(answers[member].text).steps,
     parser.parse(model.text).steps,
-    reading.forgiven,
+    question.reading.forgiven,
   )
 
   claim found.verdict(group) == :correct
@@ -228,10 +227,10 @@ pub proof fn a_right_answer_is_marked_correct(
   )
 }
 
-fn review_at(answers: [Answer], model: Model?, reading: Reading, sample: Sample) -> Review {
-  proved require sample.forgiven == reading.forgiven
+fn review_at(answers: [Answer], question: Question, sample: Sample) -> Review {
+  proved require sample.forgiven == question.reading.forgiven
 
-  landmarks = if model is some(given) { given.landmarks(reading, sample) } else { Landmarks {} }
+  landmarks = if question.model is some(given) { given.landmarks(sample) } else { Landmarks {} }
   var keys = List<GroupKey?>(), unreadable = List<Unreadable>()
   keys.reserve(answers.size)
   for position, answer in answers {
@@ -240,7 +239,7 @@ fn review_at(answers: [Answer], model: Model?, reading: Reading, sample: Sample)
     // Every key so far was worked out at this one sample.
     invariant every i, found in keys {
       if found is some(key) {
-        has_key(answers[i].text, reading, key, sample) and is_one_column(answers[i].text)
+        has_key(answers[i].text, question.reading, key, sample) and is_one_column(answers[i].text)
       }
     }
 
@@ -249,12 +248,13 @@ fn review_at(answers: [Answer], model: Model?, reading: Reading, sample: Sample)
     }
 
     invariant every i, found in keys {
-      if has_only_polynomials(answers[i].text, reading) and is_one_column(answers[i].text) {
+      if has_only_polynomials(answers[i].text, question.reading)
+          and is_one_column(answers[i].text) {
         found is not none
       }
     }
 
-    key: GroupKey? = key_of(answer.text, reading, sample) catch Problem(problem) {
+    key: GroupKey? = key_of(answer.text, question.reading, sample) catch Problem(problem) {
       unreadable.push(Unreadable { position, problem })
       none
     }
@@ -263,7 +263,7 @@ fn review_at(answers: [Answer], model: Model?, reading: Reading, sample: Sample)
   }
 
   groups = grouping.group(landmarks.keys, keys)
-  Review { reading, sample, landmarks, groups, unreadable }
+  Review { sample, landmarks, groups, unreadable }
 }
 
 fn key_of(text: Str, reading: Reading, sample: Sample) -> GroupKey {

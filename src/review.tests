@@ -1,14 +1,18 @@
-import ./model
 import ./plain { Tree }
 import ./sheet
+import ./tokens { Letter }
 
 // No tree that is small enough to be generated is zero here, unless it is zero everywhere.
 const far: plain.Values = [
   1_000_000_007, 999_999_999_989, 73_939_133_719, 5_915_587_277_041, 314_159_265_359,
 ]
 
+fn asking(model_text: Str?, unknown: Letter?) -> Question {
+  Question.new(model_text, unknown, from_phones: false)
+}
+
 fn review_of(lines: [Text], seed: Int = 1) -> Review {
-  review(sheet.read(lines.join("\n")), none, Reading.strict(none), seed)
+  review(sheet.read(lines.join("\n")), asking(none, none), seed)
 }
 
 fn Review.members(self) -> List<List<Size>> { @groups.map(group => group.members) }
@@ -97,7 +101,7 @@ test "answers share a group just when their exact values agree" (trees: List<Tre
 }
 
 fn review_against(model_text: Str, lines: Str) -> Review {
-  review(sheet.read(lines), model.read(model_text), Reading.strict(none), 1)
+  review(sheet.read(lines), asking(model_text, none), 1)
 }
 
 test "a chance zero in the model, or in one of its mistakes, brings new points too" {
@@ -145,7 +149,7 @@ test "a raised exponent means what it would after a caret, or else it's unreadab
 const z = plain.letter('z')
 
 fn review_of_lists(lines: [Text], model_text: Str = "none", seed: Int = 1) -> Review {
-  review(sheet.read(lines.join("\n")), model.read(model_text, z), Reading.strict(z), seed)
+  review(sheet.read(lines.join("\n")), asking(model_text, z), seed)
 }
 
 test "a chance zero in any solution, or in the model's, brings new points for everyone" {

@@ -102,14 +102,20 @@ pub fn Sample.key(self, steps: [Step]) -> Key? {
     not exact.divides_by_zero(steps, point.letters, point.prime.value())
   }
 
-  var key: Key = [0; point_count]
-  for i, point in @points {
-    key[i] = evaluation.value_at(steps, point) else {
-      if has_any_value(steps, @forgiven) { fail ChanceZero {} }
-      return none
-    }
+  key = @values(steps)
+  if key is none and has_any_value(steps, @forgiven) { fail ChanceZero {} }
+  key
+}
+
+// Returns none if the formula divides by zero at one of the points, by chance or not.
+pub fn Sample.values(self, steps: [Step]) -> Key? {
+  claim if result is some(key) { @is_key(key, steps) }
+  claim (result is not none) == every point in @points {
+    not exact.divides_by_zero(steps, point.letters, point.prime.value())
   }
 
+  var key: Key = [0; point_count]
+  for i, point in @points { key[i] = try evaluation.value_at(steps, point) }
   key
 }
 

@@ -1,14 +1,11 @@
 // Runs the whole tool, for the tests of any module.
 import server/scenarios { CommandResult, run_command }
 import ./main
-import ./model { Model }
-import ./phones
+import ./question { Question }
 import ./report { Style }
 import ./review
 import ./sheet
 import ./tokens { Letter }
-import ./capitals
-import ./reading { Reading }
 
 // Runs the real main on a simulated machine, whose disk has `file` as class.txt. A test that comes
 // here has to say `with scenarios`.
@@ -43,14 +40,8 @@ pub fn report_for(
   from_phones: Bool = false,
 ) -> Text {
   answers = sheet.read(input)
-  given: Model? = if model_text is some(text) { model.read(text, unknown) } else { none }
-  forgiven = if from_phones { phones.forgiven_by(given, unknown) } else { capitals.none_forgiven }
-  report.write(
-    answers,
-    given,
-    review.review(answers, given, Reading { unknown, forgiven }, 1),
-    style,
-  )
+  question = Question.new(model_text, unknown, from_phones)
+  report.write(answers, question, review.review(answers, question, 1), style)
 }
 
 // Returns the line that tells the teacher how one answer compares with the model.

@@ -36,12 +36,13 @@ pub spec fn agree(a: Str, b: Str, sample: Sample) -> Bool {
 
 pub spec fn each_agrees_with_one_of(
   list: Str,
-  other: Str,
   reading: Reading,
+  other: Str,
+  other_reading: Reading,
   sample: Sample,
 ) -> Bool {
   solutions.formulas(list, reading) returns these
-    and solutions.formulas(other, reading) returns those
+    and solutions.formulas(other, other_reading) returns those
     and every a in these {
       any b in those { agree(a, b, sample) }
     }
@@ -50,23 +51,22 @@ pub spec fn each_agrees_with_one_of(
 // If groups i and j have members with the same solutions, they're the same group.
 pub proof fn equal_lists_share_a_group(
   answers: [Answer],
-  model: Model?,
-  reading: Reading,
+  question: Question,
   seed: Int,
   i: Size,
   a: Size,
   j: Size,
   b: Size,
 ) {
-  found = review(answers, model, reading, seed)
-  first = solutions.formulas(answers[a].text, reading)
-  second = solutions.formulas(answers[b].text, reading)
+  found = review(answers, question, seed)
+  first = solutions.formulas(answers[a].text, question.reading)
+  second = solutions.formulas(answers[b].text, question.reading)
 
-  require reading.is_list()
+  require question.reading.is_list()
   require i < found.groups.size, found.groups[i].members.has(a)
   require j < found.groups.size, found.groups[j].members.has(b)
-  require each_equals_one_of(first, second, reading.forgiven)
-  require each_equals_one_of(second, first, reading.forgiven)
+  require each_equals_one_of(first, second, question.reading.forgiven)
+  require each_equals_one_of(second, first, question.reading.forgiven)
 
   claim i == j
 
@@ -76,20 +76,20 @@ pub proof fn equal_lists_share_a_group(
 
 pub proof fn a_right_list_is_marked_correct(
   answers: [Answer],
+  question: Question,
   model: Model,
-  reading: Reading,
   seed: Int,
   group: Group,
   member: Size,
 ) {
-  found = review(answers, model, reading, seed)
-  given = solutions.formulas(answers[member].text, reading)
-  wanted = solutions.formulas(model.text, reading)
+  found = review(answers, question, seed)
+  given = solutions.formulas(answers[member].text, question.reading)
+  wanted = solutions.formulas(model.text, model.reading)
 
-  require reading.is_list()
+  require question.model == model, question.reading.is_list()
   require found.groups.has(group), group.members.has(member)
-  require each_equals_one_of(given, wanted, reading.forgiven)
-  require each_equals_one_of(wanted, given, reading.forgiven)
+  require each_equals_one_of(given, wanted, question.reading.forgiven)
+  require each_equals_one_of(wanted, given, question.reading.forgiven)
 
   claim found.verdict(group) == :correct
 
@@ -100,43 +100,74 @@ pub proof fn a_right_list_is_marked_correct(
 // This holds with a and b swapped too, so neither has a solution that the other lacks.
 pub proof fn a_group_overlooks_no_solution(
   answers: [Answer],
-  model: Model?,
-  reading: Reading,
+  question: Question,
   seed: Int,
   group: Group,
   a: Size,
   b: Size,
 ) {
-  require reading.is_list()
+  require question.reading.is_list()
   require a < answers.size, b < answers.size, group.members.has(a), group.members.has(b)
 
-  claim if review(answers, model, reading, seed) returns found and found.groups.has(group) {
-    each_agrees_with_one_of(answers[a].text, answers[b].text, reading, found.sample)
+  claim if review(answers, question, seed) returns found and found.groups.has(group) {
+    each_agrees_with_one_of(
+      answers[a].text,
+      question.reading,
+      answers[b].text,
+      question.reading,
+      found.sample,
+    )
   }
 
-  if review(answers, model, reading, seed) returns found and found.groups.has(group) {
-    lists_with_one_key_agree(answers[a].text, answers[b].text, reading, group.key, found.sample)
+  if review(answers, question, seed) returns found and found.groups.has(group) {
+    lists_with_one_key_agree(
+      answers[a].text,
+      question.reading,
+      answers[b].text,
+      question.reading,
+      group.key,
+      found.sample,
+    )
   }
 }
 
 pub proof fn a_match_overlooks_no_solution(
   answers: [Answer],
+  question: Question,
   model: Model,
-  reading: Reading,
   seed: Int,
   group: Group,
   a: Size,
 ) {
-  require reading.is_list()
+  require question.model == model, question.reading.is_list()
   require a < answers.size, group.members.has(a)
 
-  claim if review(answers, model, reading, seed) returns found and is_match(found, group) {
-    each_agrees_with_one_of(answers[a].text, model.text, reading, found.sample)
-      and each_agrees_with_one_of(model.text, answers[a].text, reading, found.sample)
+  claim if review(answers, question, seed) returns found and is_match(found, group) {
+    each_agrees_with_one_of(
+      answers[a].text,
+      question.reading,
+      model.text,
+      model.reading,
+      found.sample,
+    )
+      and each_agrees_with_one_of(
+        model.text,
+        model.reading,
+        answers[a].text,
+        question.reading,
+        found.sample,
+      )
   }
 
-  if review(answers, model, reading, seed) returns found and is_match(found, group) {
-    lists_with_one_key_agree(answers[a].text, model.text, reading, group.key, found.sample)
+  if review(answers, question, seed) returns found and is_match(found, group) {
+    lists_with_one_key_agree(
+      answers[a].text,
+      question.reading,
+      model.text,
+      model.reading,
+      group.key,
+      found.sample,
+    )
   }
 }
 
@@ -144,18 +175,17 @@ pub proof fn a_match_overlooks_no_solution(
 // group of the empty list.
 pub proof fn words_are_never_a_solution(
   answers: [Answer],
-  model: Model?,
-  reading: Reading,
+  question: Question,
   seed: Int,
   group: Group,
   a: Size,
 ) {
-  require reading.is_list()
+  require question.reading.is_list()
   require a < answers.size, group.members.has(a), solutions.has_words(answers[a].text)
 
-  claim if review(answers, model, reading, seed) returns found
+  claim if review(answers, question, seed) returns found
       and found.groups.has(group)
-      and solutions.formulas(answers[a].text, reading) returns _ {
+      and solutions.formulas(answers[a].text, question.reading) returns _ {
     group.key is :solutions(set) and set.keys.is_empty()
   }
 }
@@ -165,9 +195,18 @@ pub spec fn is_match(found: Review, group: Group) -> Bool {
   found.groups.has(group) and found.landmarks.keys.first() == group.key
 }
 
-proof fn lists_with_one_key_agree(a: Str, b: Str, reading: Reading, key: GroupKey, sample: Sample) {
-  require reading.is_list(), has_key(a, reading, key, sample), has_key(b, reading, key, sample)
-  claim each_agrees_with_one_of(a, b, reading, sample)
+proof fn lists_with_one_key_agree(
+  a: Str,
+  a_reading: Reading,
+  b: Str,
+  b_reading: Reading,
+  key: GroupKey,
+  sample: Sample,
+) {
+  require a_reading.is_list(),
+    has_key(a, a_reading, key, sample),
+    has_key(b, b_reading, key, sample)
+  claim each_agrees_with_one_of(a, a_reading, b, b_reading, sample)
 }
 
 proof fn equal_lists_have_one_set(

@@ -1,37 +1,25 @@
 // States the rules for `--phones`, in terms of what a student typed and what they meant.
 part of phones
 
-// The first rule of SPEC.md holds with `--phones` too, of polynomials as they were typed.
+// The first rule of SPEC.md holds of polynomials as they were typed, whatever is forgiven.
 pub proof fn polynomials_equal_as_typed_share_a_group(
   answers: [Answer],
-  model: Model?,
+  question: Question,
   seed: Int,
   a: Size,
   p: Polynomial,
   b: Size,
   q: Polynomial,
 ) {
+  require not question.reading.is_list(), polynomial.are_equal(p, q)
   require a < answers.size, p.is_typed_as(answers[a].text), review.is_one_column(answers[a].text)
   require b < answers.size, q.is_typed_as(answers[b].text), review.is_one_column(answers[b].text)
-  require polynomial.are_equal(p, q)
 
-  claim if forgiven_by(model, none) returns forgiven
-      and review.review(answers, model, Reading { unknown: none, forgiven }, seed) returns found {
+  claim if review.review(answers, question, seed) returns found {
     any group in found.groups { group.members.has(a) and group.members.has(b) }
   }
 
-  if forgiven_by(model, none) returns forgiven {
-    review.equal_polynomials_share_a_group(
-      answers,
-      model,
-      Reading { unknown: none, forgiven },
-      seed,
-      a,
-      p,
-      b,
-      q,
-    )
-  }
+  review.equal_polynomials_share_a_group(answers, question, seed, a, p, b, q)
 }
 
 // Says whether `typed` is `meant`, but for any capitals of letters that the question has only as
@@ -50,6 +38,7 @@ pub spec fn is_phone_slip(typed: Polynomial, meant: Polynomial, model: Model) ->
 
 pub proof fn a_right_polynomial_from_a_phone_is_marked_correct(
   answers: [Answer],
+  question: Question,
   model: Model,
   wanted: Polynomial,
   seed: Int,
@@ -57,17 +46,18 @@ pub proof fn a_right_polynomial_from_a_phone_is_marked_correct(
   typed: Polynomial,
   meant: Polynomial,
 ) {
+  forgiven = question.reading.forgiven
+
+  require question.model == model, not question.reading.is_list(), forgives_stray_capitals(question)
   require a < answers.size, typed.is_typed_as(answers[a].text), is_phone_slip(typed, meant, model)
   require wanted.is_typed_as(model.text), polynomial.are_equal(meant, wanted)
   require review.is_one_column(answers[a].text)
 
-  claim if forgiven_by(model, none) returns forgiven
-      and review.review(answers, model, Reading { unknown: none, forgiven }, seed) returns found {
+  claim if review.review(answers, question, seed) returns found {
     any group in found.groups { group.members.has(a) and found.verdict(group) == :correct }
   }
 
-  if forgiven_by(model, none) returns forgiven
-      and review.review(answers, model, Reading { unknown: none, forgiven }, seed) returns found {
+  if review.review(answers, question, seed) returns found {
     prove every letters: Letters {
       if forgiven.is_tied(letters) { typed.value(letters) == meant.value(letters) }
     } by {
