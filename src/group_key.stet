@@ -10,6 +10,14 @@ import ./solutions
 
 pub type GroupKey = formula(Key) | solutions(KeySet)
 
+// Returns the key of the same answer with its whole sign flipped, or that of each of its solutions.
+pub fn GroupKey.negated(self, sample: Sample) -> GroupKey {
+  match self {
+    :formula(key) => :formula(sample.negated(key))
+    :solutions(set) => :solutions(KeySet.of(set.keys.map(key => sample.negated(key))))
+  }
+}
+
 // Says whether the key has the values of the formula that the parser reads, and for a polynomial,
 // those that a textbook gives it.
 pub spec fn is_formula_key(key: Key, text: Str, sample: Sample) -> Bool {

@@ -3,7 +3,6 @@
 import ./formula { Formula, Step }
 
 pub table Slip    | description: Str {
-  whole_sign      | "flipped the sign of the whole answer"
   term_sign       | "flipped the sign of"
   term_left_out   | "left out"
   term_by_term    | "took the power of each term in"     // (a - b)^2 becomes a^2 - b^2.
@@ -25,7 +24,7 @@ data Product { end: Size, is_subtracted: Bool }
 
 // Two mistakes may lead to the same answer, so the slips that explain it best come first.
 pub fn likely(model: Formula) -> List<Mistake> {
-  var mistakes: List<Mistake> = [Mistake { slip: :whole_sign, at: model.steps.size - 1 }]
+  var mistakes = List<Mistake>()
   products = products_of(model)
   for at, step in model.steps {
     match step {
@@ -102,7 +101,7 @@ pub fn Mistake.steps(self, model: Formula) -> List<Step> {
   first = model.parts[@at].first_step
   part = model.steps[first..=@at]
   spoiled: List<Step> = match @slip {
-    :whole_sign | :term_sign => part + [Step.negate]
+    :term_sign => part + [Step.negate]
     :term_left_out => [:number(0)]
     :term_by_term => @power_of_each_term(model, includes_signs: false)
     :signed_by_term => @power_of_each_term(model, includes_signs: true)

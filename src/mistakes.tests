@@ -21,7 +21,6 @@ fn expect_answers(text: Str, slip: Slip, answers: [Str]) {
 // Gives a model, an answer with the slip in it, and what the teacher should be told. A new slip
 // won't compile without a row here.
 table slip_case(slip: Slip) -> (Str, Str, Str) {
-  :whole_sign      => ("x - 1", "1 - x", "flipped the sign of the whole answer")
   :term_sign       => ("x - 2y + 1", "x + 2y + 1", "flipped the sign of 2y")
   :term_left_out   => ("x - 2y + 1", "x + 1", "left out 2y")
   :term_by_term    => ("1 + (a - b)^2", "1 + a^2 - b^2", "took the power of each term in (a - b)^2")
@@ -57,8 +56,21 @@ test "a mistake that always divides by zero doesn't hide the ones after it" {
 
 // Signs, terms, powers and fractions
 
-test "a sign is flipped" {
-  expect_answers("x - 1", :whole_sign, ["1 - x"])
+test "the whole answer's sign is flipped" {
+  expect report_for("1 - x", :as_typed, "x - 1") == """
+    1 answer: 1 group.
+    Model: x - 1
+    Matched by 0 answers.
+
+    Group 1: 1 answer.
+    Likely mistake: flipped the sign of the whole answer.
+    1 - x
+    From line 1.
+
+    """
+}
+
+test "a term's sign is flipped" {
   expect_answers("a - 2b + c", :term_sign, ["a + 2b + c", "-a - 2b + c", "a - 2b - c"])
   expect_answers("a - (b + c)", :term_sign, ["a - b + c", "a + b - c", "a + b + c", "-a - b - c"])
 }

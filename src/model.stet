@@ -33,7 +33,7 @@ pub type TypedFormula { pub readonly text: Text, pub readonly formula: Formula }
 
 pub type Verdict =
   | correct
-  | negated  // The solutions are exactly the negatives of the model's.
+  | negated  // The answer is the model's negative, or its solutions are exactly the negatives.
   | mistake(Mistake)
   | partly_right(Overlap)
 
@@ -83,10 +83,9 @@ pub fn Model.landmarks(self, sample: Sample) -> Landmarks {
   }
 
   own_key = @key(sample)
-  var landmarks = Landmarks { keys: [own_key], verdicts: [:correct] }
-  if own_key is :solutions(own) {
-    landmarks.keys.push(:solutions(KeySet.of(own.keys.map(key => sample.negated(key)))))
-    landmarks.verdicts.push(:negated)
+  var landmarks = Landmarks {
+    keys: [own_key, own_key.negated(sample)],
+    verdicts: [:correct, :negated],
   }
 
   [only] = @formulas else return landmarks

@@ -4,7 +4,6 @@
 // they're easy to skip.
 import printf
 import ./grouping { Group }
-import ./mistakes { Slip }
 import ./model { Model, Verdict }
 import ./question { Question }
 import ./reading { Reading }
@@ -61,10 +60,10 @@ fn Report.add_verdict(edit self, model: Model, verdict: Verdict?) {
   match verdict {
     none => @add_line("Differs from the model.")
     some(:correct) => @add_line("Matches the model.")
-    some(:negated) => @add_line("Likely mistake: {Slip.whole_sign.description}.")
+    some(:negated) => @add_line("Likely mistake: flipped the sign of the whole answer.")
     some(:mistake(mistake)) => {
-      part = if mistake.slip == :whole_sign { "" } else { " {@formula(model.text_of(mistake))}" }
-      @add_line("Likely mistake: {mistake.slip.description}{part}.")
+      part = @formula(model.text_of(mistake))
+      @add_line("Likely mistake: {mistake.slip.description} {part}.")
     }
     some(:partly_right(overlap)) => {
       wanted = overlap.wanted.with_noun("solution", "solutions")
