@@ -35,5 +35,12 @@ pub data Part { first_step: Size, span: Span }
 // parts[i] is the part that ends with steps[i].
 pub data Formula { steps: List<Step> = [], parts: List<Part> = [] }
 
-// An operator's right operand ends just before it, and its left operand ends at this step.
-pub fn Formula.left_operand(self, operator: Int) -> Int { @parts[operator - 1].first_step - 1 }
+pub fn Formula.steps_of(self, part: Size) -> [Step] { @steps[@parts[part].first_step..=part] }
+
+// An operator's right operand, or its only one, ends just before it.
+pub fn Formula.right_operand(self, operator: Int) -> Int { operator - 1 }
+
+// Its left operand ends just before the right one begins.
+pub fn Formula.left_operand(self, operator: Int) -> Int {
+  @parts[@right_operand(operator)].first_step - 1
+}

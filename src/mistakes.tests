@@ -1,33 +1,53 @@
 import random
 import server/scenarios
+import ./capitals
 import ./parser
 import ./plain { Tree }
 import ./sampling { Sample }
 import ./tool { mark_for, output, report_for }
-import ./capitals
+
+// These are the kinds of mistake, without the places where they are made.
+type Slip =
+  | term_sign
+  | term_left_out
+  | term_by_term
+  | signed_by_term
+  | first_term_only
+  | minus_on_first_term
+  | upside_down
+
+// A new kind of mistake won't compile without a row here, and so one in `slip_case`.
+table slip_of(mistake: Mistake) -> Slip {
+  :term_sign(_)           => :term_sign
+  :term_left_out(_)       => :term_left_out
+  :term_by_term(_)        => :term_by_term
+  :signed_by_term(_)      => :signed_by_term
+  :first_term_only(_)     => :first_term_only
+  :minus_on_first_term(_) => :minus_on_first_term
+  :upside_down(_)         => :upside_down
+}
 
 // Expects that the mistakes of one kind lead to just these answers, in this order.
 fn expect_answers(text: Str, slip: Slip, answers: [Str]) {
   var rng = random.new(1)
   sample = Sample.draw(edit rng, capitals.none_forgiven)
   model = parser.parse(text)
-  found = likely(model).filter(mistake => mistake.slip == slip)
+  found = likely(model).filter(mistake => slip_of(mistake) == slip)
   expect found.map(mistake => sample.key(mistake.steps(model)))
     == answers.map(answer => sample.key(parser.parse(answer).steps))
 }
 
 // Every slip
 
-// Gives a model, an answer with the slip in it, and what the teacher should be told. A new slip
-// won't compile without a row here.
+// Gives a model, an answer with the slip in it, and what the teacher should be told.
 table slip_case(slip: Slip) -> (Str, Str, Str) {
-  :term_sign       => ("x - 2y + 1", "x + 2y + 1", "flipped the sign of 2y")
-  :term_left_out   => ("x - 2y + 1", "x + 1", "left out 2y")
-  :term_by_term    => ("1 + (a - b)^2", "1 + a^2 - b^2", "took the power of each term in (a - b)^2")
-  :signed_by_term  => ("1 + (a - b)^2", "1 + a^2 + b^2", "took the power of each term in (a - b)^2")
-  :first_term_only => ("y + 3(x - 4)", "y + 3x - 4", "multiplied only the first term in 3(x - 4)")
-  :with_minus_too  => ("y - 3(x - 4)", "y - 3x - 4", "multiplied only the first term in 3(x - 4)")
-  :upside_down     => ("1 + x/3", "1 + 3/x", "inverted the fraction x/3")
+  :term_sign           => ("x - 2y + 1", "x + 2y + 1", "flipped the sign of 2y")
+  :term_left_out       => ("x - 2y + 1", "x + 1", "left out 2y")
+  :term_by_term        => ("1 + (a - b)^2", "1 + a^2 - b^2", "took the power of each term in (a - b)^2")
+  :signed_by_term      => ("1 + (a - b)^2", "1 + a^2 + b^2", "took the power of each term in (a - b)^2")
+  :first_term_only     => ("y + 3(x - 4)", "y + 3x - 4", "multiplied only the first term in 3(x - 4)")
+  :minus_on_first_term => ("y - 3(x - 4)", "y - 3x - 4", "multiplied only the first term in 3(x - 4)")
+  :upside_down         => ("1 + x/3", "1 + 3/x", "inverted the fraction x/3")
 }
 
 test "each kind of mistake is described, with the part of the model that it's in" {
@@ -219,14 +239,14 @@ test "factors on the two sides of a bracket are separate slips" with scenarios {
 }
 
 test "a minus before the product reaches only the first term too" {
-  expect_answers("5 - 2(x + 3)(y - 4)", :with_minus_too, [
+  expect_answers("5 - 2(x + 3)(y - 4)", :minus_on_first_term, [
     "5 + (-2x + 3)(y - 4)",
     "5 - 2(x + 3)y - 4",
     "5 + 2(-x(y - 4) + 3)",
   ])
-  expect_answers("5 - 2(x + 3)/7", :with_minus_too, ["5 + (-2x + 3)/7"])
-  expect_answers("-(a + b)h", :with_minus_too, ["-ah + b"])
-  expect_answers(each("2(x + 3) - 5", "-2(x + 3)", "5 - 1/(2(x + 3))"), :with_minus_too, [])
+  expect_answers("5 - 2(x + 3)/7", :minus_on_first_term, ["5 + (-2x + 3)/7"])
+  expect_answers("-(a + b)h", :minus_on_first_term, ["-ah + b"])
+  expect_answers(each("2(x + 3) - 5", "-2(x + 3)", "5 - 1/(2(x + 3))"), :minus_on_first_term, [])
 }
 
 test "the minus before a product may reach only the first term too" with scenarios {

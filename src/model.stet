@@ -141,5 +141,5 @@ pub fn Landmarks.overlap(self, key: GroupKey) -> Overlap? {
 // Returns the text of the part that a mistake was made in.
 pub fn Model.text_of(self, mistake: Mistake) -> Str {
   [only] = @formulas else panic("mistakes are only made in a model of one formula")
-  only.formula.parts[mistake.at].span.of(only.text)
+  only.formula.parts[mistake.part()].span.of(only.text)
 }

@@ -63,7 +63,7 @@ fn Report.add_verdict(edit self, model: Model, verdict: Verdict?) {
     some(:negated) => @add_line("Likely mistake: flipped the sign of the whole answer.")
     some(:mistake(mistake)) => {
       part = @formula(model.text_of(mistake))
-      @add_line("Likely mistake: {mistake.slip.description} {part}.")
+      @add_line("Likely mistake: {mistake.description()} {part}.")
     }
     some(:partly_right(overlap)) => {
       wanted = overlap.wanted.with_noun("solution", "solutions")
