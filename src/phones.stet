@@ -7,7 +7,6 @@ import ./model { Model }
 import ./polynomial { Polynomial }
 import ./question { Question }
 import ./review
-import ./sampling
 import ./sheet { Answer }
 import ./tokens { Letter, first_capital }
 

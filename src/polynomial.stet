@@ -28,16 +28,17 @@ pub spec fn is_polynomial(text: [u8]) -> Bool {
   any p: Polynomial { p.is_typed_as(text) }
 }
 
-pub spec fn are_equal(a: Polynomial, b: Polynomial) -> Bool {
-  every letters: Letters { exact.is_same(a.value(letters), b.value(letters)) }
-}
-
-// Says the same with each forgiven capital read as its small letter, so it follows from
-// `are_equal`.
-pub spec fn are_equal_as_read(a: Polynomial, b: Polynomial, forgiven: Forgiven) -> Bool {
+// Says whether they have the same value for all values of their letters, with any forgiven capital
+// read as its small letter.
+pub spec fn are_equal(a: Polynomial, b: Polynomial, forgiven: Forgiven) -> Bool {
   every letters: Letters {
     if forgiven.is_tied(letters) { exact.is_same(a.value(letters), b.value(letters)) }
   }
+}
+
+// Says the same with no capital forgiven. Then they're equal whatever is forgiven.
+pub spec fn are_equal_as_typed(a: Polynomial, b: Polynomial) -> Bool {
+  every letters: Letters { exact.is_same(a.value(letters), b.value(letters)) }
 }
 
 pub spec fn Polynomial.is_computed_by(self, steps: [Step]) -> Bool {

@@ -79,7 +79,7 @@ pub proof fn equal_polynomials_share_a_key(
   q: Polynomial,
   q_key: Key,
 ) {
-  require polynomial.are_equal_as_read(p, q, sample.forgiven)
+  require polynomial.are_equal(p, q, sample.forgiven)
   require sample.is_value(p_key, p), sample.is_value(q_key, q)
   claim p_key == q_key
 

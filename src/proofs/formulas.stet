@@ -15,7 +15,7 @@ pub proof fn equal_polynomials_share_a_group(
   require not question.reading.is_list()
   require a < answers.size, p.is_typed_as(answers[a].text), is_one_column(answers[a].text)
   require b < answers.size, q.is_typed_as(answers[b].text), is_one_column(answers[b].text)
-  require polynomial.are_equal_as_read(p, q, question.reading.forgiven)
+  require polynomial.are_equal(p, q, question.reading.forgiven)
 
   claim if review(answers, question, seed) returns found {
     any group in found.groups { group.members.has(a) and group.members.has(b) }
@@ -42,8 +42,7 @@ pub proof fn a_right_polynomial_is_marked_correct(
 ) {
   require question.model == model, not question.reading.is_list()
   require wanted.is_typed_as(model.text), a < answers.size, p.is_typed_as(answers[a].text)
-  require is_one_column(answers[a].text),
-    polynomial.are_equal_as_read(p, wanted, question.reading.forgiven)
+  require is_one_column(answers[a].text), polynomial.are_equal(p, wanted, question.reading.forgiven)
 
   claim if review(answers, question, seed) returns found {
     any group in found.groups { group.members.has(a) and found.verdict(group) == :correct }

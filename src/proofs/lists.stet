@@ -10,7 +10,7 @@ pub spec fn are_equal(a: Str, b: Str, forgiven: Forgiven) -> Bool {
 pub spec fn are_equal_polynomials(a: Str, b: Str, forgiven: Forgiven) -> Bool {
   any p: Polynomial {
     any q: Polynomial {
-      p.is_typed_as(a) and q.is_typed_as(b) and polynomial.are_equal_as_read(p, q, forgiven)
+      p.is_typed_as(a) and q.is_typed_as(b) and polynomial.are_equal(p, q, forgiven)
     }
   }
 }
@@ -272,9 +272,7 @@ proof fn equal_polynomials_have_one_key(a: Str, a_key: Key, b: Str, b_key: Key, 
 
   prove every p: Polynomial {
     every q: Polynomial {
-      if p.is_typed_as(a)
-          and q.is_typed_as(b)
-          and polynomial.are_equal_as_read(p, q, sample.forgiven) {
+      if p.is_typed_as(a) and q.is_typed_as(b) and polynomial.are_equal(p, q, sample.forgiven) {
         a_key == b_key
       }
     }

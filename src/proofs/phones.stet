@@ -11,7 +11,7 @@ pub proof fn polynomials_equal_as_typed_share_a_group(
   b: Size,
   q: Polynomial,
 ) {
-  require not question.reading.is_list(), polynomial.are_equal(p, q)
+  require not question.reading.is_list(), polynomial.are_equal_as_typed(p, q)
   require a < answers.size, p.is_typed_as(answers[a].text), review.is_one_column(answers[a].text)
   require b < answers.size, q.is_typed_as(answers[b].text), review.is_one_column(answers[b].text)
 
@@ -24,14 +24,14 @@ pub proof fn polynomials_equal_as_typed_share_a_group(
 
 // Says whether `typed` is `meant`, but for any capitals of letters that the question has only as
 // small ones.
-pub spec fn is_phone_slip(typed: Polynomial, meant: Polynomial, model: Model) -> Bool {
+pub spec fn is_capitalized(typed: Polynomial, meant: Polynomial, model: Model) -> Bool {
   match (typed, meant) {
     (:letter(a), :letter(b)) => a == b or (is_stray_capital(a, model, none) and b == a - 26)
-    (:bracketed(s, a), :bracketed(t, b)) => s == t and is_phone_slip(a, b, model)
-    (:signed(s, a), :signed(t, b)) => s == t and is_phone_slip(a, b, model)
-    (:superscript(a, m), :superscript(b, n)) => m == n and is_phone_slip(a, b, model)
+    (:bracketed(s, a), :bracketed(t, b)) => s == t and is_capitalized(a, b, model)
+    (:signed(s, a), :signed(t, b)) => s == t and is_capitalized(a, b, model)
+    (:superscript(a, m), :superscript(b, n)) => m == n and is_capitalized(a, b, model)
     (:joined(a, s, c), :joined(b, t, d)) =>
-      s == t and is_phone_slip(a, b, model) and is_phone_slip(c, d, model)
+      s == t and is_capitalized(a, b, model) and is_capitalized(c, d, model)
     else => typed == meant
   }
 }
@@ -49,35 +49,31 @@ pub proof fn a_right_polynomial_from_a_phone_is_marked_correct(
   forgiven = question.reading.forgiven
 
   require question.model == model, not question.reading.is_list(), forgives_stray_capitals(question)
-  require a < answers.size, typed.is_typed_as(answers[a].text), is_phone_slip(typed, meant, model)
-  require wanted.is_typed_as(model.text), polynomial.are_equal(meant, wanted)
+  require a < answers.size, typed.is_typed_as(answers[a].text), is_capitalized(typed, meant, model)
+  require wanted.is_typed_as(model.text), polynomial.are_equal_as_typed(meant, wanted)
   require review.is_one_column(answers[a].text)
 
   claim if review.review(answers, question, seed) returns found {
     any group in found.groups { group.members.has(a) and found.verdict(group) == :correct }
   }
 
-  if review.review(answers, question, seed) returns found {
-    prove every letters: Letters {
-      if forgiven.is_tied(letters) { typed.value(letters) == meant.value(letters) }
-    } by {
-      a_slip_keeps_its_value(typed, meant, model, forgiven, letters)
-    }
-
-    some(i) = found.groups.find_where(group => group.members.has(a)) else return
-    (:formula(own), :formula(right)) = (found.groups[i].key, found.landmarks.keys[0]) else return
-    sampling.equal_polynomials_share_a_key(found.sample, typed, own, wanted, right)
+  prove every letters: Letters {
+    if forgiven.is_tied(letters) { typed.value(letters) == meant.value(letters) }
+  } by {
+    capitals_keep_the_value(typed, meant, model, forgiven, letters)
   }
+
+  review.a_right_polynomial_is_marked_correct(answers, question, model, wanted, seed, a, typed)
 }
 
-proof fn a_slip_keeps_its_value(
+proof fn capitals_keep_the_value(
   typed: Polynomial,
   meant: Polynomial,
   model: Model,
   forgiven: Forgiven,
   letters: Letters,
 ) {
-  require is_phone_slip(typed, meant, model), forgiven.is_tied(letters)
+  require is_capitalized(typed, meant, model), forgiven.is_tied(letters)
   require every letter: Letter {
     if is_stray_capital(letter, model, none) { forgiven.read(letter) == letter - 26 }
   }
@@ -86,13 +82,13 @@ proof fn a_slip_keeps_its_value(
   claim typed.whole_number() == meant.whole_number()
 
   match (typed, meant) {
-    (:bracketed(_, a), :bracketed(_, b)) => a_slip_keeps_its_value(a, b, model, forgiven, letters)
-    (:signed(_, a), :signed(_, b)) => a_slip_keeps_its_value(a, b, model, forgiven, letters)
+    (:bracketed(_, a), :bracketed(_, b)) => capitals_keep_the_value(a, b, model, forgiven, letters)
+    (:signed(_, a), :signed(_, b)) => capitals_keep_the_value(a, b, model, forgiven, letters)
     (:superscript(a, _), :superscript(b, _)) =>
-      a_slip_keeps_its_value(a, b, model, forgiven, letters)
+      capitals_keep_the_value(a, b, model, forgiven, letters)
     (:joined(a, _, c), :joined(b, _, d)) => {
-      a_slip_keeps_its_value(a, b, model, forgiven, letters)
-      a_slip_keeps_its_value(c, d, model, forgiven, letters)
+      capitals_keep_the_value(a, b, model, forgiven, letters)
+      capitals_keep_the_value(c, d, model, forgiven, letters)
     }
     else => {}
   }
