@@ -8,6 +8,7 @@ import ./report
 import ./review
 import ./sheet
 import ./solutions
+import ./tokens
 
 // Groups algebra answers that are probably equivalent, largest group first.
 // Give one answer on each line, with an optional name and a colon before it.
@@ -25,14 +26,14 @@ Options is cli.Cli {
 }
 
 type OneLetter = Text
-  where solutions.letter_named(it) is not none, "must be one letter, small or capital"
+  where tokens.letter_named(it) is not none, "must be one letter, small or capital"
 
 const bad_input_code: u8 = 2
 const lost_output_code: u8 = 3
 
 fn main() -> u8 {
   options = cli.read<Options>("grouper") catch e { return cli.report(e) }
-  unknown = if options.solve is some(name) { solutions.letter_named(name) } else { none }
+  unknown = if options.solve is some(name) { tokens.letter_named(name) } else { none }
   question = Question.new(options.model?.text(), unknown, options.phones) catch problem {
     reason = system.unquoted_line(problem.reason)
     return io.report(bad_input_code, "grouper: the model answer is unreadable: {reason}")

@@ -1,6 +1,5 @@
 import server/scenarios
 import ./plain { Tree, letter, runs_of, x }
-import ./solutions
 import ./speech
 import ./tool { output, output_for_file, report_for }
 import ./problem { Problem }
@@ -9,7 +8,7 @@ import ./problem { Problem }
 
 // An empty name means that there's no letter to solve for.
 fn forgiven_for(model_text: Str?, name: Str = "") -> Forgiven {
-  Question.new(model_text, solutions.letter_named(name), from_phones: true).reading.forgiven
+  Question.new(model_text, tokens.letter_named(name), from_phones: true).reading.forgiven
 }
 
 const alphabet = "ABCDEFGHIJKLMNOPQRSTUVWXYZ"

@@ -43,16 +43,11 @@ fn name_end(line: Str) -> Size? {
   var start: Size = 0  // There's no letter before this.
   loop {
     at = start + try line[start..].find_in(separators)
-    if not is_colon_between_digits(line, at) or line[start..at].chars.any(unicode.is_letter) {
-      return at
-    }
+    is_ratio = tokens.is_between_digits(line, at, ':')
+    if not is_ratio or line[start..at].chars.any(unicode.is_letter) { return at }
 
     start = at + 1
   }
-}
-
-fn is_colon_between_digits(line: Str, at: Size) -> Bool {
-  (line.get(at - 1), line[at], line.get(at + 1)) is (some('0'..='9'), ':', some('0'..='9'))
 }
 
 // Cuts `3. x` or `3) x` into "3" and " x". Without the space, `3.x` is a product.

@@ -21,16 +21,6 @@ pub data Solution {
   separator: Separator?,  // This comes after the solution, so the last has none.
 }
 
-// Returns none unless the text is just one letter, small or capital.
-pub fn letter_named(text: Str) -> Letter? {
-  [byte] = text.bytes else return none
-  match byte {
-    'a'..='z' => byte - 'a'
-    'A'..='Z' => tokens.first_capital + byte - 'A'
-    else => none
-  }
-}
-
 // Says whether five letters from a to z are side by side, in either case.
 pub spec fn has_words(text: [u8]) -> Bool {
   any end in 5..=text.size {
@@ -65,7 +55,8 @@ pub fn split(text: Str, reading: Reading) -> List<Solution> {
   var solutions = List<Solution>(), start: Size = 0, at: Size = 0, open_brackets = 0
   while at < text.size {
     if separator_at(text, at) is some((separator, end)) {
-      if is_comma_between_digits(text, at) { fail Problem.unclear_comma }
+      // `2,5` may be two solutions, or two and a half.
+      if tokens.is_between_digits(text, at, ',') { fail Problem.unclear_comma }
       if open_brackets > 0 { fail Problem.not_plain }
       solutions.push(read_solution(text[start..at], reading, separator))
       (start, at) = (end, end)
@@ -131,11 +122,6 @@ fn word_end(text: [u8], start: Size, word: Str) -> Size? {
 
 fn has_letter_at(text: [u8], at: Int) -> Bool { text.get(at) is some(byte) and byte.is_letter() }
 
-// `2,5` may be two solutions, or two and a half.
-fn is_comma_between_digits(text: Str, at: Size) -> Bool {
-  (text.get(at - 1), text[at], text.get(at + 1)) is (some('0'..='9'), ',', some('0'..='9'))
-}
-
 fn read_solution(place: Str, reading: Reading, separator: Separator?) -> Solution {
   (form, formula) = cut_formula(place, reading) else fail Problem.not_plain
   if formula.is_empty() { fail Problem.missing_operand }
@@ -169,9 +155,9 @@ fn cut_formula(place: Str, reading: Reading) -> (Form, Str)? {
   match place.split('=').map(side => tokens.trim(side)) {
     [formula] => (:alone, formula)
     ["", formula] => (:after_equals, formula)
-    [name, formula] if letter_named(name) is some(typed) and reading.is_unknown(typed) =>
+    [name, formula] if tokens.letter_named(name) is some(typed) and reading.is_unknown(typed) =>
       (:after_letter(typed), formula)
-    [formula, name] if letter_named(name) is some(typed) and reading.is_unknown(typed) =>
+    [formula, name] if tokens.letter_named(name) is some(typed) and reading.is_unknown(typed) =>
       (:before_letter(typed), formula)
     else => none
   }

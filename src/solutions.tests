@@ -32,7 +32,7 @@ test "a formula that has the unknown is not plain" {
 
 test "the letters of pi or of a function aren't the unknown" {
   name = each("p", "P", "i")
-  unknown = letter_named(name) else panic("it's a letter")
+  unknown = tokens.letter_named(name) else panic("it's a letter")
   expect formulas("{name} = pi + Pi", Reading.strict(unknown)) == ["pi + Pi"]
   expect for_x("x = exp(2)") fails :function
 }
@@ -133,16 +133,6 @@ test "each list that can't be read is given its reason" with scenarios {
     From Lu.
 
     """
-}
-
-test "a letter is named as the tokenizer numbers it, and nothing else names one" {
-  for byte in u8(0)..128 {
-    text = "{Char(byte)}"
-    expect (letter_named(text) is not none) == byte.is_letter()
-    if letter_named(text) is some(letter) { expect tokens.split(text)[0].kind == :letter(letter) }
-  }
-
-  expect ["", "xy", "x ", "pi", "π", "é"].all(text => letter_named(text) is none)
 }
 
 test "a plus-or-minus makes two solutions, with a plus there and with a minus" {

@@ -77,6 +77,21 @@ pub fn is_space(char: Char) -> Bool { char.is_space() or char is '\u{200b}' | '\
 
 pub fn trim(text: Str) -> Str { unicode.trim_where(text, is_space) }
 
+// Says whether the byte at `at` is this mark, with a digit directly on each side.
+pub fn is_between_digits(text: Str, at: Size, mark: u8) -> Bool {
+  text[at] == mark and (text.get(at - 1), text.get(at + 1)) is (some('0'..='9'), some('0'..='9'))
+}
+
+// Returns none unless the text is just one letter, small or capital.
+pub fn letter_named(text: Str) -> Letter? {
+  [byte] = text.bytes else return none
+  if byte.is_letter() { letter_of(byte) } else { none }
+}
+
+fn letter_of(byte: u8) -> Letter {
+  if byte >= 'a' { byte - 'a' } else { first_capital + byte - 'A' }
+}
+
 // Returns the kind and the length of the token that `rest` begins with, given its first character.
 fn first_token(rest: Str, char: Char, size: Size) -> (Kind, Size) {
   proved require rest.decode_char(0) == (char, size)
@@ -130,8 +145,7 @@ fn first_letter(rest: Str) -> (Kind, Size) {
     if rest.starts_with("pi") or rest.starts_with("Pi") { return (:letter(pi), 2) }
   }
 
-  byte = Int(rest[0])
-  (:letter(if byte >= 'a' { byte - 'a' } else { first_capital + byte - 'A' }), 1)
+  (:letter(letter_of(rest[0])), 1)
 }
 
 fn starts_with_word(rest: [u8], word: [u8]) -> Bool {

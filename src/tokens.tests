@@ -86,3 +86,13 @@ test "other symbols are refused" {
   expect split("y = x") fails :equation
   expect split("x" + "⁹".repeat(19)) fails :huge_exponent
 }
+
+test "a letter is named as the tokenizer numbers it, and nothing else names one" {
+  for byte in u8(0)..128 {
+    text = "{Char(byte)}"
+    expect (letter_named(text) is not none) == byte.is_letter()
+    if letter_named(text) is some(letter) { expect split(text)[0].kind == :letter(letter) }
+  }
+
+  expect ["", "xy", "x ", "pi", "π", "é"].all(text => letter_named(text) is none)
+}
