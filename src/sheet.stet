@@ -13,17 +13,11 @@ pub fn read(text: Str) -> List<Answer> {
   var answers = List<Answer>()
   for index, line in lines(text) {
     if tokens.trim(line).is_empty() { continue }
-    (name, rest) = cut_name(without_list_indent(line))
+    (name, rest) = cut_name(line)
     answers.push(Answer { line_number: index + 1, name, text: tokens.trim(rest) })
   }
 
   answers
-}
-
-// If a list's number has a tab after it, a tab before it is only an indent, and ends no column.
-fn without_list_indent(line: Str) -> Str {
-  (_, item) = unicode.split_prefix_where(line, tokens.is_space)
-  if list_number_end(item) is some(end) and item.get(end + 1) == '\t' { item } else { line }
 }
 
 // Returns the line's name, which may be empty, and what follows it.
@@ -50,19 +44,23 @@ fn name_end(line: Str) -> Size? {
   }
 }
 
-// Cuts `3. x` or `3) x` into "3" and " x". Without the space, `3.x` is a product.
+// Cuts `3. x` or `3) x` into "3" and " x", whatever its indent. With no space, `3.x` is a product,
+// and with no more text, `3.` is a number.
 fn cut_list_number(line: Str) -> (Str, Str)? {
-  item = tokens.trim(line)
-  end = try list_number_end(item)
-  (next, _) = try item.decode_char(end + 1)
-  if next == '\t' or not tokens.is_space(next) { return none }
-  (item[..end], item[end + 1..])
-}
+  (_, item) = unicode.split_prefix_where(line, tokens.is_space)
+  mark = item.skip(0, digits)
+  if mark == 0 or item.get(mark) is not some('.' | ')') { return none }
 
-// Returns none unless the item begins with digits and then `.` or `)`, which is at the result.
-fn list_number_end(item: Str) -> Size? {
-  end = item.skip(0, digits)
-  if end > 0 and item.get(end) is some('.' | ')') { end } else { none }
+  rest = item[mark + 1..]
+  (gap, _) = try rest.decode_char(0)
+
+  // A tab makes the number and its mark a first column, as they would be with no indent.
+  if gap == '\t' { return (item[..=mark], rest) }
+  if tokens.is_space(gap) and not tokens.trim(rest).is_empty() {
+    (item[..mark], rest)
+  } else {
+    none
+  }
 }
 
 // A form feed beside a line's ending only starts a new page, so it doesn't count as another line.
