@@ -7,7 +7,6 @@ import ./question { Question }
 import ./report
 import ./review
 import ./sheet
-import ./solutions
 import ./tokens
 
 // Groups algebra answers that are probably equivalent, largest group first.

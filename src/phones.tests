@@ -1,7 +1,7 @@
 import server/scenarios
 import ./plain { Tree, letter, runs_of, x }
-import ./speech
 import ./tool { output, output_for_file, report_for }
+import ./unreadable_speech
 import ./problem { Problem }
 
 // Which capitals are forgiven
@@ -465,7 +465,7 @@ test "with --phones, an answer is marked as if it were retyped, and is heard as 
     usual = report_for("A: {retyped(typed)}", :spoken, model_text, unknown)
     (mark, words) = (usual.lines()[5], usual.lines()[6])
     heard = if mark.starts_with("Reason: ") {
-      speech.unreadable(typed)
+      unreadable_speech.speak(typed)
     } else {
       with_capitals(words, typed)
     }

@@ -10,6 +10,7 @@ import ./reading { Reading }
 import ./review { Review, Unreadable }
 import ./sheet { Answer }
 import ./speech
+import ./unreadable_speech
 
 // Words suit a screen reader, and the typed symbols take less room under a magnifier.
 pub type Style = spoken | as_typed
@@ -91,7 +92,7 @@ fn Report.add_unreadable(edit self, unreadable: [Unreadable]) {
     @add_line("Unreadable: {answer_count(batch.size)}.")
     @add_line("Reason: {problem.reason}.")
     if problem != :blank {
-      @add_line(if @style == :spoken { speech.unreadable(text) } else { text })
+      @add_line(if @style == :spoken { unreadable_speech.speak(text) } else { text })
     }
 
     @add_authors(batch.map(entry => entry.position))
