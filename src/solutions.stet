@@ -49,31 +49,45 @@ pub fn Solution.with_sign(self, sign: Str) -> Text {
 
 pub fn split(text: Str, reading: Reading) -> List<Solution> {
   if tokens.trim(text).is_empty() { fail Problem.blank }
-  if is_empty_list(text) { return [] }
-  if has_long_run_of_letters(text) { fail Problem.words }
 
-  var solutions = List<Solution>(), start: Size = 0, at: Size = 0, open_brackets = 0
-  while at < text.size {
-    if separator_at(text, at) is some((separator, end)) {
-      // `2,5` may be two solutions, or two and a half.
-      if tokens.is_between_digits(text, at, ',') { fail Problem.unclear_comma }
-      if open_brackets > 0 { fail Problem.not_plain }
-      solutions.push(read_solution(text[start..at], reading, separator))
+  // Case never changes how a list is laid out, and this copy has every byte in the same position.
+  small = text.lower_ascii()
+  if is_empty_list(small) { return [] }
+  if has_long_run_of_letters(text) { fail Problem.words }
+  places(small).map(place => read_solution(text, small, place, reading))
+}
+
+// The text between two separators. Any problem is with the separator that comes after it.
+data Place { span: Span, separator: Separator? = none, problem: Problem? = none }
+
+fn places(small: Str) -> List<Place> {
+  var found = List<Place>(), start: Size = 0, at: Size = 0, open_brackets = 0
+  while at < small.size {
+    if separator_at(small, at) is some((separator, end)) {
+      problem = separator_problem(small, at, open_brackets)
+      found.push(Place { span: Span { start, end: at }, separator, problem })
+      if problem is not none { return found }
       (start, at) = (end, end)
     } else {
-      if text[at] is '(' | '[' | '{' { open_brackets += 1 }
-      if text[at] is ')' | ']' | '}' { open_brackets -= 1 }
+      if small[at] is '(' | '[' | '{' { open_brackets += 1 }
+      if small[at] is ')' | ']' | '}' { open_brackets -= 1 }
       at += 1
     }
   }
 
-  solutions.push(read_solution(text[start..], reading, none))
-  solutions
+  found.push(Place { span: Span { start, end: small.size } })
+  found
 }
 
-fn is_empty_list(text: Str) -> Bool {
-  words = unicode.split_where(text, tokens.is_space).filter(word => not word.is_empty())
-  words.join(" ").lower_ascii() is "none" | "no solution" | "no solutions" | "no real solution"
+// `2,5` may be two solutions, or two and a half.
+fn separator_problem(text: Str, at: Size, open_brackets: Int) -> Problem? {
+  if tokens.is_between_digits(text, at, ',') { return :unclear_comma }
+  if open_brackets > 0 { :not_plain } else { none }
+}
+
+fn is_empty_list(small: Str) -> Bool {
+  words = unicode.split_where(small, tokens.is_space).filter(word => not word.is_empty())
+  words.join(" ") is "none" | "no solution" | "no solutions" | "no real solution"
     | "no real solutions"
 }
 
@@ -96,38 +110,48 @@ fn has_long_run_of_letters(text: [u8]) -> Bool {
 }
 
 // Returns the separator that begins at this byte, and where it ends.
-fn separator_at(text: Str, at: Size) -> (Separator, Size)? {
-  match text[at] {
+fn separator_at(small: Str, at: Size) -> (Separator, Size)? {
+  match small[at] {
     ';' => (:semicolon, at + 1)
     ',' => {
-      (spaces, _) = unicode.split_prefix_where(text[at + 1..], tokens.is_space)
+      (spaces, _) = unicode.split_prefix_where(small[at + 1..], tokens.is_space)
       next = at + 1 + spaces.size
-      if word_end(text, next, "or") is some(end) { return (:comma_or, end) }
-      if word_end(text, next, "and") is some(end) { return (:comma_and, end) }
+      if word_end(small, next, "or") is some(end) { return (:comma_or, end) }
+      if word_end(small, next, "and") is some(end) { return (:comma_and, end) }
       (:comma, at + 1)
     }
     else => {
-      if word_end(text, at, "or") is some(end) { return (:word_or, end) }
-      (:word_and, try word_end(text, at, "and"))
+      if word_end(small, at, "or") is some(end) { return (:word_or, end) }
+      (:word_and, try word_end(small, at, "and"))
     }
   }
 }
 
-// Returns none unless the word begins at `start`, in any case, with no letter on either side.
-fn word_end(text: [u8], start: Size, word: Str) -> Size? {
-  if not text[start..].starts_with_no_case_ascii(word) { return none }
+// Returns none unless the word begins at `start`, with no letter on either side.
+fn word_end(small: [u8], start: Size, word: Str) -> Size? {
+  if not small[start..].starts_with(word) { return none }
   end = start + word.size
-  if has_letter_at(text, start - 1) or has_letter_at(text, end) { none } else { end }
+  if has_letter_at(small, start - 1) or has_letter_at(small, end) { none } else { end }
 }
 
 fn has_letter_at(text: [u8], at: Int) -> Bool { text.get(at) is some(byte) and byte.is_letter() }
 
-fn read_solution(place: Str, reading: Reading, separator: Separator?) -> Solution {
-  (form, formula) = cut_formula(place, reading) else fail Problem.not_plain
-  if formula.is_empty() { fail Problem.missing_operand }
+fn read_solution(text: Str, small: Str, place: Place, reading: Reading) -> Solution {
+  from text
 
-  signs = plus_or_minus_signs(formula)
-  solution = Solution { form, formula, plus_or_minus: signs.first(), separator }
+  if place.problem is some(problem) { fail problem }
+  (form, span) =
+    find_formula(text, sides_of(small, place.span), reading) else fail Problem.not_plain
+  if span.is_empty() { fail Problem.missing_operand }
+
+  signs = plus_or_minus_signs(span.of(small))
+  solution = Solution {
+    form,
+    formula: span.of(text),
+    plus_or_minus: signs.first(),
+    separator: place.separator,
+  }
+
   if signs.size > 1 or has_unknown(solution.with_sign("+"), reading) { fail Problem.not_plain }
   solution
 }
@@ -150,15 +174,34 @@ fn plus_or_minus_signs(formula: [u8]) -> List<Span> {
   signs
 }
 
+// The parts of a place on each side of its equals signs, without the spaces around them.
+type Sides = one(Span) | two(Span, Span) | more
+
+fn sides_of(small: Str, place: Span) -> Sides {
+  (left, some(right)) = place.of(small).cut('=') else return :one(place.trimmed(small))
+  if right.has('=') { return :more }
+  equals = place.start + left.size
+  :two(
+    Span { ..place, end: equals }.trimmed(small),
+    Span { ..place, start: equals + 1 }.trimmed(small),
+  )
+}
+
 // Returns none if there's an equals sign that no form allows.
-fn cut_formula(place: Str, reading: Reading) -> (Form, Str)? {
-  match place.split('=').map(side => tokens.trim(side)) {
-    [formula] => (:alone, formula)
-    ["", formula] => (:after_equals, formula)
-    [name, formula] if tokens.letter_named(name) is some(typed) and reading.is_unknown(typed) =>
+fn find_formula(text: Str, sides: Sides, reading: Reading) -> (Form, Span)? {
+  match sides {
+    :one(formula) => (:alone, formula)
+    :two(nothing, formula) if nothing.is_empty() => (:after_equals, formula)
+    :two(name, formula) if unknown_named(name.of(text), reading) is some(typed) =>
       (:after_letter(typed), formula)
-    [formula, name] if tokens.letter_named(name) is some(typed) and reading.is_unknown(typed) =>
+    :two(formula, name) if unknown_named(name.of(text), reading) is some(typed) =>
       (:before_letter(typed), formula)
     else => none
   }
+}
+
+// Returns the letter as it was typed, or none unless the name is just the unknown.
+fn unknown_named(name: Str, reading: Reading) -> Letter? {
+  typed = try tokens.letter_named(name)
+  if reading.is_unknown(typed) { typed } else { none }
 }

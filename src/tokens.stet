@@ -31,6 +31,15 @@ pub data Token { kind: Kind, span: Span }
 
 pub fn Span.of(self, text: Str) -> Str { text[@start..@end] }
 
+pub fn Span.is_empty(self) -> Bool { @start == @end }
+
+// Returns the span without the spaces at its ends.
+pub fn Span.trimmed(self, text: Str) -> Span {
+  (spaces, rest) = unicode.split_prefix_where(@of(text), is_space)
+  start = @start + spaces.size
+  Span { start, end: start + trim(rest).size }
+}
+
 const digits = ascii_set("0123456789")
 
 // Read as products of letters, these would make `sqrt(x + y)` equal to `sqrt(x) + sqrt(y)`.
