@@ -34,3 +34,18 @@ pub fn Forgiven.tie(self, letters: Letters) -> Letters {
   for letter in 0..letter_count { tied[letter] = letters[@read(letter)] }
   tied
 }
+
+// Says whether two texts are the same, but for the case of a first letter whose capital is
+// forgiven.
+pub spec fn Forgiven.are_alike(self, a: [u8], b: [u8]) -> Bool {
+  a == b or @is_capitalized(a, b) or @is_capitalized(b, a)
+}
+
+pub spec fn Forgiven.is_capitalized(self, typed: [u8], meant: [u8]) -> Bool {
+  typed.size > 0
+    and meant.size > 0
+    and 'a' <= meant[0] <= 'z'
+    and typed[0] - 'A' == meant[0] - 'a'
+    and @flags[meant[0] - 'a']
+    and typed[1..] == meant[1..]
+}

@@ -1,4 +1,6 @@
 // Splits an answer to "solve for x" into its solutions.
+part proofs/solutions
+
 import unicode
 import ./problem { Problem }
 import ./reading { Reading }
@@ -31,9 +33,15 @@ pub spec fn has_words(text: [u8]) -> Bool {
 // Returns the text of each solution's formula, for the parser to read.
 pub fn formulas(text: Str, reading: Reading) -> List<Text> {
   claim if succeeds and has_words(text) { result.is_empty() }
+  claim if succeeds {
+    split(text, reading) returns _ and result == formulas_of(split(text, reading))
+  }
 
   var all = List<Text>()
-  for solution in split(text, reading) {
+  solutions = split(text, reading)
+  for at, solution in solutions {
+    invariant all == formulas_of(solutions[..at])
+
     all.push(solution.with_sign("+"))
     if solution.plus_or_minus is not none { all.push(solution.with_sign("-")) }
   }
@@ -43,18 +51,30 @@ pub fn formulas(text: Str, reading: Reading) -> List<Text> {
 
 // Returns the formula, with the sign in place of any plus-or-minus.
 pub fn Solution.with_sign(self, sign: Str) -> Text {
+  claim if sign.size == 1 { result == @signed(sign[0]) }
+
   span = @plus_or_minus else return @formula
   "{@formula[..span.start]}{sign}{@formula[span.end..]}"
 }
 
 pub fn split(text: Str, reading: Reading) -> List<Solution> {
+  claim if succeeds and has_words(text) { result.is_empty() }
+  claim if succeeds { are_read_from(result, text, text.lower_ascii(), reading) }
+
   if tokens.trim(text).is_empty() { fail Problem.blank }
 
   // Case never changes how a list is laid out, and this copy has every byte in the same position.
   small = text.lower_ascii()
   if is_empty_list(small) { return [] }
   if has_long_run_of_letters(text) { fail Problem.words }
-  places(small).map(place => read_solution(text, small, place, reading))
+
+  found = places(small)
+  solutions = found.map(place => read_solution(text, small, place, reading))
+  prove every i, place in found { read_solution(text, small, place, reading) returns _ }
+  prove every i, place in found { read_solution(text, small, place, reading) == solutions[i] }
+  prove small == text.lower_ascii()
+  prove are_read_from(solutions, text, small, reading)
+  solutions
 }
 
 // The text between two separators. Any problem is with the separator that comes after it.
@@ -163,6 +183,8 @@ fn has_unknown(formula: Str, reading: Reading) -> Bool {
 
 // `+-` only counts at the start, since `1+-4` is a sum.
 fn plus_or_minus_signs(formula: [u8]) -> List<Span> {
+  claim every sign in result { sign.start < sign.end <= formula.size }
+
   var signs = List<Span>()
   if formula.starts_with("+-") { signs.push(Span { start: 0, end: 2 }) }
   for start in 0..formula.size {
