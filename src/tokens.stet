@@ -1,5 +1,8 @@
 // Splits a typed formula into numbers, letters and symbols.
+part proofs/tokens
+
 import unicode
+import ./capitals { Forgiven }
 import ./problem { Problem }
 import ./spelling { Word }
 
@@ -60,12 +63,18 @@ pub fn split(text: Str) -> List<Token> {
     succeeds and result.map(token => token.word(text)) == words
   }
 
+  claim if succeeds { words_of(text) == result.map(token => token.word(text)) }
+
   var tokens = List<Token>(), start: Size = 0
   while text.decode_char(start) is some((char, size)) {
     invariant start <= text.size
     invariant if spelling.words(text) is some(words) {
       spelling.words(text.bytes[start..]) is some(rest)
         and words == tokens.map(token => token.word(text)) + rest
+    }
+
+    invariant if words_of(text.bytes[start..]) is some(rest) {
+      words_of(text) == tokens.map(token => token.word(text)) + rest
     }
 
     if is_space(char) {

@@ -1,0 +1,45 @@
+// Shows that a forgiven capital at the start of a formula changes nothing but its first word.
+part of tokens
+
+// Returns the words that the tokenizer finds. Unlike `spelling.words`, this goes by `first_token`
+// itself, so it covers any formula, and only shows that each word depends on nothing before it.
+pub spec fn words_of(text: [u8]) -> [Word]? {
+  decreases text.size
+
+  (char, size) = text.decode_char(0) else return []
+  if is_space(char) { return words_of(text[size..]) }
+  (kind, length) = try first_word(text)
+  if not 0 < length <= text.size { return none }
+  [spelling.word(kind, text[..length])] + try words_of(text[length..])
+}
+
+pub spec fn first_word(text: [u8]) -> (Kind, Int)? {
+  rest = try text.utf8()
+  (char, size) = try rest.decode_char(0)
+  if first_token(rest, char, size) returns _ {
+    first_token(rest, char, size) catch _ { none }
+  } else {
+    none
+  }
+}
+
+// Says whether the words are the same, but for a first letter that's read the same.
+pub spec fn are_alike(a: [Word], b: [Word], forgiven: Forgiven) -> Bool {
+  a.first() is some(:symbol(:letter(one)))
+    and b.first() is some(:symbol(:letter(other)))
+    and forgiven.read(one) == forgiven.read(other)
+    and a[1..] == b[1..]
+}
+
+pub proof fn a_capital_changes_one_word(typed: Str, meant: Str, forgiven: Forgiven) {
+  require forgiven.is_capitalized(typed, meant)
+  claim if words_of(typed) is some(a) and words_of(meant) is some(b) { are_alike(a, b, forgiven) }
+
+  if words_of(typed) is none or words_of(meant) is none { return }
+  prove first_word(typed) is not none and first_word(meant) is not none
+  some((one, length)) = first_word(typed) else return
+  some((other, other_length)) = first_word(meant) else return
+  prove length == other_length
+  prove one is :letter(a) and other is :letter(b) and forgiven.read(a) == forgiven.read(b)
+  prove typed.bytes[length..] == meant.bytes[length..]
+}
