@@ -21,8 +21,8 @@ pub fn GroupKey.negated(self, sample: Sample) -> GroupKey {
 // Says whether the key has the values of the formula that the parser reads, and for a polynomial,
 // those that a textbook gives it.
 pub spec fn is_formula_key(key: Key, text: Str, sample: Sample) -> Bool {
-  parser.parse(text) returns formula
-    and sample.is_key(key, formula.steps)
+  parser.parse(text) returns _
+    and (if parser.parse(text) returns formula { sample.is_key(key, formula.steps) })
     and is_own_value(key, text, sample)
 }
 
@@ -36,8 +36,10 @@ pub spec fn has_key(text: Str, reading: Reading, key: GroupKey, sample: Sample) 
   match key {
     :formula(own) => not reading.is_list() and is_formula_key(own, text, sample)
     :solutions(set) => reading.is_list()
-      and solutions.formulas(text, reading) returns formulas
-      and are_keys_of(set.keys, formulas, sample)
+      and solutions.formulas(text, reading) returns _
+      and if solutions.formulas(text, reading) returns formulas {
+        are_keys_of(set.keys, formulas, sample)
+      }
   }
 }
 

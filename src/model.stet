@@ -19,14 +19,14 @@ pub type Model {
   pub readonly formulas: List<TypedFormula>,
 }
   claim if @reading.is_list() {
-    solutions.formulas(@text, @reading) returns texts
-      and texts == @formulas.map(typed => typed.text)
+    solutions.formulas(@text, @reading) returns _
+      and solutions.formulas(@text, @reading) == @formulas.map(typed => typed.text)
   } else {
     @formulas is [only] and only.text == @text
   }
 
 pub type TypedFormula { pub readonly text: Text, pub readonly formula: Formula }
-  claim parser.parse(@text) returns parsed and parsed.steps == @formula.steps
+  claim parser.parse(@text) returns _ and parser.parse(@text).steps == @formula.steps
   claim every p: Polynomial {
     if p.is_typed_as(@text) { p.is_computed_by(@formula.steps) }
   }

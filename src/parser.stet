@@ -1,6 +1,7 @@
 // Turns a typed formula into steps, by the shunting-yard algorithm.
-part proofs/parser, proofs/grammar, proofs/meaning
+part proofs/parser, proofs/grammar, proofs/meaning, proofs/capitals
 
+import ./capitals { Forgiven }
 import ./congruence
 import ./exact { Letters, Ratio }
 import ./exponents
@@ -8,7 +9,7 @@ import ./formula { Exponent, Formula, Part, SmallNumber, Step }
 import ./polynomial { Join, Polynomial }
 import ./problem { Problem }
 import ./spelling { Word }
-import ./tokens { Bracket, Span, Token }
+import ./tokens { Bracket, Letter, Span, Token }
 
 table Operator | precedence: Int {
   add          | 1
@@ -30,16 +31,18 @@ type Parser {
   pending: List<Pending> = [],
   needs_operand: Bool = true,
 }
-  // A number's first step begins its part, which is how an exponent's steps are found.
+  // Each part begins where its steps say, which is how an exponent's steps are found.
   claim @formula.parts.size == @formula.steps.size
-  claim every i, step in @formula.steps {
-    if step is :number(_) { @formula.parts[i].first_step == i }
-  }
+  claim every i, part in @formula.parts { part.first_step == last_part_start(@formula.steps[..=i]) }
 
 pub fn parse(text: Str) -> Formula {
   // A well-formed polynomial is never refused, and its steps have its value.
   claim every p: Polynomial {
     if p.is_typed_as(text) { succeeds and p.is_computed_by(result.steps) }
+  }
+
+  claim if succeeds {
+    tokens.words_of(text) is some(words) and steps_for(words) == result.steps
   }
 
   prove every p: Polynomial {
@@ -65,9 +68,7 @@ pub fn parse(text: Str) -> Formula {
   spec typed = all_tokens.map(token => token.word(text))
   for at, token in all_tokens {
     invariant parser.text == text
-    invariant if after_words(start, typed) is not none {
-      after_words(start, typed[..at]) == parser.state()
-    }
+    invariant after_words(start, typed[..at]) == parser.state()
 
     proof prefix_is_read(start, typed, at + 1)
     if parser.needs_operand { parser.read_operand(token) } else { parser.read_operator(token) }
@@ -89,9 +90,7 @@ fn has_superscripts_in_a_row(all: [Token]) -> Bool {
 }
 
 fn Parser.read_operand(edit self, token: Token) {
-  claim if after_operand(old @state(), token.word(@text)) is some(next) {
-    succeeds and @state() == next
-  }
+  claim after_operand(old @state(), token.word(@text)) == if succeeds { @state() } else { none }
 
   match token.kind {
     :number => @emit_number(token.span)
@@ -107,9 +106,7 @@ fn Parser.read_operand(edit self, token: Token) {
 
 fn Parser.read_operator(edit self, token: Token) {
   proved require not @needs_operand
-  claim if after_operator(old @state(), token.word(@text)) is some(next) {
-    succeeds and @state() == next
-  }
+  claim after_operator(old @state(), token.word(@text)) == if succeeds { @state() } else { none }
 
   at = token.span.start
   match token.kind {
@@ -130,7 +127,7 @@ fn Parser.read_operator(edit self, token: Token) {
 }
 
 fn Parser.begin(edit self, operator: Operator, at: Size) {
-  claim if begun(old @state(), operator) is some(next) { succeeds and @state() == next }
+  claim begun(old @state(), operator) == if succeeds { @state() } else { none }
 
   // Powers group from the right, and nothing binds more tightly.
   if operator != :power { @apply_pending(operator.precedence) }
@@ -139,7 +136,7 @@ fn Parser.begin(edit self, operator: Operator, at: Size) {
 }
 
 fn Parser.close(edit self, bracket: Bracket, end: Size) {
-  claim if closed(old @state(), bracket) is some(next) { succeeds and @state() == next }
+  claim closed(old @state(), bracket) == if succeeds { @state() } else { none }
 
   @apply_pending(0)
   some(:bracket(opened, start)) = @pending.pop() else fail Problem.unmatched
@@ -149,12 +146,10 @@ fn Parser.close(edit self, bracket: Bracket, end: Size) {
 
 // Applies the operators since the last open bracket that bind at least as tightly as `precedence`.
 fn Parser.apply_pending(edit self, precedence: Int) {
-  claim if flushed(old @state(), precedence) is some(next) { succeeds and @state() == next }
+  claim flushed(old @state(), precedence) == if succeeds { @state() } else { none }
 
   while @pending.last() is some(:operator(operator, at)) and operator.precedence >= precedence {
-    invariant if flushed(old @state(), precedence) is some(next) {
-      flushed(@state(), precedence) == next
-    }
+    invariant flushed(@state(), precedence) == flushed(old @state(), precedence)
 
     _ = @pending.pop()
     @apply(operator, at)
@@ -162,9 +157,7 @@ fn Parser.apply_pending(edit self, precedence: Int) {
 }
 
 fn Parser.apply(edit self, operator: Operator, at: Size) {
-  claim if applied(old @formula.steps, operator) is some(steps) {
-    succeeds and @formula.steps == steps
-  }
+  claim applied(old @formula.steps, operator) == if succeeds { @formula.steps } else { none }
 
   right = @formula.parts[@last_step()]
   match operator {
@@ -190,11 +183,14 @@ fn Parser.emit_number(edit self, span: Span) {
   @emit(:number(0), part)
   for at, byte in span.of(@text).bytes {
     invariant @formula.steps == old @formula.steps + digit_steps(span.of(@text).bytes[..at])
+    invariant part.first_step == last_part_start(@formula.steps)
 
     digit = byte.to_digit(10) else continue  // This skips the decimal point.
     last = @last_step()
     if @formula.steps[last] is :number(n) and SmallNumber.of(i128(n) * 10 + digit) is some(longer) {
+      spec shorter = @formula.steps
       @formula.steps[last] = :number(longer)
+      prove every i in 0..last { @formula.steps[..=i] == shorter[..=i] }
     } else {
       @emit(:append_digit(digit), part)
     }
@@ -210,14 +206,14 @@ fn Parser.emit_power(edit self, exponent: Int, end: Size) {
 }
 
 fn Parser.emit_binary(edit self, step: Step) {
-  proved require step is not :number(_)
+  proved require step.operand_count() == 2
 
   left = @formula.parts[@formula.left_operand(@formula.steps.size)]
   @emit(step, extended(left, @formula.parts[@last_step()].span.end))
 }
 
 fn Parser.emit(edit self, step: Step, part: Part) {
-  proved require if step is :number(_) { part.first_step == @formula.steps.size }
+  proved require part.first_step == last_part_start(@formula.steps + [step])
 
   @formula.steps.push(step)
   @formula.parts.push(part)

@@ -3,11 +3,16 @@ part proofs/phones
 
 import ./capitals { Forgiven }
 import ./exact { Letters }
+import ./group_key { is_formula_key }
+import ./grouping { Group }
 import ./model { Model }
+import ./parser
 import ./polynomial { Polynomial }
 import ./question { Question }
 import ./review
+import ./sampling { Key, Sample }
 import ./sheet { Answer }
+import ./solutions
 import ./tokens { Letter, first_capital }
 
 // The question's letters are those in the model's formulas, and the one to solve for.

@@ -70,7 +70,7 @@ pub fn split(text: Str, reading: Reading) -> List<Solution> {
 
   found = places(small)
   solutions = found.map(place => read_solution(text, small, place, reading))
-  prove every i, place in found { read_solution(text, small, place, reading) returns _ }
+  prove every place in found { read_solution(text, small, place, reading) returns _ }
   prove every i, place in found { read_solution(text, small, place, reading) == solutions[i] }
   prove small == text.lower_ascii()
   prove are_read_from(solutions, text, small, reading)

@@ -144,6 +144,7 @@ proof fn applies_last(
   precedence: Int,
 ) {
   require precedence <= operator.precedence, applied(operands, operator) == steps
+  require if operator is :power { operands.last() is some(:number(_)) }
   claim flushed(emitted(postponed(state, :operator(operator)), operands), precedence)
     == flushed(emitted(state, steps), precedence)
 }

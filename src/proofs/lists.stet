@@ -188,6 +188,15 @@ pub proof fn words_are_never_a_solution(
       and solutions.formulas(answers[a].text, question.reading) returns _ {
     group.key is :solutions(set) and set.keys.is_empty()
   }
+
+  if review(answers, question, seed) returns found and found.groups.has(group) {
+    prove has_key(answers[a].text, question.reading, group.key, found.sample)
+    if solutions.formulas(answers[a].text, question.reading) returns formulas {
+      prove formulas.is_empty()
+      prove group.key is :solutions(set) and are_keys_of(set.keys, formulas, found.sample)
+      prove if group.key is :solutions(set) and set.keys.size > 0 { set.keys.has(set.keys[0]) }
+    }
+  }
 }
 
 // By `review`'s claims, just such a group is marked correct.
@@ -209,7 +218,7 @@ proof fn lists_with_one_key_agree(
   claim each_agrees_with_one_of(a, a_reading, b, b_reading, sample)
 }
 
-proof fn equal_lists_have_one_set(
+pub proof fn equal_lists_have_one_set(
   a: [Text],
   a_set: KeySet,
   b: [Text],

@@ -1,5 +1,5 @@
-// The parser's moves on a polynomial's words, without the places where they were typed. A move
-// returns none for anything that a polynomial doesn't need.
+// The parser's moves on a formula's words, without the places where they were typed. A move returns
+// none where the parser refuses the formula.
 part of parser
 
 spec type Waiting = operator(Operator) | bracket(Bracket)
@@ -54,7 +54,7 @@ spec fn after_operator(state: State, word: Word) -> State? {
     :symbol(:times) => begun(state, :multiply)
     :symbol(:divide) => begun(state, :divide)
     :symbol(:caret) => begun(state, :power)
-    :symbol(:superscript(n)) if n >= 0 => emitted(state, [Step.power(n)])
+    :symbol(:superscript(n)) if n > Int.min_value() => emitted(state, [Step.power(n)])
     :symbol(:close(bracket)) => closed(state, bracket)
     :symbol(:letter(_) | :open(_)) => after_operand(try begun(state, :multiply), word)
     else => none
@@ -100,9 +100,35 @@ spec fn applied(steps: [Step], operator: Operator) -> [Step]? {
     :power => if steps.last() is some(:number(n)) {
       steps[..steps.size - 1] + [Step.power(n)]
     } else {
-      none
+      with_exponent_worked_out(steps)
     }
   }
+}
+
+spec fn with_exponent_worked_out(steps: [Step]) -> [Step]? {
+  start = last_part_start(steps)
+  if start == 0 { return none }
+  n = try whole_value(steps[start..])
+  if n > Int.min_value() { steps[..start] + [Step.power(n)] } else { none }
+}
+
+spec fn whole_value(steps: [Step]) -> Int? {
+  if steps.size <= 1 << 48 and exponents.whole_value(steps) returns _ {
+    exponents.whole_value(steps) catch _ { none }
+  } else {
+    none
+  }
+}
+
+// Returns the first step of the part that the steps end with.
+spec fn last_part_start(steps: [Step]) -> Int {
+  claim 0 <= result <= max(steps.size - 1, 0)
+  decreases steps.size
+
+  last = steps.last() else return 0
+  if last.operand_count() == 0 { return steps.size - 1 }
+  right_start = last_part_start(steps[..steps.size - 1])
+  if last.operand_count() == 1 { right_start } else { last_part_start(steps[..right_start]) }
 }
 
 spec fn number_steps(digits: [u8]) -> [Step] {

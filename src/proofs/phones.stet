@@ -93,3 +93,95 @@ proof fn capitals_keep_the_value(
     else => {}
   }
 }
+
+// `meant` is a right, readable list, and the student's answer is the same but for a first letter
+// that became a capital, as in `X = 2`.
+pub proof fn a_right_list_from_a_phone_is_marked_correct(
+  answers: [Answer],
+  question: Question,
+  model: Model,
+  seed: Int,
+  group: Group,
+  member: Size,
+  meant: Str,
+) {
+  reading = question.reading
+  found = review.review(answers, question, seed)
+  given = solutions.formulas(meant, reading)
+  wanted = solutions.formulas(model.text, model.reading)
+
+  require question.model == model, reading.is_list(), forgives_stray_capitals(question)
+  require found.groups.has(group), group.members.has(member)
+  require begins_with_stray_capital(answers[member].text, meant, question)
+  require every formula in given { parser.parse(formula) returns _ }
+  require review.each_equals_one_of(given, wanted, reading.forgiven)
+  require review.each_equals_one_of(wanted, given, reading.forgiven)
+
+  claim found.verdict(group) == :correct
+
+  typed = answers[member].text
+  prove reading.forgiven.read(26 + meant[0] - 'a') == meant[0] - 'a'
+  prove reading.forgiven.are_alike(typed, meant)
+  solutions.alike_lists_have_alike_formulas(typed, meant, reading)
+  (:solutions(own), :solutions(right)) = (group.key, found.landmarks.keys[0]) else return
+  prove solutions.formulas(typed, reading) returns _
+  if solutions.formulas(typed, reading) returns formulas {
+    alike_formulas_have_the_same_keys(formulas, given, own.keys, found.sample)
+    review.equal_lists_have_one_set(given, own, wanted, right, found.sample)
+    prove own == right
+  }
+}
+
+// Says whether `typed` is `meant` with a capital in place of its first letter, which the question
+// has only as a small one.
+pub spec fn begins_with_stray_capital(typed: [u8], meant: [u8], question: Question) -> Bool {
+  typed.size > 0
+    and meant.size > 0
+    and 'a' <= meant[0] <= 'z'
+    and typed[0] - 'A' == meant[0] - 'a'
+    and is_stray_capital(26 + meant[0] - 'a', question.model, question.reading.unknown)
+    and typed[1..] == meant[1..]
+}
+
+proof fn alike_formulas_have_the_same_keys(
+  typed: [Text],
+  meant: [Text],
+  keys: [Key],
+  sample: Sample,
+) {
+  require typed.size == meant.size, group_key.are_keys_of(keys, typed, sample)
+  require every i in 0..typed.size { sample.forgiven.are_alike(typed[i], meant[i]) }
+  require every formula in meant { parser.parse(formula) returns _ }
+  claim group_key.are_keys_of(keys, meant, sample)
+
+  prove every i in 0..typed.size {
+    every key in keys {
+      if is_formula_key(key, typed[i], sample) { is_formula_key(key, meant[i], sample) }
+    }
+  } by {
+    an_alike_formula_has_the_same_key(typed[i], meant[i], key, sample)
+  }
+}
+
+proof fn an_alike_formula_has_the_same_key(typed: Str, meant: Str, key: Key, sample: Sample) {
+  require sample.forgiven.are_alike(typed, meant), is_formula_key(key, typed, sample)
+  require parser.parse(meant) returns _
+  claim is_formula_key(key, meant, sample)
+
+  prove parser.parse(typed) returns _
+
+  if parser.parse(typed) returns f and parser.parse(meant) returns g {
+    prove every point in sample.points {
+      exact.value(f.steps, point.letters) == exact.value(g.steps, point.letters)
+    } by {
+      parser.alike_formulas_are_equal(typed, meant, sample.forgiven, point.letters)
+    }
+
+    prove sample.is_key(key, g.steps)
+    prove every p: Polynomial {
+      if p.is_typed_as(meant) { p.is_computed_by(g.steps) }
+    }
+
+    prove group_key.is_own_value(key, meant, sample)
+  }
+}
