@@ -41,6 +41,7 @@ pub fn parse(text: Str) -> Formula {
     if p.is_typed_as(text) { succeeds and p.is_computed_by(result.steps) }
   }
 
+  claim succeeds == is_formula(text)
   claim if succeeds {
     tokens.words_of(text) is some(words) and steps_for(words) == result.steps
   }

@@ -37,6 +37,8 @@ pub fn formulas(text: Str, reading: Reading) -> List<Text> {
     split(text, reading) returns _ and result == formulas_of(split(text, reading))
   }
 
+  claim if fails { is_refused(text, text.lower_ascii(), reading) }
+
   var all = List<Text>()
   solutions = split(text, reading)
   for at, solution in solutions {
@@ -60,13 +62,14 @@ pub fn Solution.with_sign(self, sign: Str) -> Text {
 pub fn split(text: Str, reading: Reading) -> List<Solution> {
   claim if succeeds and has_words(text) { result.is_empty() }
   claim if succeeds { are_read_from(result, text, text.lower_ascii(), reading) }
-
-  if tokens.trim(text).is_empty() { fail Problem.blank }
+  claim if succeeds { not is_refused_whole(text.lower_ascii()) }
+  claim if fails { is_refused(text, text.lower_ascii(), reading) }
 
   // Case never changes how a list is laid out, and this copy has every byte in the same position.
   small = text.lower_ascii()
+  if tokens.trim(small).is_empty() { fail Problem.blank }
   if is_empty_list(small) { return [] }
-  if has_long_run_of_letters(text) { fail Problem.words }
+  if has_long_run_of_letters(small) { fail Problem.words }
 
   found = places(small)
   solutions = found.map(place => read_solution(text, small, place, reading))
@@ -178,6 +181,8 @@ fn read_solution(text: Str, small: Str, place: Place, reading: Reading) -> Solut
 
 // This goes by tokens, since `pi` has no p in it.
 fn has_unknown(formula: Str, reading: Reading) -> Bool {
+  claim (succeeds and not result) == lacks_unknown(formula, reading)
+
   tokens.split(formula).any(token => token.kind is :letter(typed) and reading.is_unknown(typed))
 }
 

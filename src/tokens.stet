@@ -63,7 +63,7 @@ pub fn split(text: Str) -> List<Token> {
     succeeds and result.map(token => token.word(text)) == words
   }
 
-  claim if succeeds { words_of(text) == result.map(token => token.word(text)) }
+  claim words_of(text) == if succeeds { result.map(token => token.word(text)) } else { none }
 
   var tokens = List<Token>(), start: Size = 0
   while text.decode_char(start) is some((char, size)) {
@@ -75,6 +75,8 @@ pub fn split(text: Str) -> List<Token> {
 
     invariant if words_of(text.bytes[start..]) is some(rest) {
       words_of(text) == tokens.map(token => token.word(text)) + rest
+    } else {
+      words_of(text) is none
     }
 
     if is_space(char) {

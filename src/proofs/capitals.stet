@@ -2,6 +2,25 @@
 // the first step, and no move of the parser depends on which letter it is.
 part of parser
 
+pub proof fn an_alike_formula_is_accepted(a: Str, b: Str, forgiven: Forgiven) {
+  require forgiven.are_alike(a, b), is_formula(a)
+  claim is_formula(b)
+
+  if a == b { return }
+  if forgiven.is_capitalized(a, b) {
+    tokens.a_capital_changes_one_word(a, b, forgiven)
+  } else {
+    tokens.a_capital_changes_one_word(b, a, forgiven)
+  }
+
+  some(these) = tokens.words_of(a) else return
+  some(those) = tokens.words_of(b) else return
+  (:symbol(:letter(one)), :symbol(:letter(other))) = (these[0], those[0]) else return
+  first_letter_is_first_step(these, one, those, other)
+  prove these.size == those.size
+    and every i in 0..these.size { is_raised(these[i]) == is_raised(those[i]) }
+}
+
 pub proof fn alike_formulas_are_equal(a: Str, b: Str, forgiven: Forgiven, letters: Letters) {
   require forgiven.are_alike(a, b), forgiven.is_tied(letters)
   claim if parse(a) returns f and parse(b) returns g {

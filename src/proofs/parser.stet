@@ -21,6 +21,13 @@ spec fn Parser.state(self) -> State {
   }
 }
 
+// Says whether the parser accepts the text.
+pub spec fn is_formula(text: [u8]) -> Bool {
+  tokens.words_of(text) is some(words)
+    and has_lone_superscripts(words)
+    and steps_for(words) is not none
+}
+
 spec fn steps_for(words: [Word]) -> [Step]? {
   read = try after_words(State { steps: [], waiting: [], needs_operand: true }, words)
   done = try flushed(read, 0)

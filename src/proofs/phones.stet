@@ -132,6 +132,32 @@ pub proof fn a_right_list_from_a_phone_is_marked_correct(
   }
 }
 
+// The rule above is about an answer that's in a group. This one says that the capital doesn't keep
+// it out: the list is still split, and the parser still accepts each of its formulas.
+pub proof fn a_list_from_a_phone_is_still_read(question: Question, typed: Str, meant: Str) {
+  reading = question.reading
+  given = solutions.formulas(meant, reading)
+
+  require forgives_stray_capitals(question), begins_with_stray_capital(typed, meant, question)
+  require every formula in given { parser.parse(formula) returns _ }
+
+  // It's never refused. To claim that it succeeds would be to rule out a panic too.
+  claim if solutions.formulas(typed, reading) fails _ { false }
+  claim if solutions.formulas(typed, reading) returns formulas {
+    every formula in formulas { parser.is_formula(formula) }
+  }
+
+  prove reading.forgiven.read(26 + meant[0] - 'a') == meant[0] - 'a'
+  prove reading.forgiven.are_alike(meant, typed)
+  solutions.an_alike_list_is_split(meant, typed, reading)
+  solutions.alike_lists_have_alike_formulas(meant, typed, reading)
+  if solutions.formulas(typed, reading) returns formulas {
+    prove every i, formula in formulas { parser.is_formula(formula) } by {
+      parser.an_alike_formula_is_accepted(given[i], formula, reading.forgiven)
+    }
+  }
+}
+
 // Says whether `typed` is `meant` with a capital in place of its first letter, which the question
 // has only as a small one.
 pub spec fn begins_with_stray_capital(typed: [u8], meant: [u8], question: Question) -> Bool {

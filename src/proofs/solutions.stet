@@ -2,6 +2,25 @@
 // that same letter.
 part of solutions
 
+pub proof fn an_alike_list_is_split(a: Str, b: Str, reading: Reading) {
+  require reading.forgiven.are_alike(a, b)
+  claim if formulas(a, reading) returns _ and formulas(b, reading) fails _ { false }
+
+  small = a.lower_ascii()
+  if formulas(a, reading) returns _ and formulas(b, reading) fails _ {
+    prove small == b.lower_ascii()
+    prove is_refused(b, small, reading) and not is_refused_whole(small)
+    prove every place in places(small) {
+      if read_solution(a, small, place, reading) returns _
+          and read_solution(b, small, place, reading) fails _ {
+        false
+      }
+    } by {
+      an_alike_place_is_read(a, b, small, place, reading)
+    }
+  }
+}
+
 pub proof fn alike_lists_have_alike_formulas(a: Str, b: Str, reading: Reading) {
   require reading.forgiven.are_alike(a, b)
   claim if formulas(a, reading) returns these and formulas(b, reading) returns those {
@@ -31,6 +50,58 @@ spec fn are_read_from(solutions: [Solution], text: Str, small: Str, reading: Rea
             and read_solution(text, small, place, reading) == solutions[i]
         }
     }
+}
+
+spec fn is_refused_whole(small: Str) -> Bool {
+  tokens.trim(small).is_empty() or (not is_empty_list(small) and has_words(small))
+}
+
+spec fn is_refused(text: Str, small: Str, reading: Reading) -> Bool {
+  is_refused_whole(small)
+    or (not is_empty_list(small)
+      and any place in places(small) { not never_fails(text, small, place, reading) })
+}
+
+// Only the condition of an `if` with no `else` tells a failure from a panic.
+spec fn never_fails(text: Str, small: Str, place: Place, reading: Reading) -> Bool {
+  if read_solution(text, small, place, reading) fails _ { false }
+}
+
+spec fn lacks_unknown(formula: [u8], reading: Reading) -> Bool {
+  tokens.words_of(formula) is some(words) and every word in words {
+    if word is :symbol(:letter(typed)) { not reading.is_unknown(typed) }
+  }
+}
+
+proof fn an_alike_place_is_read(a: Str, b: Str, small: Str, place: Place, reading: Reading) {
+  require reading.forgiven.are_alike(a, b)
+  claim if read_solution(a, small, place, reading) returns _
+      and read_solution(b, small, place, reading) fails _ {
+    false
+  }
+
+  prove every one: Str {
+    every other: Str {
+      if reading.forgiven.are_alike(one, other) and lacks_unknown(one, reading) {
+        lacks_unknown(other, reading)
+      }
+    }
+  } by {
+    an_alike_formula_lacks_the_unknown(one, other, reading)
+  }
+}
+
+proof fn an_alike_formula_lacks_the_unknown(a: Str, b: Str, reading: Reading) {
+  require reading.forgiven.are_alike(a, b), lacks_unknown(a, reading)
+  claim lacks_unknown(b, reading)
+
+  forgiven = reading.forgiven
+  if a == b { return }
+  if forgiven.is_capitalized(a, b) {
+    tokens.a_capital_changes_one_word(a, b, forgiven)
+  } else {
+    tokens.a_capital_changes_one_word(b, a, forgiven)
+  }
 }
 
 spec fn formulas_of(solutions: [Solution]) -> [[u8]] {

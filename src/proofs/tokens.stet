@@ -33,13 +33,24 @@ pub spec fn are_alike(a: [Word], b: [Word], forgiven: Forgiven) -> Bool {
 
 pub proof fn a_capital_changes_one_word(typed: Str, meant: Str, forgiven: Forgiven) {
   require forgiven.is_capitalized(typed, meant)
+  claim (words_of(typed) is none) == (words_of(meant) is none)
   claim if words_of(typed) is some(a) and words_of(meant) is some(b) { are_alike(a, b, forgiven) }
 
-  if words_of(typed) is none or words_of(meant) is none { return }
-  prove first_word(typed) is not none and first_word(meant) is not none
+  prove every name in function_names {
+    typed.starts_with_no_case_ascii(name) == meant.starts_with_no_case_ascii(name)
+  }
+
+  first_word_is_a_letter(typed)
+  first_word_is_a_letter(meant)
+  prove (first_word(typed) is none) == (first_word(meant) is none)
   some((one, length)) = first_word(typed) else return
   some((other, other_length)) = first_word(meant) else return
   prove length == other_length
   prove one is :letter(a) and other is :letter(b) and forgiven.read(a) == forgiven.read(b)
   prove typed.bytes[length..] == meant.bytes[length..]
+}
+
+proof fn first_word_is_a_letter(text: Str) {
+  require text.size > 0, text[0].is_letter()
+  claim first_word(text) == spelling.first_letter(text)
 }
