@@ -19,7 +19,7 @@ pub fn GroupKey.negated(self, sample: Sample) -> GroupKey {
 }
 
 // Says whether the key has the values of the formula that the parser reads, and for a polynomial,
-// those that a textbook gives it.
+// those that a textbook gives it. Only `returns _` also says that the parser doesn't panic.
 pub spec fn is_formula_key(key: Key, text: Str, sample: Sample) -> Bool {
   parser.parse(text) returns _
     and (if parser.parse(text) returns formula { sample.is_key(key, formula.steps) })

@@ -40,10 +40,7 @@ pub fn formulas(text: Str, reading: Reading) -> List<Text> {
   claim if fails { is_refused(text, text.lower_ascii(), reading) }
 
   var all = List<Text>()
-  solutions = split(text, reading)
-  for at, solution in solutions {
-    invariant all == formulas_of(solutions[..at])
-
+  for solution in split(text, reading) {
     all.push(solution.with_sign("+"))
     if solution.plus_or_minus is not none { all.push(solution.with_sign("-")) }
   }
@@ -80,7 +77,8 @@ pub fn split(text: Str, reading: Reading) -> List<Solution> {
   solutions
 }
 
-// The text between two separators. Any problem is with the separator that comes after it.
+// The text between two separators. Any problem is with the separator that comes after it. That's
+// kept here, and isn't a failure yet, since a problem in an earlier place is the reason to give.
 data Place { span: Span, separator: Separator? = none, problem: Problem? = none }
 
 fn places(small: Str) -> List<Place> {

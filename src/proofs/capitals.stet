@@ -7,18 +7,11 @@ pub proof fn an_alike_formula_is_accepted(a: Str, b: Str, forgiven: Forgiven) {
   claim is_formula(b)
 
   if a == b { return }
-  if forgiven.is_capitalized(a, b) {
-    tokens.a_capital_changes_one_word(a, b, forgiven)
-  } else {
-    tokens.a_capital_changes_one_word(b, a, forgiven)
-  }
-
+  tokens.a_capital_changes_one_word(a, b, forgiven)
   some(these) = tokens.words_of(a) else return
   some(those) = tokens.words_of(b) else return
   (:symbol(:letter(one)), :symbol(:letter(other))) = (these[0], those[0]) else return
   first_letter_is_first_step(these, one, those, other)
-  prove these.size == those.size
-    and every i in 0..these.size { is_raised(these[i]) == is_raised(those[i]) }
 }
 
 pub proof fn alike_formulas_are_equal(a: Str, b: Str, forgiven: Forgiven, letters: Letters) {
@@ -28,12 +21,7 @@ pub proof fn alike_formulas_are_equal(a: Str, b: Str, forgiven: Forgiven, letter
   }
 
   if a == b { return }
-  if forgiven.is_capitalized(a, b) {
-    tokens.a_capital_changes_one_word(a, b, forgiven)
-  } else {
-    tokens.a_capital_changes_one_word(b, a, forgiven)
-  }
-
+  tokens.a_capital_changes_one_word(a, b, forgiven)
   if parse(a) returns f and parse(b) returns g {
     some(these) = tokens.words_of(a) else return
     some(those) = tokens.words_of(b) else return
@@ -64,11 +52,12 @@ proof fn first_letter_is_first_step(these: [Word], one: Letter, those: [Word], o
 
   start = State { steps: [], waiting: [], needs_operand: true }
   (a, b) = (emitted(start, [Step.letter(one)]), emitted(start, [Step.letter(other)]))
+
+  // The first words make twins of the two states, and the same words follow in both.
   one_word(start, these[0])
   one_word(start, those[0])
   in_turn(start, [these[0]], these[1..])
   in_turn(start, [those[0]], those[1..])
-  prove these == [these[0]] + these[1..] and those == [those[0]] + those[1..]
   twins_read_words(a, one, b, other, these[1..])
   if after_words(start, these) is some(c) and after_words(start, those) is some(d) {
     twins_flush(c, one, d, other, 0)
@@ -119,8 +108,6 @@ proof fn twins_apply(steps: [Step], one: Letter, other: Letter, operator: Operat
   }
 
   same_part_start(steps, with_first(steps, other))
-  start = last_part_start(steps)
-  prove if start > 0 { with_first(steps, other)[start..] == steps[start..] }
 }
 
 proof fn same_part_start(a: [Step], b: [Step]) {
@@ -142,5 +129,4 @@ proof fn same_values(steps: [Step], one: Letter, other: Letter, letters: Letters
   if steps.size == 1 { return }
   before = steps[..steps.size - 1]
   same_values(before, one, other, letters)
-  prove with_first(steps, other)[..steps.size - 1] == with_first(before, other)
 }

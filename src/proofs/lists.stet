@@ -267,10 +267,6 @@ proof fn equal_formulas_have_one_key(a: Str, a_key: Key, b: Str, b_key: Key, sam
     equal_polynomials_have_one_key(a, a_key, b, b_key, sample)
   } else if parser.parse(a) returns f and parser.parse(b) returns g {
     sampling.equal_formulas_share_a_key(sample, f.steps, a_key, g.steps, b_key)
-    prove a_key == b_key
-  } else {
-    prove parser.parse(b) returns _
-    prove false
   }
 }
 

@@ -120,15 +120,11 @@ pub proof fn a_right_list_from_a_phone_is_marked_correct(
   claim found.verdict(group) == :correct
 
   typed = answers[member].text
-  prove reading.forgiven.read(26 + meant[0] - 'a') == meant[0] - 'a'
-  prove reading.forgiven.are_alike(typed, meant)
   solutions.alike_lists_have_alike_formulas(typed, meant, reading)
   (:solutions(own), :solutions(right)) = (group.key, found.landmarks.keys[0]) else return
-  prove solutions.formulas(typed, reading) returns _
   if solutions.formulas(typed, reading) returns formulas {
     alike_formulas_have_the_same_keys(formulas, given, own.keys, found.sample)
     review.equal_lists_have_one_set(given, own, wanted, right, found.sample)
-    prove own == right
   }
 }
 
@@ -147,8 +143,6 @@ pub proof fn a_list_from_a_phone_is_still_read(question: Question, typed: Str, m
     every formula in formulas { parser.is_formula(formula) }
   }
 
-  prove reading.forgiven.read(26 + meant[0] - 'a') == meant[0] - 'a'
-  prove reading.forgiven.are_alike(meant, typed)
   solutions.an_alike_list_is_split(meant, typed, reading)
   solutions.alike_lists_have_alike_formulas(meant, typed, reading)
   if solutions.formulas(typed, reading) returns formulas {
@@ -202,12 +196,5 @@ proof fn an_alike_formula_has_the_same_key(typed: Str, meant: Str, key: Key, sam
     } by {
       parser.alike_formulas_are_equal(typed, meant, sample.forgiven, point.letters)
     }
-
-    prove sample.is_key(key, g.steps)
-    prove every p: Polynomial {
-      if p.is_typed_as(meant) { p.is_computed_by(g.steps) }
-    }
-
-    prove group_key.is_own_value(key, meant, sample)
   }
 }

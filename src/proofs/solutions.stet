@@ -8,8 +8,6 @@ pub proof fn an_alike_list_is_split(a: Str, b: Str, reading: Reading) {
 
   small = a.lower_ascii()
   if formulas(a, reading) returns _ and formulas(b, reading) fails _ {
-    prove small == b.lower_ascii()
-    prove is_refused(b, small, reading) and not is_refused_whole(small)
     prove every place in places(small) {
       if read_solution(a, small, place, reading) returns _
           and read_solution(b, small, place, reading) fails _ {
@@ -95,13 +93,7 @@ proof fn an_alike_formula_lacks_the_unknown(a: Str, b: Str, reading: Reading) {
   require reading.forgiven.are_alike(a, b), lacks_unknown(a, reading)
   claim lacks_unknown(b, reading)
 
-  forgiven = reading.forgiven
-  if a == b { return }
-  if forgiven.is_capitalized(a, b) {
-    tokens.a_capital_changes_one_word(a, b, forgiven)
-  } else {
-    tokens.a_capital_changes_one_word(b, a, forgiven)
-  }
+  if a != b { tokens.a_capital_changes_one_word(a, b, reading.forgiven) }
 }
 
 spec fn formulas_of(solutions: [Solution]) -> [[u8]] {
@@ -152,7 +144,6 @@ proof fn alike_places_are_read_alike(a: Str, b: Str, small: Str, place: Place, r
       and read_solution(b, small, place, reading) returns other {
     formula_is_in_one_place(a, b, sides_of(small, place.span), reading)
     prove one.plus_or_minus == other.plus_or_minus
-    prove reading.forgiven.are_alike(one.formula, other.formula)
   }
 }
 
@@ -181,6 +172,8 @@ proof fn alike_solutions_have_alike_formulas(
   if these.size > 0 {
     last = these.size - 1
     alike_solutions_have_alike_formulas(these[..last], those[..last], reading)
+
+    // The last solution adds a formula for each of its signs.
     signed_alike(these[last], those[last], '+', reading)
     signed_alike(these[last], those[last], '-', reading)
   }

@@ -31,23 +31,24 @@ pub spec fn are_alike(a: [Word], b: [Word], forgiven: Forgiven) -> Bool {
     and a[1..] == b[1..]
 }
 
-pub proof fn a_capital_changes_one_word(typed: Str, meant: Str, forgiven: Forgiven) {
-  require forgiven.is_capitalized(typed, meant)
-  claim (words_of(typed) is none) == (words_of(meant) is none)
-  claim if words_of(typed) is some(a) and words_of(meant) is some(b) { are_alike(a, b, forgiven) }
-
-  prove every name in function_names {
-    typed.starts_with_no_case_ascii(name) == meant.starts_with_no_case_ascii(name)
+pub proof fn a_capital_changes_one_word(a: Str, b: Str, forgiven: Forgiven) {
+  require forgiven.are_alike(a, b), a != b
+  claim (words_of(a) is none) == (words_of(b) is none)
+  claim if words_of(a) is some(these) and words_of(b) is some(those) {
+    are_alike(these, those, forgiven)
   }
 
-  first_word_is_a_letter(typed)
-  first_word_is_a_letter(meant)
-  prove (first_word(typed) is none) == (first_word(meant) is none)
-  some((one, length)) = first_word(typed) else return
-  some((other, other_length)) = first_word(meant) else return
+  prove every name in function_names {
+    a.starts_with_no_case_ascii(name) == b.starts_with_no_case_ascii(name)
+  }
+
+  first_word_is_a_letter(a)
+  first_word_is_a_letter(b)
+  prove (first_word(a) is none) == (first_word(b) is none)
+  some((one, length)) = first_word(a) else return
+  some((other, other_length)) = first_word(b) else return
   prove length == other_length
-  prove one is :letter(a) and other is :letter(b) and forgiven.read(a) == forgiven.read(b)
-  prove typed.bytes[length..] == meant.bytes[length..]
+  prove a.bytes[length..] == b.bytes[length..]
 }
 
 proof fn first_word_is_a_letter(text: Str) {
