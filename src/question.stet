@@ -1,5 +1,6 @@
 // What the teacher asked: the model answer, if there is one, and how the answers are to be read.
 import ./capitals
+import ./group_key
 import ./model { Model }
 import ./phones
 import ./reading { Reading }
@@ -12,6 +13,11 @@ pub type Question { pub readonly model: Model?, pub readonly reading: Reading }
 pub fn Question.new(model_text: Str?, unknown: Letter?, from_phones: Bool) -> Question {
   claim if succeeds {
     result.model?.text == model_text and result.reading.unknown == unknown
+  }
+
+  claim if model_text is some(text)
+      and group_key.has_only_polynomials(text, Reading.strict(unknown)) {
+    succeeds
   }
 
   claim if succeeds and from_phones { phones.forgives_stray_capitals(result) }
