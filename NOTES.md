@@ -47,6 +47,7 @@ There are none.
   bits. One in superscripts has to be a single whole number, so `x² ³` is unreadable.
 - Decimals are exact, so `0.333` isn't `1/3`.
 - Fractions that agree wherever both have a value share a group, as `x/x` and `1` do.
+- Without `--solve`, `+-3` is just -3.
 - A tab in the model is only a space.
 
 ### Likely mistakes

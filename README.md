@@ -1,12 +1,18 @@
 # Equivalent Answer Grouper
 
-Groups algebra answers that are probably equivalent, so that a teacher who uses speech or
-magnification reviews each distinct answer once.
+This command sorts a class's algebra answers into groups that are probably equivalent. A teacher who
+uses speech or magnification can then review each distinct answer once, in place of hearing every one.
+
+## Marking a class
+
+Put one answer on each line of a file, after the student's name and a colon. The sample in class.txt has
+six answers, such as `Cy: 2(x - 3)`. To build the program and mark them, run these in the project's
+folder:
 
     stet build -o tmp/grouper
     tmp/grouper class.txt --model "2x - 6"
 
-With the sample in class.txt, that prints:
+The model is the right answer. The second command prints this report, with the largest group first:
 
     6 answers: 2 groups, 1 unreadable.
     Model: 2 x minus 6
@@ -27,13 +33,9 @@ With the sample in class.txt, that prints:
     2 open bracket x minus 3
     From Fay.
 
-With no file, it reads standard input. The options are:
+With no file, the program reads standard input. It has five options.
 
-- `--model FORMULA` marks the group that matches it, and those that match a likely mistake in it: a
-  flipped sign, a missing term, a power taken term by term, a factor that reaches only the first
-  term, or an inverted fraction. The factor may be before its bracket or straight after it, and if the
-  product is subtracted, the minus may reach only the first term or all of them. A bracket counts as one
-  term, wherever it stands in a sum.
+- `--model FORMULA` marks the group that matches the model, and those that match a likely mistake in it.
 - `--solve LETTER` reads each answer, and the model, as a list of solutions. See "Solving for x".
 - `--phones` forgives a capital that the question has only as a small letter. See "Answers from
   phones".
@@ -42,6 +44,11 @@ With no file, it reads standard input. The options are:
 
 It exits with 0 after a report, with 2 for a bad option, model or file, and with 3 if the report
 couldn't be written.
+
+A likely mistake, or slip, is a flipped sign, a missing term, a power taken term by term, a factor that
+reaches only the first term, or an inverted fraction. The factor may be before its bracket or straight
+after it. If the product is subtracted, the minus may reach only the first term or all of them. A
+bracket counts as one term, wherever it stands in a sum.
 
 ## Writing answers
 
@@ -54,7 +61,7 @@ A line can't always say what it means, so these rules have limits:
   more text, the digits are its name. So `3. x + 1` is `x + 1` from 3, even if the student meant 3.0
   times x. Other list marks are part of the answer: `3.x` is 3 times x, `Ben: 2. x` is 2 times x, and
   a list's dash is a minus sign. If the number has a tab straight after it, it's a first column, and
-  any spaces or tabs before it are ignored.
+  any spaces or tabs before it are ignored. A list item that's left blank, as `4.`, is the number 4.
 - **Columns.** If what follows the name has a tab with text on both sides, the answer is unreadable,
   because "it has more than one column". That's so even if the tab was only meant as a space. Tabs
   before or after an answer are ignored. The first column is always the name, even if it looks like a
@@ -68,7 +75,11 @@ An answer can have numbers of any length, decimals, single letters, pi, brackets
 `+ - * /`, and whole powers written as `x^2`, `x**2` or `x²`. The signs `− × · ÷ π` work too.
 Common functions such as `sqrt`, powers such as `2^n` or `x⁵⁻²`, and without `--solve` any equation,
 are listed as unreadable, for you to judge. Other letters are multiplied, so `f(x)` is f times x. `pi`
-and `Pi` always mean pi, so write `P*i` for a product.
+and `Pi` always mean pi, so write `P*i` for a product. Without `--phones`, `X` and `x` are different
+letters.
+
+Some other notations are read as ordinary arithmetic. `i` is only a letter, so `(1+i)^2` differs from
+`2i`. `0.1(6)` and `2·5` are products, and not decimals. `x^1/2` is half of x, and not its square root.
 
 Groups go by value and not by form, so `2(x - 3)` and `2x - 6` are one group even if you asked for
 factors.
@@ -175,35 +186,27 @@ algebra the odds are far below one in a trillion. Someone who knows the seed cou
 With `--solve`, an answer's key is the set of its solutions' keys. With `--phones`, a forgiven capital
 has the same value as its small letter at each point.
 
-On a four-core test machine, 200 answers took 4 ms, and a million took 1.5 s and 150 MB. Time grows
-with the square of the model's length, and a model with 5,000 terms took 3.5 s.
+On a four-core test machine, a million short answers took about 0.6 seconds and 140 MB. The time for a
+long model grows with the square of its length, and depends on its terms. A model with 5,000 terms of `x`
+took 2 seconds, and 5,000 terms of `17x^17` take about six times as long.
 
 ## What's proved
 
-These hold for any run that finishes, within three limits:
+The compiler has proved the rules below for every run that finishes. They hold with or without
+`--phones`.
 
-- Apart from the rule on encodings, they start once the lines have been split into names and answers,
-  and end before the report is worded. Both of those jobs are only tested.
-- "Equal" and "right" are about an answer as it's read, by the rules above, which may not be what the
-  student meant. `Pi` is pi, so `P + Pi` doesn't equal `P(1 + i)`.
-- Equal answers are proved to stay together. Different answers are only proved to be kept apart if they
-  differ at a test point, so a wrong answer has a tiny chance of matching.
+### Where the proofs start and stop
 
-In every run:
+The proofs start once each line has been split into a name and an answer, and they stop before the
+report is worded. The one exception is the rule on encodings.
 
-- The input is decoded to exactly the text that was saved, whether that was as UTF-8 or as UTF-16 with a
-  byte order mark, in either byte order.
-- Every answer appears once, in a group or among the unreadable ones.
-- An answer with a tab inside it is unreadable, because it has more than one column. The rules below are
-  about the other answers.
-- The largest group comes first.
+They are about an answer as the program reads it, which may not be what the student meant. For example,
+`Pi` is pi, so `P + Pi` doesn't equal `P(1 + i)`. Two answers count as equal if algebra makes them equal,
+either as they were typed or once their forgiven capitals are read as small letters.
 
-Without `--solve`, for well-formed polynomials, starting from the typed text:
-
-- A polynomial is always put in a group, and is never called unreadable.
-- Polynomials that are algebraically equal are in the same group.
-- A polynomial's group has the value that a textbook gives it, modulo the prime, at each test point.
-- A polynomial is accepted as the model, and one that equals it is marked as matching.
+For a well-formed polynomial, the proofs start from the typed text. For any other formula, they start
+from what the parser makes of it. With `--solve`, they start from the solutions that a list has been
+split into, and two lists are equal if they have equal solutions, whatever their order or repeats.
 
 A well-formed polynomial may use every spelling in "Writing answers", with two limits. An exponent is a
 plain whole number of up to 18 digits with no sign, in brackets or not, on a number, a letter or a
@@ -212,70 +215,90 @@ bracket. A divisor is a number or a fraction that isn't zero, with a numerator o
 function, such as `ln`. The definition is apart from the parser, in src/spelling.stet and
 src/polynomial.stet.
 
-Without `--solve`, for any other answer, it's only tested that the parser reads it rightly. From there:
+### No answer is lost
 
-- Readable answers that are algebraically equal are in the same group.
+- A file is decoded to exactly the text that was saved, whether that was as UTF-8 or as UTF-16 with a
+  byte order mark.
+- Every answer appears once, in a group or among the unreadable ones. The largest group comes first.
+- A well-formed polynomial with no tab inside it is always put in a group, and any well-formed polynomial
+  is accepted as the model. With `--solve`, the same goes for a list of them.
+- A chance division by zero at the test points never makes an answer unreadable. An answer is unreadable
+  only if it has a tab inside it, if it can't be split or parsed, or if a separate check finds that it
+  always divides by zero.
+
+### Equal answers stay together
+
+- Readable answers that are equal are in the same group.
 - A readable answer that equals the model is marked as matching, and so is never called a mistake.
-- Everyone in a group has the same exact value, modulo the prime, at each test point. All the groups
-  use the same points, and a group matches the model only if it has the model's values there.
-- A chance division by zero at those points never makes an answer unreadable. Either the parser has to
-  refuse it, or a separate check has to find that it always divides by zero.
 
-With `--solve`, an answer with five letters side by side is never taken for a value. It's unreadable, or
-else the empty list. Which wordings are the empty list is only tested.
+### Different answers are kept apart
 
-With `--solve`, it's only tested that a list is split into the right solutions, or rightly refused, as
-`2,3` and `2x = 6` are. For a list that has been split:
+- Everyone in a group has the same exact value, modulo the prime, at each test point. For a well-formed
+  polynomial, that's the value that a textbook gives it.
+- All the groups use the same points, and a group matches the model only if it has the model's values
+  there. So a wrong answer can match only if it agrees with the model at all four.
+- Two lists share a group, or match, only if each solution of either agrees with one of the other at
+  every test point.
 
-- Readable lists with equal solutions are in the same group, whatever their order or repeats. A readable
-  list whose solutions equal the model's is marked as matching. Solutions are equal in the same sense as
-  answers are above.
-- Lists share a group, or match the model, only if each solution of either has the same value as one
-  of the other's at every test point.
-- An answer is unreadable only if one of its solutions would be unreadable by itself. If they're all
-  well-formed polynomials, it's accepted, as an answer or as the model.
+### Columns and words aren't taken for algebra
 
-With `--phones` and without `--solve`, starting from the typed text:
+- An answer with a tab inside it is unreadable, because it has more than one column.
+- With `--solve`, an answer with five letters side by side is never taken for a value. It's unreadable,
+  or else it's the empty list.
 
-- Well-formed polynomials that are equal as they were typed are in the same group.
+### A phone's capital doesn't change a right answer
 
-With `--phones`, it's only tested that the model's letters are found rightly. From there:
-
-- A capital is forgiven just when the question has its letter only as a small one, and it then has that
-  letter's value at every test point.
-- All the rules above still hold. Answers count as equal in them if they're equal as typed, or once
-  their forgiven capitals are read as small letters.
+- Without `--phones`, no capital is forgiven. With it, a capital is forgiven just when the question has
+  its letter only as a small one. It then has that letter's value at every test point.
 - Without `--solve`, a right polynomial still matches if any of its letters are typed as forgiven
   capitals. The p and i of `pi` or `Pi` don't count as letters.
+- With `--solve`, a right, readable list still matches if its first letter is typed as a forgiven
+  capital, as in `X = 2`. Such a list is still split and parsed. That it also passes the check for a
+  divisor that's always zero is only tested.
 
 ## What's only tested
 
-- Splitting the input into lines, names and answers, and that the options take effect. That includes
-  list numbers, ratios, and dropping the tabs around an answer but keeping those inside it.
-- Splitting a list into its solutions, with each plus-or-minus, and refusing one that isn't plain.
-- That a list's signs are all flipped, the numbers in "Partly right", and how a list is spoken. These
-  are compared with a plain version on generated lists.
-- With `--phones`, that the letters found in the model are the ones that were typed in its formulas,
-  that a list is split as if its forgiven capitals were small, and that a forgiven answer is shown and
-  spoken as it was typed.
-- That the whole report is the same for UTF-8 and UTF-16, and that damaged bytes spoil only their own
-  answer or name.
-- Parsing what isn't such a polynomial, which is compared with exact fractions on generated formulas.
-  That covers other divisors and negative powers. Arithmetic in an exponent has examples.
-- That the parser refuses what it should, which is tried on every function name, every character and
+### Reading the answers
+
+- Tests check that the options take effect, and that the input is split into the right lines, names and
+  answers. That includes list numbers, ratios and the tabs around an answer.
+- They check that the whole report is the same for UTF-8 and UTF-16, and that damaged bytes spoil only
+  their own answer or name.
+- They check that a list is split into the right solutions, with each plus-or-minus, and that lists such
+  as `2,3` and `2x = 6` are refused. They also check which wordings are the empty list.
+- Formulas that aren't well-formed polynomials, such as those with other divisors or negative powers, are
+  generated and compared with exact fractions. Arithmetic in an exponent has examples.
+- To check that the parser refuses what it should, it's given every function name, every character and
   short runs of superscripts.
-- That different answers are kept apart. The odds above aren't proved. Tests check what they rest on:
-  four points with their own primes, and a separate value of up to 18 digits for each letter and pi.
-- The check for a divisor that's always zero. It tries four more points, seeded by the formula
-  itself, so like the grouping it has a tiny chance of being wrong.
-- That the moduli are prime, that new points are soon found, and that nothing crashes.
-- Which mistakes are filed, and how they're described.
-- The report, which is compared with a plain version on generated classes.
-- Speech: that a spoken formula, written down again, is the one that was typed, and that an
-  unreadable answer's punctuation, exponents, tabs and lone capitals can be heard. It hasn't been
-  tried with a real screen reader.
+- With `--phones`, tests check that the letters found in the model are the ones that were typed. They
+  also check that a list with capitals after its first letter is split as if they were small.
+
+### Grouping them
+
+- The odds that different answers share a group aren't proved. Tests check what those odds rest on,
+  which is four points with their own primes, and a separate value of up to 18 digits for each letter
+  and pi.
+- The check for a divisor that's always zero is only tested. It tries four more points, seeded by the
+  formula itself, so like the grouping it has a tiny chance of being wrong.
+- Tests check that the moduli are prime, that new points are soon found, and that nothing crashes.
+
+### Marking and reporting them
+
+- Tests check which mistakes are looked for, and how they're described.
+- The report is compared with a plain version on generated classes. For lists, that covers a flip of
+  every sign and the numbers in "Partly right".
+- Tests check that a spoken formula, written down again, is the one that was typed, and that a list or a
+  forgiven capital is spoken as it was typed. They check that an unreadable answer's punctuation,
+  exponents, tabs and lone capitals can be heard. The program hasn't been tried with a real screen
+  reader.
 
 ## What's checked at run time
 
 The program stops, and prints no report, if an index is out of range, a count overflows, an operator
 lacks its operands, or a divisor that isn't zero has no inverse. No test has made that happen.
+
+## Running the proofs and the tests
+
+`stet prove` checks the proofs, and `stet test --scripts` runs the tests. Short claims stand in the code
+that they are about, and the longer proofs are in src/proofs. Each subject has its own file of tests in
+src, such as mistakes.tests, solving.tests and phones.tests. NOTES.md has the finer rules.
