@@ -1,8 +1,8 @@
 import server/scenarios
 import ./plain { Tree, letter, runs_of, x }
+import ./problem { Problem }
 import ./tool { output, output_for_file, report_for }
 import ./unreadable_speech
-import ./problem { Problem }
 
 // Which capitals are forgiven
 

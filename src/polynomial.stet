@@ -6,7 +6,7 @@ import ./capitals { Forgiven }
 import ./exact { Letters, Ratio }
 import ./formula { Step, small_number_limit }
 import ./spelling { Word }
-import ./tokens { Bracket, Kind, Letter }
+import ./tokens { Bracket, Letter }
 
 pub type Sign = plus | minus
 pub type Join = plus | minus | times | side_by_side | divided_by | to_the_power

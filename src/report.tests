@@ -1,8 +1,8 @@
 import server/scenarios
-import ./problem { Problem }
 import ./plain { counted, x }
-import ./tool { output, output_for_file, report_for }
+import ./problem { Problem }
 import ./tokens { Letter }
+import ./tool { output, output_for_file, report_for }
 
 test "a model marks each group" with scenarios {
   input = "Ana: 2x - 6\nBen: 2x + 6\nCy: 6 - 2x\nDi: 2x - 3\nEve: x\nFay: 2(x + 3)"
